@@ -12,3 +12,6 @@
    totals are added in another order.
 5. The spot that's reported is on the mat, and no other cell is likelier.
 6. A robot that's picked up and set down somewhere else is found again.
+
+## Other rules
+- A reading of a color that's on the mat is always used, even if the robot was sure to be elsewhere.

@@ -1,4 +1,6 @@
-// A probability for each cell of a mat.
+// A probability for each cell of a mat, and the steps that change it.
+
+import ./rows
 
 // Cell i's probability is `weights[i] * scale`. A step only learns its total after it has written
 // every cell, so it leaves the division to whoever reads them next, and saves a pass over the grid.
@@ -22,4 +24,13 @@ pub fn Grid.concentrate(edit self, index: Size) {
   @weights.fill(0.0)
   @weights[index] = 1.0
   @scale = 1.0
+}
+
+// Multiplies each cell by `hit` if it has this color, or else by `miss`. Some cell has to have the
+// color. No cell depends on its neighbors, so the whole grid is treated as one long row.
+pub simd fn Grid.reweight(edit self, colors: [u8], color: u8, hit: F32, miss: F32) {
+  require colors.size == @weights.size
+
+  total = rows.reweight(edit @weights, @scale, colors, color, hit, miss)
+  @scale = F32(1.0 / total)
 }

@@ -10,7 +10,18 @@ pub type Color = mats.Color
 pub type Mat = mats.Mat
 pub type MatError = mats.MatError
 
-pub type Locator { pub readonly mat: Mat, grid: Grid }
+pub type Chance = F64 where 0.0 <= it <= 1.0
+
+// How unreliable the robot is.
+pub data Noise {
+  // The chance that the sensor ignores the cell beneath it, and picks any of the mat's colors.
+  misread: Chance = 0.1,
+}
+
+pub type Locator { pub readonly mat: Mat, pub readonly noise: Noise, grid: Grid }
+
+// What became of a reading.
+pub type Reading = used | fits_nowhere
 
 pub data OffMat { cell: Cell }
 
@@ -19,7 +30,9 @@ OffMat is Shown {
 }
 
 // The robot starts out equally likely to be on any cell.
-pub fn Locator.new(take mat: Mat) -> Locator { Locator { grid: Grid(mat.width, mat.height), mat } }
+pub fn Locator.new(take mat: Mat, noise: Noise = Noise {}) -> Locator {
+  Locator { grid: Grid(mat.width, mat.height), mat, noise }
+}
 
 // Says that the robot is known to be on this cell, as when it's set down on a starting square.
 pub fn Locator.place(edit self, cell: Cell) fails OffMat {
@@ -27,6 +40,20 @@ pub fn Locator.place(edit self, cell: Cell) fails OffMat {
   claim if fails { identical(self, old self) }
 
   @grid.concentrate(@mat.index_of(cell) else fail OffMat { cell })
+}
+
+// Reweights each cell by how likely the sensor is to report this color there. A color that the mat
+// doesn't have says nothing about where the robot is, so it changes nothing.
+pub fn Locator.sense(edit self, color: Color) -> Reading {
+  claim (result == :used) == @mat.colors.has(color)
+  claim if result == :fits_nowhere { identical(self, old self) }
+
+  if not @mat.has_color(color) { return :fits_nowhere }
+
+  miss = @noise.misread / F64(@mat.color_count())
+  hit = 1.0 - @noise.misread + miss
+  @grid.reweight(@mat.colors, color, F32(hit), F32(miss))
+  :used
 }
 
 // Returns the probability that the robot is on this cell, or none if the cell is off the mat.

@@ -13,6 +13,7 @@ pub type Mat {
   pub readonly colors: List<Color>,
   palette: Set<Color>,
 } where width > 0 and height > 0 and colors.size == width * height
+  claim every color: Color { @palette.has(color) == @colors.has(color) }
 
 pub type MatError = no_cells | wrong_color_count
 

@@ -1,0 +1,88 @@
+// The vector loops, each of which runs along a row of cells. They're all inline, so that they get
+// the vector instructions of the `simd fn` that calls them.
+
+// Each step first raises every cell to this probability. So no cell is ruled out for good, a
+// reading can't bring the total to 0, and unlikely cells don't fade into subnormal floats, on which
+// many processors are tens of times slower.
+const least_probability: F32 = 1e-20
+
+// A total is kept in F32 lanes for this many cells, and then carried into an F64. That keeps its
+// rounding error from growing with the size of the mat.
+const cells_per_carry = 1024
+
+// Returns the probability that a step starts from, for a cell with this weight.
+inline fn prior(weight: F32, scale: F32) -> F32 {
+  probability = weight * scale
+  if probability < least_probability { least_probability } else { probability }
+}
+
+// Multiplies each cell by `hit` if it has this color, or else by `miss`. Returns the new total.
+pub inline fn reweight(
+  edit row: [F32],
+  scale: F32,
+  colors: [u8],
+  color: u8,
+  hit: F32,
+  miss: F32,
+) -> F64 {
+  require colors.size == row.size
+
+  // The colors are compared as u32s, so that their lanes line up with the floats'.
+  rewrite(edit row, (x, weight) => {
+    prior(weight, scale) * if u32(colors[x]) == u32(color) { hit } else { miss }
+  })
+}
+
+// Replaces each cell with `value(x, cell)`, and returns the new total.
+inline fn rewrite(edit row: [F32], value: fn(Int, F32) -> F32) -> F64 {
+  var total = 0.0, at: Size = 0
+  while at + 32 <= row.size {
+    end = min(at + cells_per_carry, row.size)
+    var sums = [F32(0); 32]
+    while at + 32 <= end {
+      rewrite_block<32>(edit row, at, edit sums, value)
+      at += 32
+    }
+
+    var folded = [F32(0); 8]
+    for k in 0..8 {
+      folded[k] = (sums[k] + sums[k + 8]) + (sums[k + 16] + sums[k + 24])
+    }
+
+    total += lane_total(folded)
+  }
+
+  while at + 8 <= row.size {
+    var sums = [F32(0); 8]
+    rewrite_block<8>(edit row, at, edit sums, value)
+    total += lane_total(sums)
+    at += 8
+  }
+
+  for x in at..row.size {
+    row[x] = value(x, row[x])
+    total += F64(row[x])
+  }
+
+  total
+}
+
+inline fn rewrite_block<n>(
+  edit row: [F32],
+  at: Size,
+  edit sums: [F32; n],
+  value: fn(Int, F32) -> F32,
+) {
+  require at + n <= row.size
+
+  var block = [F32(0); n]
+  for k in 0..n { block[k] = value(at + k, row[at + k]) }
+  for k in 0..n { row[at + k] = block[k] }
+  for k in 0..n { sums[k] += block[k] }
+}
+
+inline fn lane_total(sums: [F32; 8]) -> F64 {
+  var halves = [F32(0); 4]
+  for k in 0..4 { halves[k] = sums[k] + sums[k + 4] }
+  F64((halves[0] + halves[2]) + (halves[1] + halves[3]))
+}

@@ -1,0 +1,52 @@
+// Runs the package and the plain version side by side.
+
+import locator { Cell, Locator, Mat, Noise }
+import random
+import ./plain { PlainLocator }
+
+pub type Step = sense(u8) | place(u16, u16)
+
+pub data Pair { robot: Locator, plain: PlainLocator }
+
+// The mat's colors are random, and run from 0 to 3.
+pub fn Pair.new(width: Int, height: Int, noise: Noise, seed: Int) -> Pair {
+  var rng = random.new(seed)
+  colors = List.filled_by(width * height, _ => u8(rng.below(4)))
+  Pair {
+    robot: Locator(Mat(width, height, colors), noise),
+    plain: PlainLocator(width, height, colors, noise.misread),
+  }
+}
+
+pub fn Pair.apply(edit self, step: Step) {
+  match step {
+    :sense(number) => {
+      color = number % 5  // Color 4 is never on the mat.
+      _ = @robot.sense(color)
+      @plain.sense(color)
+    }
+    :place(column, row) => {
+      cell = Cell { x: Int(column) % @plain.width, y: Int(row) % @plain.height }
+      @robot.place(cell)
+      @plain.place(cell.x, cell.y)
+    }
+  }
+}
+
+// Says which rule is broken, if any. Each cell is compared with its own size, so that a mistake in
+// an unlikely cell shows too. The tests are written so that a NaN fails them.
+pub fn Pair.broken_rule(self) -> Text? {
+  var total = 0.0
+  for i, actual in @robot.probabilities() {
+    if not actual >= 0.0 { return "cell {i} is {actual}" }
+
+    expected = @plain.cells[i]
+    if not (actual - expected).abs() <= 1e-5 * expected + 1e-24 {
+      return "cell {i} is {actual}, and the plain version has {expected}"
+    }
+
+    total += F64(actual)
+  }
+
+  if (total - 1.0).abs() <= 2e-6 { none } else { "the total is {total}" }
+}

@@ -1,10 +1,11 @@
 // A probability for each cell of a mat, and the steps that change it.
 
 import ./rows
+import ./window { Window }
 
 // Cell i's probability is `weights[i] * scale`. A step only learns its total after it has written
 // every cell, so it leaves the division to whoever reads them next, and saves a pass over the grid.
-pub type Grid { width: Size, height: Size, weights: List<F32>, scale: F32 }
+pub type Grid { width: Size, height: Size, weights: List<F32>, scale: F32, window: Window }
   where width > 0 and height > 0 and weights.size == width * height
 
 // Every cell starts out equally likely.
@@ -12,7 +13,13 @@ pub fn Grid.new(width: Size, height: Size) -> Grid {
   require width > 0, height > 0
 
   count = width * height
-  Grid { width, height, weights: List.filled(count, F32(1)), scale: F32(1.0 / F64(count)) }
+  Grid {
+    width,
+    height,
+    weights: List.filled(count, F32(1)),
+    scale: F32(1.0 / F64(count)),
+    window: Window(width),
+  }
 }
 
 pub fn Grid.probability(self, index: Size) -> F32 { @weights[index] * @scale }
@@ -32,5 +39,41 @@ pub simd fn Grid.reweight(edit self, colors: [u8], color: u8, hit: F32, miss: F3
   require colors.size == @weights.size
 
   total = rows.reweight(edit @weights, @scale, colors, color, hit, miss)
+  @scale = F32(1.0 / total)
+}
+
+// Shifts the grid, and then has each cell keep the share `keep` and give `leak` to each of its four
+// neighbors. What would leave the mat stays at its edge.
+//
+// It does both in place, in one pass. Rows are counted from the edge that the robot is heading for,
+// so row y comes from row y + |dy|, which hasn't been overwritten yet.
+pub simd fn Grid.move(edit self, dx: Int, dy: Int, keep: F32, leak: F32) {
+  require -@width < dx < @width, -@height < dy < @height
+
+  width = @width
+  last = @height - 1
+  distance = dy.abs()
+  (origin, stride) = if dy > 0 { (last * width, -width) } else { (0, width) }
+
+  top_of_pile = if dy > 0 { last - distance } else { 0 }
+  @window.load_pile(edit @weights[top_of_pile * width..][..(distance + 1) * width], @scale, dx)
+
+  var total = 0.0
+  for y in 0..@height {
+    source = y + 1 + distance
+    if source <= last {
+      @window.load(y + 1, edit @weights[origin + source * stride..][..width], @scale, dx)
+    } else {
+      @window.clear(y + 1)
+    }
+
+    // A row at the edge stands in for its missing neighbor, and so gets its own leak back.
+    before = @window.padded_row(max(y - 1, 0))
+    middle = @window.padded_row(y)
+    after = @window.padded_row(min(y + 1, last))
+    edit row = @weights[origin + y * stride..][..width]
+    total += rows.spread(before, middle, after, keep, leak, edit row)
+  }
+
   @scale = F32(1.0 / total)
 }

@@ -14,6 +14,8 @@ pub type Chance = F64 where 0.0 <= it <= 1.0
 
 // How unreliable the robot is.
 pub data Noise {
+  // The chance that a move ends one cell left, right, above or below where the wheels say.
+  slip: Chance = 0.1,
   // The chance that the sensor ignores the cell beneath it, and picks any of the mat's colors.
   misread: Chance = 0.1,
 }
@@ -40,6 +42,15 @@ pub fn Locator.place(edit self, cell: Cell) fails OffMat {
   claim if fails { identical(self, old self) }
 
   @grid.concentrate(@mat.index_of(cell) else fail OffMat { cell })
+}
+
+// Says that the wheels rolled dx cells to the right and dy cells down. Either may be negative. The
+// mat has a rim, so a robot that reaches an edge stops there, and slides along it.
+pub fn Locator.move(edit self, dx: Int, dy: Int) {
+  // Once every cell has reached the rim, rolling farther changes nothing.
+  across = dx.clamp(1 - @mat.width, @mat.width - 1)
+  down = dy.clamp(1 - @mat.height, @mat.height - 1)
+  @grid.move(across, down, keep: F32(1.0 - @noise.slip), leak: F32(@noise.slip / 4.0))
 }
 
 // Reweights each cell by how likely the sensor is to report this color there. A color that the mat

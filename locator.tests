@@ -38,3 +38,35 @@ test "a perfect sensor that contradicts all that's known starts again from its r
   expect robot.sense(2) == :used
   expect is_near(robot, [0.0, 0.5, 0.5])
 }
+
+fn blank_mat(width: Size, height: Size) -> Mat {
+  Mat(width, height, List.filled(width * height, u8(0)))
+}
+
+test "a move shifts the grid right and down, and leaks into the four neighbors" {
+  var robot = Locator(blank_mat(4, 3), Noise { slip: 0.2 })
+  robot.place(Cell { x: 0, y: 0 })
+  robot.move(2, 1)
+  top: List<F32> = [0.0, 0.0, 0.05, 0.0]
+  middle: List<F32> = [0.0, 0.05, 0.8, 0.05]
+  expect is_near(robot, top + middle + top)
+}
+
+test "a robot that meets the rim slides along it" {
+  var robot = Locator(blank_mat(3, 3), Noise { slip: 0.0 })
+  robot.place(Cell { x: 2, y: 1 })
+  robot.move(-1, -5)
+  expect robot.probability(Cell { x: 1, y: 0 }) == 1.0
+}
+
+test "the longest move ends in a corner, which keeps what it leaks toward the rim" {
+  var robot = Locator(blank_mat(2, 2), Noise { slip: 0.2 })
+  robot.move(Int.max_value(), Int.min_value())
+  expect is_near(robot, [0.05, 0.9, 0.0, 0.05])
+}
+
+test "rounding doesn't build up over many moves with no reading" {
+  var robot = Locator(blank_mat(3, 2), Noise { slip: 0.1 })
+  for _ in 0..20_000 { robot.move(0, 0) }
+  expect (robot.probabilities().sum(p => F64(p)) - 1.0).abs() <= 1e-6
+}

@@ -33,6 +33,52 @@ pub inline fn reweight(
   })
 }
 
+// Writes the row to `shifted`, moved right by dx cells. Whatever would pass the rim stays on the
+// last cell before it. The row's own contents are used up.
+pub inline fn shift(edit row: [F32], scale: F32, dx: Int, edit shifted: [F32]) {
+  require shifted.size == row.size, -row.size < dx < row.size
+
+  last = row.size - 1
+  if dx >= 0 {
+    shifted[..dx].fill(0.0)
+    copy_priors(row[..row.size - dx], scale, edit shifted[dx..])
+    if dx > 0 { shifted[last] = pile_up(edit row[last - dx..], scale) }
+  } else {
+    shifted[row.size + dx..].fill(0.0)
+    copy_priors(row[-dx..], scale, edit shifted[..row.size + dx])
+    shifted[0] = pile_up(edit row[..1 - dx], scale)
+  }
+}
+
+inline fn copy_priors(from: [F32], scale: F32, edit to: [F32]) {
+  require to.size == from.size
+
+  for x in 0..from.size { to[x] = prior(from[x], scale) }
+}
+
+inline fn pile_up(edit cells: [F32], scale: F32) -> F32 {
+  F32(rewrite(edit cells, (_, weight) => prior(weight, scale)))
+}
+
+// Writes what each cell of `middle` has left after it keeps the share `keep` of its own, and gets
+// the share `leak` of each neighbor's. Returns the total. The three rows that it reads have an
+// extra cell at each end.
+pub inline fn spread(
+  before: [F32],
+  middle: [F32],
+  after: [F32],
+  keep: F32,
+  leak: F32,
+  edit row: [F32],
+) -> F64 {
+  require before.size == row.size + 2, middle.size == row.size + 2, after.size == row.size + 2
+
+  rewrite(edit row, (x, _) => {
+    neighbors = (middle[x] + middle[x + 2]) + (before[x + 1] + after[x + 1])
+    keep * middle[x + 1] + leak * neighbors
+  })
+}
+
 // Replaces each cell with `value(x, cell)`, and returns the new total.
 inline fn rewrite(edit row: [F32], value: fn(Int, F32) -> F32) -> F64 {
   var total = 0.0, at: Size = 0

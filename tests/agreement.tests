@@ -26,5 +26,41 @@ test "any steps keep the rules, and give the plain version's grid" (
 test "rows of every length that the vector loops treat differently" {
   width = each(1, 2, 7, 8, 9, 31, 32, 33, 40, 63, 64, 65, 1023, 1024, 1025, 2091)
   pair = Pair(width, each(1, 3), Noise {}, seed: width)
-  expect_agreement(pair, [:sense(0), :sense(4), :sense(1), :place(5, 1), :sense(2)])
+  expect_agreement(pair, [
+    :sense(0),
+    :move(1, 0),
+    :sense(4),
+    :sense(1),
+    :move(-2, 1),
+    :place(5, 1),
+    :sense(2),
+  ])
+}
+
+test "every move on a small mat, including those that overshoot it" {
+  pair = Pair(each(1, 2, 5), each(1, 2, 5), Noise { slip: 0.3 }, seed: 1)
+  for dy in -6..=6 {
+    for dx in -6..=6 {
+      expect_agreement(pair, [:sense(0), :sense(1), :move(i16(dx), i16(dy))])
+    }
+  }
+}
+
+test "long moves, whose pile at the rim is added up in vectors" {
+  step: Step = :move(each(-1100, -45, 45, 1100), each(-2, 2))
+  expect_agreement(Pair(1200, 4, Noise {}, seed: 2), [:sense(0), step, :sense(1)])
+}
+
+test "the extremes of noise" {
+  noise = Noise { slip: each(0.0, 1e-30, 1.0), misread: each(0.0, 1e-30, 1.0) }
+  steps: List<Step> = [
+    :sense(0),
+    :sense(1),
+    :move(1, 1),
+    :place(0, 0),
+    :move(0, 0),
+    :sense(2),
+    :sense(3),
+  ]
+  expect_agreement(Pair(41, 4, noise, seed: 3), steps)
 }

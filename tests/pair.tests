@@ -4,7 +4,7 @@ import locator { Cell, Locator, Mat, Noise }
 import random
 import ./plain { PlainLocator }
 
-pub type Step = sense(u8) | place(u16, u16)
+pub type Step = move(i16, i16) | sense(u8) | place(u16, u16)
 
 pub data Pair { robot: Locator, plain: PlainLocator }
 
@@ -14,12 +14,16 @@ pub fn Pair.new(width: Int, height: Int, noise: Noise, seed: Int) -> Pair {
   colors = List.filled_by(width * height, _ => u8(rng.below(4)))
   Pair {
     robot: Locator(Mat(width, height, colors), noise),
-    plain: PlainLocator(width, height, colors, noise.misread),
+    plain: PlainLocator(width, height, colors, noise.slip, noise.misread),
   }
 }
 
 pub fn Pair.apply(edit self, step: Step) {
   match step {
+    :move(dx, dy) => {
+      @robot.move(dx, dy)
+      @plain.move(dx, dy)
+    }
     :sense(number) => {
       color = number % 5  // Color 4 is never on the mat.
       _ = @robot.sense(color)

@@ -3,6 +3,10 @@
 import ./rows
 import ./window { Window }
 
+// The search for the likeliest cell finds the best run of this many cells, and then looks inside
+// it.
+const cells_per_run = 512
+
 // Cell i's probability is `weights[i] * scale`. A step only learns its total after it has written
 // every cell, so it leaves the division to whoever reads them next, and saves a pass over the grid.
 pub type Grid { width: Size, height: Size, weights: List<F32>, scale: F32, window: Window }
@@ -25,6 +29,18 @@ pub fn Grid.new(width: Size, height: Size) -> Grid {
 pub fn Grid.probability(self, index: Size) -> F32 { @weights[index] * @scale }
 
 pub fn Grid.probabilities(self) -> List<F32> { @weights.map(weight => weight * @scale) }
+
+// Returns the index of the first cell that has the highest probability.
+pub simd fn Grid.likeliest(self) -> Size {
+  var best = F32(0), best_run: Size = 0
+  for at in 0..@weights.size by cells_per_run {
+    probability = rows.peak(@weights[at..].first_items(cells_per_run)) * @scale
+    if probability > best { (best, best_run) = (probability, at) }
+  }
+
+  offset = @weights[best_run..].find_where(weight => weight * @scale == best)
+  best_run + (offset else panic("the best run holds its own peak"))
+}
 
 // Gives all of the probability to one cell.
 pub fn Grid.concentrate(edit self, index: Size) {

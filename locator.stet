@@ -25,6 +25,8 @@ pub type Locator { pub readonly mat: Mat, pub readonly noise: Noise, grid: Grid 
 // What became of a reading.
 pub type Reading = used | fits_nowhere
 
+pub data Spot { cell: Cell, probability: F32 }
+
 pub data OffMat { cell: Cell }
 
 OffMat is Shown {
@@ -65,6 +67,13 @@ pub fn Locator.sense(edit self, color: Color) -> Reading {
   hit = 1.0 - @noise.misread + miss
   @grid.reweight(@mat.colors, color, F32(hit), F32(miss))
   :used
+}
+
+// Returns the likeliest cell. A tie goes to the top row, and then to the left.
+pub fn Locator.likeliest(self) -> Spot {
+  index = @grid.likeliest()
+  cell = Cell { x: index % @mat.width, y: index / @mat.width }
+  Spot { cell, probability: @grid.probability(index) }
 }
 
 // Returns the probability that the robot is on this cell, or none if the cell is off the mat.

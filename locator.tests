@@ -70,3 +70,19 @@ test "rounding doesn't build up over many moves with no reading" {
   for _ in 0..20_000 { robot.move(0, 0) }
   expect (robot.probabilities().sum(p => F64(p)) - 1.0).abs() <= 1e-6
 }
+
+test "a tie for the likeliest cell goes to the top, and then the left" {
+  var robot = Locator(Mat(3, 2, [0, 1, 1, 1, 1, 0]), Noise { misread: 0.0 })
+  _ = robot.sense(1)
+  expect robot.likeliest() == Spot { cell: Cell { x: 1, y: 0 }, probability: 0.25 }
+}
+
+test "the likeliest cell is found wherever it is" {
+  var robot = Locator(blank_mat(37, 30))
+  for y in 0..30 {
+    for x in 0..37 {
+      robot.place(Cell { x, y })
+      expect robot.likeliest() == Spot { cell: Cell { x, y }, probability: 1.0 }
+    }
+  }
+}

@@ -79,6 +79,29 @@ pub inline fn spread(
   })
 }
 
+// Returns the largest weight in the row.
+pub inline fn peak(row: [F32]) -> F32 {
+  var peaks = [F32(0); 32], at: Size = 0
+  while at + 32 <= row.size {
+    for k in 0..32 { peaks[k] = larger(row[at + k], peaks[k]) }
+    at += 32
+  }
+
+  var folded = [F32(0); 8], best = F32(0)
+  for k in 0..8 {
+    folded[k] = larger(larger(peaks[k], peaks[k + 8]), larger(peaks[k + 16], peaks[k + 24]))
+  }
+
+  for k in 0..8 { best = larger(folded[k], best) }
+  for weight in row[at..] { best = larger(weight, best) }
+  best
+}
+
+// This is one instruction, where `max` takes several to handle NaNs, which a grid never has.
+inline fn larger(a: F32, b: F32) -> F32 {
+  if a > b { a } else { b }
+}
+
 // Replaces each cell with `value(x, cell)`, and returns the new total.
 inline fn rewrite(edit row: [F32], value: fn(Int, F32) -> F32) -> F64 {
   var total = 0.0, at: Size = 0

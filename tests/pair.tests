@@ -1,6 +1,6 @@
 // Runs the package and the plain version side by side.
 
-import locator { Cell, Locator, Mat, Noise }
+import locator { Cell, Locator, Mat, Noise, Spot }
 import random
 import ./plain { PlainLocator }
 
@@ -40,8 +40,9 @@ pub fn Pair.apply(edit self, step: Step) {
 // Says which rule is broken, if any. Each cell is compared with its own size, so that a mistake in
 // an unlikely cell shows too. The tests are written so that a NaN fails them.
 pub fn Pair.broken_rule(self) -> Text? {
-  var total = 0.0
-  for i, actual in @robot.probabilities() {
+  grid = @robot.probabilities()
+  var total = 0.0, best = 0
+  for i, actual in grid {
     if not actual >= 0.0 { return "cell {i} is {actual}" }
 
     expected = @plain.cells[i]
@@ -50,6 +51,13 @@ pub fn Pair.broken_rule(self) -> Text? {
     }
 
     total += F64(actual)
+    if actual > grid[best] { best = i }
+  }
+
+  spot = @robot.likeliest()
+  cell = Cell { x: best % @plain.width, y: best / @plain.width }
+  if spot != (Spot { cell, probability: grid[best] }) {
+    return "{spot} was reported, and not {cell}"
   }
 
   if (total - 1.0).abs() <= 2e-6 { none } else { "the total is {total}" }

@@ -1,0 +1,27 @@
+// Times each step on a mat of 256 by 256 cells, beside the plain version.
+
+import locator { Noise }
+import ../tests/pair { Pair }
+
+const calls = 2000
+
+fn main() {
+  var pair = Pair(256, 256, Noise {}, seed: 1)
+  time("move", i => pair.robot.move(i % 5 - 2, i % 3 - 1))
+  time("plain move", i => pair.plain.move(i % 5 - 2, i % 3 - 1))
+  time("sense", i => { _ = pair.robot.sense(u8(i % 4)) })
+  time("plain sense", i => pair.plain.sense(u8(i % 4)))
+
+  var spot = pair.robot.likeliest()
+  time("likeliest", _ => { spot = pair.robot.likeliest() })
+
+  // Using the answers keeps the compiler from dropping the work.
+  Console.print("{spot}, and {pair.broken_rule() else "the two versions agree"}")
+}
+
+fn time(name: Str, step: fn(Int)) {
+  start = Clock.monotonic()
+  for i in 0..calls { step(i) }
+  micros = F64((Clock.monotonic() - start).micros()) / F64(calls)
+  Console.print("{name.pad_end(12)}{micros.to_fixed(1).pad_start(8)} µs")
+}

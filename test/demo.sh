@@ -1,0 +1,13 @@
+#!/bin/sh
+# Runs the built demo, and checks that it kept up with the robot.
+set -e
+
+folder=$(mktemp -d)
+trap 'rm -r "$folder"' EXIT
+stet build demo/main.stet -o "$folder/demo"
+"$folder/demo" > "$folder/report"
+cat "$folder/report"
+
+grep -q 'of 5000 moves' "$folder/report"
+close=$(sed -n 's/^It was at most two cells off after \([0-9]*\)\.$/\1/p' "$folder/report")
+[ "$close" -ge 4900 ]

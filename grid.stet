@@ -9,8 +9,13 @@ const cells_per_run = 512
 
 // Cell i's probability is `weights[i] * scale`. A step only learns its total after it has written
 // every cell, so it leaves the division to whoever reads them next, and saves a pass over the grid.
-pub type Grid { width: Size, height: Size, weights: List<F32>, scale: F32, window: Window }
-  where width > 0 and height > 0 and weights.size == width * height
+pub type Grid {
+  pub readonly width: Size,
+  pub readonly height: Size,
+  weights: List<F32>,
+  scale: F32,
+  window: Window,
+} where width > 0 and height > 0 and weights.size == width * height
 
 // Every cell starts out equally likely.
 pub fn Grid.new(width: Size, height: Size) -> Grid {

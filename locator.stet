@@ -21,6 +21,7 @@ pub data Noise {
 }
 
 pub type Locator { pub readonly mat: Mat, pub readonly noise: Noise, grid: Grid }
+  claim @grid.width == @mat.width and @grid.height == @mat.height
 
 // What became of a reading.
 pub type Reading = used | fits_nowhere
@@ -49,6 +50,8 @@ pub fn Locator.place(edit self, cell: Cell) fails OffMat {
 // Says that the wheels rolled dx cells to the right and dy cells down. Either may be negative. The
 // mat has a rim, so a robot that reaches an edge stops there, and slides along it.
 pub fn Locator.move(edit self, dx: Int, dy: Int) {
+  claim never allocates
+
   // Once every cell has reached the rim, rolling farther changes nothing.
   across = dx.clamp(1 - @mat.width, @mat.width - 1)
   down = dy.clamp(1 - @mat.height, @mat.height - 1)
@@ -60,6 +63,7 @@ pub fn Locator.move(edit self, dx: Int, dy: Int) {
 pub fn Locator.sense(edit self, color: Color) -> Reading {
   claim (result == :used) == @mat.colors.has(color)
   claim if result == :fits_nowhere { identical(self, old self) }
+  claim never allocates
 
   if not @mat.has_color(color) { return :fits_nowhere }
 
@@ -71,6 +75,9 @@ pub fn Locator.sense(edit self, color: Color) -> Reading {
 
 // Returns the likeliest cell. A tie goes to the top row, and then to the left.
 pub fn Locator.likeliest(self) -> Spot {
+  claim 0 <= result.cell.x < @mat.width and 0 <= result.cell.y < @mat.height
+  claim never allocates
+
   index = @grid.likeliest()
   cell = Cell { x: index % @mat.width, y: index / @mat.width }
   Spot { cell, probability: @grid.probability(index) }

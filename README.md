@@ -1,4 +1,88 @@
 # locator
 
 A package that helps a toy robot work out where it is on a patterned playmat, from its movements and
-the colors that its sensor sees.
+the colors that its sensor sees. It keeps a probability for every cell. Each move shifts the grid and
+leaks a little into neighboring cells for wheel slip, and each reading reweights it. All three steps
+use vector instructions along whole rows.
+
+## Using it
+Add it to your program with `stet add PATH/TO/THIS/FOLDER toys/locator`.
+
+```stet
+import toys/locator { Locator, Mat, Noise }
+
+fn main() {
+  // A color is any number from 0 to 255. They go a row at a time, from the top left.
+  mat = Mat(4, 3, [0, 1, 0, 2,
+                   1, 2, 2, 0,
+                   0, 0, 1, 1])
+  var robot = Locator(mat, Noise { slip: 0.1, misread: 0.1 })
+
+  for (dx, dy, color) in [(0, 0, 1), (1, 0, 2), (1, 0, 2), (0, 1, 1)] {
+    robot.move(dx, dy)
+    if robot.sense(u8(color)) == :fits_nowhere { Console.print("that color isn't on the mat") }
+  }
+
+  spot = robot.likeliest()
+  Console.print("({spot.cell.x}, {spot.cell.y}), with probability {spot.probability.to_fixed(2)}")
+}
+```
+
+This prints `(2, 2), with probability 0.95`.
+
+| Call | What it does |
+|-|-|
+| `Mat(width, height, colors)` | Makes a mat. It fails unless there are cells, and one color for each. |
+| `Locator(mat, noise)` | Starts with every cell equally likely. `noise` may be left out. |
+| `move(dx, dy)` | Shifts by whole cells, right and down, and then allows for slip. |
+| `sense(color)` | Reweights by a reading, and returns `:used` or `:fits_nowhere`. |
+| `likeliest()` | Returns the likeliest cell and its probability. A tie goes to the top, then the left. |
+| `probability(cell)` | Returns one cell's probability, or none if it's off the mat. |
+| `probabilities()` | Returns a copy of the grid, in the same order as the colors. |
+| `place(cell)` | Says that the robot is known to be there. It fails if the cell is off the mat. |
+
+## The model
+- **Edges.** The mat has a rim. A robot that reaches it stops, and slides along it.
+- **Slip.** With the chance `slip`, a move ends one cell left, right, above or below where the wheels
+  say. That's once for each call of `move`, however long the move is, and even for `move(0, 0)`.
+- **The sensor.** With the chance `misread`, it ignores the cell and reports any of the mat's colors.
+  Both chances are from 0 to 1, and are 0.1 unless you set them.
+- **A color that's not on the mat** says nothing about where the robot is, so it changes nothing.
+- **No cell is ruled out for good.** Each step first raises every cell to at least 1e-20. So a robot
+  that's picked up and set down elsewhere is found again, typically within a few dozen readings.
+
+## The demo
+It makes up a mat of 256 by 256 cells, follows a robot for 5,000 moves, and reports the likeliest spot
+beside the true one. It takes about 0.2 seconds.
+
+    stet build demo/main.stet -o tmp/demo && tmp/demo
+
+## Speed
+These times are for 256 by 256 cells, on one core of a shared Xeon server.
+
+    stet build bench/main.stet -o tmp/bench && tmp/bench
+
+| Call | This package | The plain version |
+|-|-:|-:|
+| `move` | 20 to 35 µs | 190 µs |
+| `sense` | 10 µs | 85 µs |
+| `likeliest` | 3 µs | |
+
+## What's proved, and what's tested
+Proved, for calls that return:
+- A mat is accepted exactly when it has cells and one color for each.
+- A reading is reported as fitting nowhere exactly when no cell has its color, and then nothing changes.
+- `place` fails exactly when the cell is off the mat, and then nothing changes.
+- The spot that `likeliest` reports is on the mat.
+- `move`, `sense` and `likeliest` never allocate memory.
+
+The vector code's arithmetic is only tested, on generated steps, on the demo's size of mat for 3,000
+moves, and on mats of up to four million cells:
+- No probability is negative or a NaN, and they add up to one within 2e-6.
+- Each cell matches the plain cell-by-cell version in tests/plain.stet, within 1e-5 of its own size
+  (plus 1e-24).
+- No cell is likelier than the reported one.
+
+On smaller mats, it's also tested that a robot that was picked up is found again, and that the reported
+spot is right about as often as its probability says. The range of each chance, and any index that the
+compiler can't show to be safe, are checked at run time.

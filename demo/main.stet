@@ -25,7 +25,7 @@ fn main() {
 
 fn follow(size: Size, moves: Int, seed: Int) -> Score {
   var rng = random.new(seed)
-  mat = patchwork(size, edit rng)
+  mat = patchwork(size, size, edit rng)
   noise = Noise { slip: 0.1, misread: 0.1 }
   var toy = Toy(mat, noise, rng), robot = Locator(mat, noise), score = Score {}
 

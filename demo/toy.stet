@@ -7,15 +7,15 @@ const color_count = 6
 const patch_size = 2
 const chance_of_turning = 0.05
 
-// Returns a square patchwork of random colors.
-pub fn patchwork(size: Size, edit rng: random.Rng) -> Mat {
-  across = size.ceil_div(patch_size)
-  patches = List.filled_by(across * across, _ => u8(rng.below(color_count)))
+// Returns a patchwork of random colors.
+pub fn patchwork(width: Size, height: Size, edit rng: random.Rng) -> Mat {
+  across = width.ceil_div(patch_size)
+  patches = List.filled_by(across * height.ceil_div(patch_size), _ => u8(rng.below(color_count)))
   colors = List.filled_by(
-    size * size,
-    i => patches[i / size / patch_size * across + i % size / patch_size],
+    width * height,
+    i => patches[i / width / patch_size * across + i % width / patch_size],
   )
-  Mat(size, size, colors)
+  Mat(width, height, colors)
 }
 
 pub type Toy {

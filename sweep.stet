@@ -1,0 +1,277 @@
+// The hot loop. In one pass over a band of eight rows, it reweights them by the last reading,
+// shifts them sideways, and leaks each cell into its neighbors. It works in place, and each cell is
+// loaded once and stored once.
+
+import ./strips { Mask, Strips, lanes }
+import ./vectors { Vector, add, at_least, choose, shuffle, times, times_plus, zero }
+
+pub const band_height = 8
+
+// The vectors that a band's rows have at one place along their strips. A band is a list of these.
+pub type Stack = [Vector; band_height]
+
+// The longest shift that a sweep can make. What it piles up at the rim is added in F32s.
+const longest_shift = 14
+
+// A total is kept in F32 lanes for this many stacks, and then carried into an F64. That keeps its
+// rounding error from growing with the width of the mat.
+pub const stacks_per_carry = 32
+
+// What's done to a weight before it moves: it's multiplied by `ratio` if the reading missed its
+// cell, and then raised to `floor`.
+pub data Prior { ratio: F32, floor: F32 }
+
+pub inline fn Prior.of(self, weights: Vector, misses: Mask) -> Vector {
+  at_least(choose(misses, times(weights, @ratio), weights), @floor)
+}
+
+// One way along the rows. A sweep starts at the rim that the robot is heading for, which is called
+// the front, so that it reads each stack before it overwrites it.
+type Course {
+  // The stack at the front, and what to add to get the next one.
+  first: Size,
+  step: Int,
+  front_lane: Mask,
+  back_lane: Mask,
+  // The strips whose last cell is also the next one's first.
+  repeats: Mask,
+  // For a shuffle of two stacks in a row, which gives each lane what comes after its strip.
+  from_next: [u32; lanes],
+  // The same for what comes before its strip, given the last two stacks.
+  from_previous: [u32; lanes],
+}
+
+fn Course.new(layout: Strips, is_leftward: Bool) -> Course {
+  step = if is_leftward { 1 } else { -1 }
+  repeats = if is_leftward { layout.overlaps } else { layout.overlaps << 1 }
+
+  var from_next = [u32(0); lanes], from_previous = [u32(0); lanes]
+  for lane in 0..lanes {
+    next = lane + step
+    if not 0 <= next < lanes { continue }
+
+    skip = if strips.has(repeats, lane) { lanes } else { 0 }
+    from_next[lane] = u32(next + skip)
+    from_previous[next] = u32(lane + skip)
+  }
+
+  (left, right) = (Mask(1), Mask(1) << (lanes - 1))
+  Course {
+    first: if is_leftward { 0 } else { layout.length - 1 },
+    step,
+    front_lane: if is_leftward { left } else { right },
+    back_lane: if is_leftward { right } else { left },
+    repeats,
+    from_next,
+    from_previous,
+  }
+}
+
+pub type Sweeper {
+  // The longest shift that it can make on these strips.
+  pub readonly reach: Size,
+  // What a cell gets from each neighbor, for each part of its own that it keeps.
+  leak: F32,
+  // The distance from one stack's masks to the next's.
+  stride: Size,
+  leftward: Course,
+  rightward: Course,
+  // The last two rows of the band before, already shifted, with an extra vector at each end.
+  carried: List<[Vector; 2]>,
+  // The first few stacks of this band, which the shift takes round to the ends of other strips.
+  front: List<Stack>,
+}
+
+pub fn Sweeper.new(layout: Strips, stride: Size, leak: F32) -> Sweeper {
+  require layout.length >= 2
+
+  reach = min(layout.length - 2, longest_shift)
+  Sweeper {
+    reach,
+    leak,
+    stride,
+    leftward: Course(layout, is_leftward: true),
+    rightward: Course(layout, is_leftward: false),
+    carried: List.filled(layout.length + 2, [zero; 2]),
+    front: List.filled(reach + 2, [zero; band_height]),
+  }
+}
+
+// Sweeps the next band down the mat, or up it, and returns the total that it wrote.
+//
+// A row can't be finished until the one after it has been read. So each row is written one place
+// further on: the band starts with the last row of the band before, and its own last row is left
+// for the next call.
+pub fn Sweeper.sweep(
+  edit self,
+  edit band: [Stack],
+  misses: [Mask],
+  prior: Prior,
+  dx: Int,
+  is_downward: Bool,
+) -> F64 {
+  require -@reach <= dx <= @reach, @carried.size == band.size + 2
+
+  if is_downward {
+    @sweep_from<0>(edit band, misses, prior, dx)
+  } else {
+    @sweep_from<7>(edit band, misses, prior, dx)
+  }
+}
+
+// The two rows that were carried over, and then a stack's rows in the order that they're swept.
+type Column = [Vector; band_height + 2]
+
+// Row j in the order of the sweep is the band's row `j ^ first_row`.
+simd fn Sweeper.sweep_from<first_row>(
+  edit self,
+  edit band: [Stack],
+  misses: [Mask],
+  prior: Prior,
+  dx: Int,
+) -> F64 {
+  require -longest_shift <= dx <= longest_shift, @carried.size == band.size + 2, band.size >= 2
+
+  course = if dx <= 0 { @leftward } else { @rightward }
+  Course { first, step, front_lane, back_lane, repeats, from_next, from_previous } = course
+  (distance, leak, stride) = (dx.abs(), @leak, @stride)
+  edit carried = @carried[..]
+  edit front = @front[..distance + 2]
+
+  // The last of these is only used by strips that overlap.
+  for n in 0..distance + 1 + Int(repeats != 0) {
+    at = first + n * step
+    masks = misses[at * stride..][..band_height]
+    for j in 0..band_height {
+      front[n][j] = prior.of(band[at][j ^ first_row], masks[j ^ first_row])
+    }
+  }
+
+  // What would pass the rim stays on the last cell before it.
+  var here: Column = [zero; band_height + 2], behind: Column = [zero; band_height + 2]
+  for j in 0..band_height { here[j + 2] = front[distance][j] }
+  for n in 0..distance {
+    for j in 0..band_height {
+      here[j + 2] = choose(front_lane, add(here[j + 2], front[n][j]), here[j + 2])
+    }
+  }
+
+  // An edge cell stands in for its missing neighbor, and so gets its own leak back.
+  if distance > 0 {
+    for j in 0..band_height {
+      behind[j + 2] = choose(front_lane, here[j + 2], front[distance - 1][j])
+    }
+  } else {
+    last = first + (band.size - 1) * step
+    last_masks = misses[last * stride..][..band_height]
+    other_masks = misses[(last - step) * stride..][..band_height]
+    for j in 0..band_height {
+      row = j ^ first_row
+      ends = shuffle(
+        prior.of(band[last][row], last_masks[row]),
+        prior.of(band[last - step][row], other_masks[row]),
+        from_previous,
+      )
+      behind[j + 2] = choose(front_lane, here[j + 2], ends)
+    }
+  }
+
+  carry(edit carried[0], edit behind)
+  carry(edit carried[1], edit here)
+
+  // Most cells come from further along their own strip.
+  var total = 0.0, sums = zero, n: Size = 0, to = first, from = first + (distance + 1) * step
+  var masks_at = from * stride
+  straight = band.size - distance - 1
+  loop {
+    end = min(n + stacks_per_carry, straight)
+    while n < end {
+      masks = misses[masks_at..][..band_height]
+      stack = spread(
+        edit behind,
+        edit here,
+        edit carried[n + 2],
+        leak,
+        j => prior.of(band[from][j ^ first_row], masks[j ^ first_row]),
+      )
+      for j in 0..band_height { band[to][j ^ first_row] = stack[j] }
+      sums = add(sums, sum_of(stack))
+      (n, to, from, masks_at) = (n + 1, to + step, from + step, masks_at + step * stride)
+    }
+
+    if n >= straight { break }
+    total += F64(vectors.total(sums))
+    sums = zero
+  }
+
+  // The rest come from the start of the next strip, and the last strip gets zeros.
+  for i in 0..distance {
+    stack = spread(
+      edit behind,
+      edit here,
+      edit carried[n + 2],
+      leak,
+      j => choose(back_lane, zero, shuffle(front[i][j], front[i + 1][j], from_next)),
+    )
+    for j in 0..band_height { band[to][j ^ first_row] = stack[j] }
+    sums = add(sums, sum_of(stack))
+    (n, to) = (n + 1, to + step)
+  }
+
+  edge = here
+  stack = spread(
+    edit behind,
+    edit here,
+    edit carried[n + 2],
+    leak,
+    j => choose(
+      back_lane,
+      edge[j + 2],
+      shuffle(front[distance][j], front[distance + 1][j], from_next),
+    ),
+  )
+  for j in 0..band_height { band[to][j ^ first_row] = stack[j] }
+  sums = choose(repeats, sums, add(sums, sum_of(stack)))
+  total + F64(vectors.total(sums))
+}
+
+// Gives a column its first two rows from the band before, and keeps its last two for the next.
+inline fn carry(edit carried: [Vector; 2], edit column: Column) {
+  for j in 0..2 {
+    column[j] = carried[j]
+    carried[j] = column[band_height + j]
+  }
+}
+
+// Returns the rows of `here`, apart from its first and last, with what each gets from its four
+// neighbors. Then it steps to the column ahead, whose new rows come from `row_ahead`.
+inline fn spread(
+  edit behind: Column,
+  edit here: Column,
+  edit carried: [Vector; 2],
+  leak: F32,
+  row_ahead: fn(Int) -> Vector,
+) -> Stack {
+  var ahead = here, stack: Stack = [zero; band_height]
+  ahead[1] = carried[1]
+  for j in 0..band_height {
+    if j > 0 { ahead[j + 1] = row_ahead(j - 1) }
+
+    // Adding opposite neighbors first gives mirror images the same rounding, so ties stay ties.
+    neighbors = add(add(behind[j + 1], ahead[j + 1]), add(here[j], here[j + 2]))
+    stack[j] = times_plus(neighbors, leak, here[j + 1])
+  }
+
+  ahead[band_height + 1] = row_ahead(band_height - 1)
+  carry(edit carried, edit ahead)
+  behind = here
+  here = ahead
+  stack
+}
+
+inline fn sum_of(stack: Stack) -> Vector {
+  add(
+    add(add(stack[0], stack[1]), add(stack[2], stack[3])),
+    add(add(stack[4], stack[5]), add(stack[6], stack[7])),
+  )
+}

@@ -1,0 +1,56 @@
+// Operations on a vector of 16 floats. They're all inline, so that they get the vector instructions
+// of the `simd fn` that calls them. With AVX-512, most are a single instruction.
+
+import ./strips { Lane, Mask, has, lanes }
+
+pub type Vector = [F32; lanes]
+
+pub const zero: Vector = [0.0; lanes]
+
+pub inline fn add(a: Vector, b: Vector) -> Vector { by_lane(k => a[k] + b[k]) }
+
+pub inline fn times(a: Vector, factor: F32) -> Vector { by_lane(k => a[k] * factor) }
+
+// Returns `a * factor + b`, rounded once.
+pub inline fn times_plus(a: Vector, factor: F32, b: Vector) -> Vector {
+  by_lane(k => a[k].mul_add(factor, b[k]))
+}
+
+// `max` would take several instructions to handle NaNs, which a grid's cells never are.
+pub inline fn larger(a: Vector, b: Vector) -> Vector {
+  by_lane(k => if a[k] > b[k] { a[k] } else { b[k] })
+}
+
+pub inline fn at_least(a: Vector, floor: F32) -> Vector { larger(a, [floor; lanes]) }
+
+// Takes the mask's lanes from `a`, and the others from `b`.
+pub inline fn choose(mask: Mask, a: Vector, b: Vector) -> Vector {
+  by_lane(k => if has(mask, k) { a[k] } else { b[k] })
+}
+
+// Each lane takes the lane that `picks` names: 0 to 15 are `a`'s, and 16 to 31 are `b`'s.
+pub inline fn shuffle(a: Vector, b: Vector, picks: [u32; lanes]) -> Vector {
+  var both = [F32(0); 2 * lanes]
+  for k in 0..lanes { both[k] = a[k] }
+  for k in 0..lanes { both[lanes + k] = b[k] }
+  by_lane(k => both[Int(picks[k] & 31)])
+}
+
+pub inline fn total(a: Vector) -> F32 { fold(a, (x, y) => x + y) }
+
+pub inline fn peak(a: Vector) -> F32 {
+  fold(a, (x, y) => if x > y { x } else { y })
+}
+
+inline fn fold(a: Vector, join: fn(F32, F32) -> F32) -> F32 {
+  var eight = [F32(0); 8], four = [F32(0); 4]
+  for k in 0..8 { eight[k] = join(a[k], a[k + 8]) }
+  for k in 0..4 { four[k] = join(eight[k], eight[k + 4]) }
+  join(join(four[0], four[2]), join(four[1], four[3]))
+}
+
+inline fn by_lane(value: fn(Lane) -> F32) -> Vector {
+  var vector = zero
+  for k in 0..lanes { vector[k] = value(k) }
+  vector
+}

@@ -2,8 +2,8 @@
 
 pub module
 
-import ./grid { Grid }
 import ./mat as mats
+import ./row_grid { RowGrid }
 
 pub type Cell = mats.Cell
 pub type Color = mats.Color
@@ -20,7 +20,7 @@ pub data Noise {
   misread: Chance = 0.1,
 }
 
-pub type Locator { pub readonly mat: Mat, pub readonly noise: Noise, grid: Grid }
+pub type Locator { pub readonly mat: Mat, pub readonly noise: Noise, grid: RowGrid }
   claim @grid.width == @mat.width and @grid.height == @mat.height
 
 // What became of a reading.
@@ -36,7 +36,7 @@ OffMat is Shown {
 
 // The robot starts out equally likely to be on any cell.
 pub fn Locator.new(take mat: Mat, noise: Noise = Noise {}) -> Locator {
-  Locator { grid: Grid(mat.width, mat.height), mat, noise }
+  Locator { grid: RowGrid(mat.width, mat.height), mat, noise }
 }
 
 // Says that the robot is known to be on this cell, as when it's set down on a starting square.

@@ -1,4 +1,4 @@
-// A probability for each cell of a mat, and the steps that change it.
+// A grid that's stored a row at a time, and makes one pass for each step. It takes any mat.
 
 import ./rows
 import ./window { Window }
@@ -9,7 +9,7 @@ const cells_per_run = 512
 
 // Cell i's probability is `weights[i] * scale`. A step only learns its total after it has written
 // every cell, so it leaves the division to whoever reads them next, and saves a pass over the grid.
-pub type Grid {
+pub type RowGrid {
   pub readonly width: Size,
   pub readonly height: Size,
   weights: List<F32>,
@@ -18,11 +18,11 @@ pub type Grid {
 } where width > 0 and height > 0 and weights.size == width * height
 
 // Every cell starts out equally likely.
-pub fn Grid.new(width: Size, height: Size) -> Grid {
+pub fn RowGrid.new(width: Size, height: Size) -> RowGrid {
   require width > 0, height > 0
 
   count = width * height
-  Grid {
+  RowGrid {
     width,
     height,
     weights: List.filled(count, F32(1)),
@@ -31,12 +31,12 @@ pub fn Grid.new(width: Size, height: Size) -> Grid {
   }
 }
 
-pub fn Grid.probability(self, index: Size) -> F32 { @weights[index] * @scale }
+pub fn RowGrid.probability(self, index: Size) -> F32 { @weights[index] * @scale }
 
-pub fn Grid.probabilities(self) -> List<F32> { @weights.map(weight => weight * @scale) }
+pub fn RowGrid.probabilities(self) -> List<F32> { @weights.map(weight => weight * @scale) }
 
 // Returns the index of the first cell that has the highest probability.
-pub simd fn Grid.likeliest(self) -> Size {
+pub simd fn RowGrid.likeliest(self) -> Size {
   var best = F32(0), best_run: Size = 0
   for at in 0..@weights.size by cells_per_run {
     probability = rows.peak(@weights[at..].first_items(cells_per_run)) * @scale
@@ -48,7 +48,7 @@ pub simd fn Grid.likeliest(self) -> Size {
 }
 
 // Gives all of the probability to one cell.
-pub fn Grid.concentrate(edit self, index: Size) {
+pub fn RowGrid.concentrate(edit self, index: Size) {
   @weights.fill(0.0)
   @weights[index] = 1.0
   @scale = 1.0
@@ -56,7 +56,7 @@ pub fn Grid.concentrate(edit self, index: Size) {
 
 // Multiplies each cell by `hit` if it has this color, or else by `miss`. Some cell has to have the
 // color. No cell depends on its neighbors, so the whole grid is treated as one long row.
-pub simd fn Grid.reweight(edit self, colors: [u8], color: u8, hit: F32, miss: F32) {
+pub simd fn RowGrid.reweight(edit self, colors: [u8], color: u8, hit: F32, miss: F32) {
   require colors.size == @weights.size
 
   total = rows.reweight(edit @weights, @scale, colors, color, hit, miss)
@@ -68,7 +68,7 @@ pub simd fn Grid.reweight(edit self, colors: [u8], color: u8, hit: F32, miss: F3
 //
 // It does both in place, in one pass. Rows are counted from the edge that the robot is heading for,
 // so row y comes from row y + |dy|, which hasn't been overwritten yet.
-pub simd fn Grid.move(edit self, dx: Int, dy: Int, keep: F32, leak: F32) {
+pub simd fn RowGrid.move(edit self, dx: Int, dy: Int, keep: F32, leak: F32) {
   require -@width < dx < @width, -@height < dy < @height
 
   width = @width

@@ -1,0 +1,139 @@
+// Where a grid's weights are kept: a ring of bands, each of eight rows.
+//
+// A row stays where it is when the robot moves up or down, and only its number changes. So the
+// mat's first row can be anywhere in a band, and the first and last bands have rows that are off
+// the mat. Those hold leftovers, which mustn't be counted.
+
+import ./strips { Strips, lanes }
+import ./sweep { Stack, band_height }
+import ./vectors { zero }
+
+pub type Bands {
+  pub readonly height: Size,
+  pub readonly layout: Strips,
+  pub readonly count: Size,
+  stacks: List<Stack>,
+  // The place of row 0 in the ring, counted in rows.
+  origin: Size,
+}
+
+// A band's place in the ring, and the number of its first row.
+pub data Band { slot: Size, top: Int }
+
+// There's room for a row above the mat and one below it, without those ever sharing a band.
+pub fn Bands.new(layout: Strips, height: Size, weight: F32) -> Bands {
+  count = (height + 2 + band_height - 1).ceil_div(band_height)
+  stack: Stack = [[weight; lanes]; band_height]
+  Bands { height, layout, count, stacks: List.filled(count * layout.length, stack), origin: 0 }
+}
+
+// Returns the band that has row y, which may be just off the mat.
+pub inline fn Bands.holding(self, y: Int) -> Band {
+  size = @count * band_height
+  unwrapped = @origin + y
+  place = if unwrapped < 0 {
+    unwrapped + size
+  } else if unwrapped >= size {
+    unwrapped - size
+  } else {
+    unwrapped
+  }
+
+  Band { slot: place / band_height, top: y - place % band_height }
+}
+
+// Visits the bands that have any of the rows from `start` up to `end`, from the top.
+pub inline fn Bands.covering(self, start: Int, end: Int) -> Run {
+  Run { band: @holding(start), end, count: @count }
+}
+
+pub type Run { band: Band, end: Int, count: Size }
+
+Run is Iterator {
+  inline fn next(edit self) -> Band? {
+    band = @band
+    if band.top >= @end { return none }
+    @band = Band {
+      slot: if band.slot + 1 == @count { 0 } else { band.slot + 1 },
+      top: band.top + band_height,
+    }
+
+    band
+  }
+}
+
+pub inline fn Bands.stacks_of(self, band: Band) -> edit [Stack] {
+  length = @layout.length
+  @stacks[band.slot * length..][..length]
+}
+
+pub inline fn Bands.is_on_mat(self, y: Int) -> Bool { 0 <= y < @height }
+
+// Adds `rows` to the number of every row.
+pub inline fn Bands.renumber(edit self, rows: Int) {
+  @origin = (@origin - rows).floor_mod(@count * band_height)
+}
+
+// Shifts the grid down by dy rows. Whatever would pass the rim stays on the last row before it.
+// Then it copies each edge row to just off the mat, so that it gets back what it leaks that way.
+pub inline fn Bands.shift_down(edit self, dy: Int) {
+  require -@height < dy < @height
+
+  last = @height - 1
+  if dy > 0 { @pile_up(last - dy, @height, onto: last - dy) }
+  if dy < 0 { @pile_up(0, 1 - dy, onto: -dy) }
+  @renumber(dy)
+
+  first_empty = if dy > 0 { 0 } else { @height + dy }
+  for y in first_empty..first_empty + dy.abs() { @clear_row(y) }
+  @copy_row(0, -1)
+  @copy_row(last, @height)
+}
+
+// The sum is in F64s, since it may be of every row on the mat.
+inline fn Bands.pile_up(edit self, start: Int, end: Int, onto: Int) {
+  target = @holding(onto)
+  for at in 0..@layout.length {
+    var pile = [0.0; lanes], rounded = zero
+    for y in start..end {
+      band = @holding(y)
+      weights = @stacks_of(band)[at][y - band.top]
+      for k in 0..lanes { pile[k] += F64(weights[k]) }
+    }
+
+    for k in 0..lanes { rounded[k] = F32(pile[k]) }
+    @stacks_of(target)[at][onto - target.top] = rounded
+  }
+}
+
+inline fn Bands.clear_row(edit self, y: Int) {
+  band = @holding(y)
+  for edit stack in @stacks_of(band) { stack[y - band.top] = zero }
+}
+
+inline fn Bands.copy_row(edit self, from: Int, to: Int) {
+  (source, target) = (@holding(from), @holding(to))
+  for at in 0..@layout.length {
+    @stacks_of(target)[at][to - target.top] = @stacks_of(source)[at][from - source.top]
+  }
+}
+
+// Copies row y to `cells`, in order from the left.
+pub fn Bands.read_row(self, y: Int, edit cells: [F32]) {
+  band = @holding(y)
+  stacks = @stacks_of(band)
+  for lane, start in @layout.starts {
+    edit strip = cells[start..][..stacks.size]
+    for at in 0..stacks.size { strip[at] = stacks[at][y - band.top][lane] }
+  }
+}
+
+pub fn Bands.write_row(edit self, y: Int, cells: [F32]) {
+  band = @holding(y)
+  starts = @layout.starts
+  edit stacks = @stacks_of(band)
+  for lane, start in starts {
+    strip = cells[start..][..stacks.size]
+    for at in 0..stacks.size { stacks[at][y - band.top][lane] = strip[at] }
+  }
+}

@@ -4,9 +4,9 @@
 // mat's first row can be anywhere in a band, and the first and last bands have rows that are off
 // the mat. Those hold leftovers, which mustn't be counted.
 
-import ./strips { Strips, lanes }
-import ./sweep { Stack, band_height }
-import ./vectors { zero }
+import ./strips { Mask, Strips, lanes }
+import ./sweep { Stack, band_height, stacks_per_carry }
+import ./vectors { add, choose, zero }
 
 pub type Bands {
   pub readonly height: Size,
@@ -19,6 +19,15 @@ pub type Bands {
 
 // A band's place in the ring, and the number of its first row.
 pub data Band { slot: Size, top: Int }
+
+// Returns the band below this one if `step` is 1, or above it if it's -1, in a ring of `count`.
+pub inline fn Band.beside(self, step: Int, count: Size) -> Band {
+  slot = @slot + step
+  Band {
+    slot: if slot == count { 0 } else if slot < 0 { count - 1 } else { slot },
+    top: @top + step * band_height,
+  }
+}
 
 // There's room for a row above the mat and one below it, without those ever sharing a band.
 pub fn Bands.new(layout: Strips, height: Size, weight: F32) -> Bands {
@@ -49,15 +58,11 @@ pub inline fn Bands.covering(self, start: Int, end: Int) -> Run {
 
 pub type Run { band: Band, end: Int, count: Size }
 
-Run is Iterator {
+pub Run is Iterator {
   inline fn next(edit self) -> Band? {
     band = @band
     if band.top >= @end { return none }
-    @band = Band {
-      slot: if band.slot + 1 == @count { 0 } else { band.slot + 1 },
-      top: band.top + band_height,
-    }
-
+    @band = band.beside(1, @count)
     band
   }
 }
@@ -68,6 +73,31 @@ pub inline fn Bands.stacks_of(self, band: Band) -> edit [Stack] {
 }
 
 pub inline fn Bands.is_on_mat(self, y: Int) -> Bool { 0 <= y < @height }
+
+// Adds up what `weigh` makes of each stack, given its place along the strips. It leaves out rows
+// that are off the mat, and counts a cell that's in two strips once.
+pub inline fn Bands.total_of(self, band: Band, weigh: fn(Size, Stack) -> Stack) -> F64 {
+  stacks = @stacks_of(band)
+  var total = 0.0
+  for start in 0..stacks.size by stacks_per_carry {
+    var sums: Stack = [zero; band_height], sum = zero
+    for at in start..min(start + stacks_per_carry, stacks.size) {
+      weights = weigh(at, stacks[at])
+      counted = if at == stacks.size - 1 { ~@layout.overlaps } else { Mask.max_value() }
+      for j in 0..band_height { sums[j] = choose(counted, add(sums[j], weights[j]), sums[j]) }
+    }
+
+    for j in 0..band_height {
+      if @is_on_mat(band.top + j) { sum = add(sum, sums[j]) }
+    }
+
+    total += F64(vectors.total(sum))
+  }
+
+  total
+}
+
+pub fn Bands.clear(edit self) { @stacks.fill([zero; band_height]) }
 
 // Adds `rows` to the number of every row.
 pub inline fn Bands.renumber(edit self, rows: Int) {

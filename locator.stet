@@ -2,8 +2,8 @@
 
 pub module
 
+import ./grid { Factors, Grid }
 import ./mat as mats
-import ./row_grid { RowGrid }
 
 pub type Cell = mats.Cell
 pub type Color = mats.Color
@@ -20,7 +20,7 @@ pub data Noise {
   misread: Chance = 0.1,
 }
 
-pub type Locator { pub readonly mat: Mat, pub readonly noise: Noise, grid: RowGrid }
+pub type Locator { pub readonly mat: Mat, pub readonly noise: Noise, grid: Grid }
   claim @grid.width == @mat.width and @grid.height == @mat.height
 
 // What became of a reading.
@@ -36,15 +36,24 @@ OffMat is Shown {
 
 // The robot starts out equally likely to be on any cell.
 pub fn Locator.new(take mat: Mat, noise: Noise = Noise {}) -> Locator {
-  Locator { grid: RowGrid(mat.width, mat.height), mat, noise }
+  miss = noise.misread / F64(mat.color_count())
+  factors = Factors {
+    keep: F32(1.0 - noise.slip),
+    leak: F32(noise.slip / 4.0),
+    hit: F32(1.0 - noise.misread + miss),
+    miss: F32(miss),
+  }
+
+  Locator { grid: Grid(mat, factors), mat, noise }
 }
 
 // Says that the robot is known to be on this cell, as when it's set down on a starting square.
 pub fn Locator.place(edit self, cell: Cell) fails OffMat {
-  claim succeeds == (0 <= cell.x < @mat.width and 0 <= cell.y < @mat.height)
-  claim if fails { identical(self, old self) }
+  tested claim succeeds == (0 <= cell.x < @mat.width and 0 <= cell.y < @mat.height)
+  tested claim if fails { identical(self, old self) }
 
-  @grid.concentrate(@mat.index_of(cell) else fail OffMat { cell })
+  if not @mat.has_cell(cell) { fail OffMat { cell } }
+  @grid.concentrate(cell)
 }
 
 // Says that the wheels rolled dx cells to the right and dy cells down. Either may be negative. The
@@ -55,36 +64,35 @@ pub fn Locator.move(edit self, dx: Int, dy: Int) {
   // Once every cell has reached the rim, rolling farther changes nothing.
   across = dx.clamp(1 - @mat.width, @mat.width - 1)
   down = dy.clamp(1 - @mat.height, @mat.height - 1)
-  @grid.move(across, down, keep: F32(1.0 - @noise.slip), leak: F32(@noise.slip / 4.0))
+  @grid.move(across, down)
 }
 
 // Reweights each cell by how likely the sensor is to report this color there. A color that the mat
 // doesn't have says nothing about where the robot is, so it changes nothing.
 pub fn Locator.sense(edit self, color: Color) -> Reading {
-  claim (result == :used) == @mat.colors.has(color)
-  claim if result == :fits_nowhere { identical(self, old self) }
+  tested claim (result == :used) == @mat.colors.has(color)
+  tested claim if result == :fits_nowhere { identical(self, old self) }
   claim never allocates
 
   if not @mat.has_color(color) { return :fits_nowhere }
 
-  miss = @noise.misread / F64(@mat.color_count())
-  hit = 1.0 - @noise.misread + miss
-  @grid.reweight(@mat.colors, color, F32(hit), F32(miss))
+  @grid.reweight(@mat.colors, color)
   :used
 }
 
 // Returns the likeliest cell. A tie goes to the top row, and then to the left.
 pub fn Locator.likeliest(self) -> Spot {
-  claim 0 <= result.cell.x < @mat.width and 0 <= result.cell.y < @mat.height
+  tested claim 0 <= result.cell.x < @mat.width and 0 <= result.cell.y < @mat.height
   claim never allocates
 
-  index = @grid.likeliest()
-  cell = Cell { x: index % @mat.width, y: index / @mat.width }
-  Spot { cell, probability: @grid.probability(index) }
+  cell = @grid.likeliest()
+  Spot { cell, probability: @grid.probability(cell) }
 }
 
 // Returns the probability that the robot is on this cell, or none if the cell is off the mat.
-pub fn Locator.probability(self, cell: Cell) -> F32? { @grid.probability(try @mat.index_of(cell)) }
+pub fn Locator.probability(self, cell: Cell) -> F32? {
+  if @mat.has_cell(cell) { @grid.probability(cell) } else { none }
+}
 
 // Returns a copy of every cell's probability, in the same order as the mat's colors.
 pub fn Locator.probabilities(self) -> List<F32> { @grid.probabilities() }

@@ -4,7 +4,7 @@
 // Each step first raises every cell to this probability. So no cell is ruled out for good, a
 // reading can't bring the total to 0, and unlikely cells don't fade into subnormal floats, on which
 // many processors are tens of times slower.
-const least_probability: F32 = 1e-20
+pub const least_probability: F32 = 1e-20
 
 // A total is kept in F32 lanes for this many cells, and then carried into an F64. That keeps its
 // rounding error from growing with the size of the mat.

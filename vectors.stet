@@ -36,6 +36,16 @@ pub inline fn shuffle(a: Vector, b: Vector, picks: [u32; lanes]) -> Vector {
   by_lane(k => both[Int(picks[k] & 31)])
 }
 
+// Returns the lanes that have this value.
+pub inline fn equal_to(a: Vector, value: F32) -> Mask {
+  var mask: Mask = 0
+  for k in 0..lanes {
+    mask |= if a[k] == value { Mask(1) << k } else { 0 }
+  }
+
+  mask
+}
+
 pub inline fn total(a: Vector) -> F32 { fold(a, (x, y) => x + y) }
 
 pub inline fn peak(a: Vector) -> F32 {

@@ -3,6 +3,7 @@
 
 import locator { Noise }
 import random
+import ../demo/toy { Toy }
 import ../tests/pair { Pair, Step }
 
 type Broken { report: Text }
@@ -13,9 +14,16 @@ Broken is Shown {
 
 fn main() {
   wander(256, 256, moves: 3000, reach: 2)
+  wander(1000, 750, moves: 150, reach: 2)
   wander(2001, 2001, moves: 3, reach: 1500)
+  wander(100_003, 16, moves: 10, reach: 14)
+  wander(49, 40_000, moves: 5, reach: 30_000)
   wander(2_000_000, 1, moves: 3, reach: 30_000)
   wander(1, 2_000_000, moves: 3, reach: 30_000)
+  follow(256, 256, Noise {}, moves: 3000)
+  follow(1000, 750, Noise {}, moves: 150)
+  follow(100, 90, Noise { misread: 0.0 }, moves: 3000)
+  follow(100, 90, Noise { slip: 0.9, misread: 0.5 }, moves: 3000)
 }
 
 // The readings are random, so they keep contradicting the grid and bringing unlikely cells to the
@@ -25,14 +33,31 @@ fn wander(width: Int, height: Int, moves: Int, reach: Int) {
   for move in 1..=moves {
     dx = i16(rng.below(2 * reach + 1) - reach)
     dy = i16(rng.below(2 * reach + 1) - reach)
-    steps: [Step; 2] = [:move(dx, dy), :sense(u8(rng.below(5)))]
-    for step in steps {
-      pair.apply(step)
-      if pair.broken_rule() is some(rule) {
-        fail Broken { report: "{width} by {height}, move {move}: {rule}" }
-      }
-    }
+    compare(edit pair, [:move(dx, dy), :sense(u8(rng.below(5)))], move)
   }
 
   Console.print("{width} by {height}: the two agree for {moves} moves")
+}
+
+// These readings are a real toy's, so the grid is soon sure of it, and most cells are near the
+// floor. Halfway through, the toy is picked up and set down elsewhere.
+fn follow(width: Int, height: Int, noise: Noise, moves: Int) {
+  var pair = Pair(width, height, noise, seed: 1, color_count: 6)
+  var toy = Toy(pair.robot.mat, noise, random.new(2))
+  for move in 1..=moves {
+    if move == moves / 2 { toy = Toy(pair.robot.mat, noise, random.new(3)) }
+    (dx, dy) = toy.roll()
+    compare(edit pair, [:move(i16(dx), i16(dy)), :sense(toy.read_sensor())], move)
+  }
+
+  Console.print("{width} by {height}: the two agree while they follow a toy for {moves} moves")
+}
+
+fn compare(edit pair: Pair, steps: [Step], move: Int) {
+  for step in steps {
+    pair.apply(step)
+    if pair.broken_rule() is some(rule) {
+      fail Broken { report: "{pair.plain.width} by {pair.plain.height}, move {move}: {rule}" }
+    }
+  }
 }

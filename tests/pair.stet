@@ -6,15 +6,16 @@ import ./plain { PlainLocator }
 
 pub type Step = move(i16, i16) | sense(u8) | place(u16, u16)
 
-pub data Pair { robot: Locator, plain: PlainLocator }
+pub data Pair { robot: Locator, plain: PlainLocator, color_count: Int }
 
-// The mat's colors are random, and run from 0 to 3.
-pub fn Pair.new(width: Int, height: Int, noise: Noise, seed: Int) -> Pair {
+// The mat's colors are random, and count from 0.
+pub fn Pair.new(width: Int, height: Int, noise: Noise, seed: Int, color_count: Int = 4) -> Pair {
   var rng = random.new(seed)
-  colors = List.filled_by(width * height, _ => u8(rng.below(4)))
+  colors = List.filled_by(width * height, _ => u8(rng.below(color_count)))
   Pair {
     robot: Locator(Mat(width, height, colors), noise),
     plain: PlainLocator(width, height, colors, noise.slip, noise.misread),
+    color_count,
   }
 }
 
@@ -25,7 +26,7 @@ pub fn Pair.apply(edit self, step: Step) {
       @plain.move(dx, dy)
     }
     :sense(number) => {
-      color = number % 5  // Color 4 is never on the mat.
+      color = u8(Int(number) % (@color_count + 1))  // The highest is never on the mat.
       _ = @robot.sense(color)
       @plain.sense(color)
     }

@@ -1,0 +1,352 @@
+// A grid that makes one pass over its cells for a reading and the move after it together.
+//
+// A reading isn't multiplied into the weights until the next move, which has to visit them anyway.
+// Until then, whoever reads a weight applies the reading to it. The reading's new total and the
+// likeliest cell come from the few bands that have enough weight to affect them.
+
+import ./bands { Band, Bands }
+import ./mat { Cell, Color, Mat }
+import ./misses { Misses }
+import ./rows { least_probability }
+import ./strips { Mask, Strips, lanes }
+import ./sweep { Prior, Stack, Sweeper, band_height }
+import ./vectors { Vector, at_least, choose, larger, times, zero }
+
+// No step divides the weights by their total, which saves a multiplication for each cell. So the
+// total drifts, and is put back to `usual_total` when it leaves this range. In the range, a reading
+// can shrink it by 1e-20 with no loss of precision, and a move can't make it overflow.
+const least_total = F64(1 << 24)
+const usual_total = F64(1 << 40) * F64(1 << 40)
+const greatest_total = usual_total * F64(1 << 20)
+
+// A reading's total leaves out bands that together are at most this share of it. That's less than
+// half of the last place in an F32.
+const negligible_share = 1.0 / F64(1 << 25)
+
+// A reading that's yet to be multiplied in. It raises each weight to `floor`, and then multiplies
+// it by `ratio` if its cell has another color.
+data Reading { floor: F32, ratio: F32 }
+
+const no_reading = Reading { floor: 0.0, ratio: 1.0 }
+
+inline fn Reading.of(self, weights: Vector, misses: Mask) -> Vector {
+  raised = at_least(weights, @floor)
+  choose(misses, times(raised, @ratio), raised)
+}
+
+// Where there may be weights under the floor. After a move, those are only the cells that it left
+// empty, and their neighbors. So a sweep needn't raise the others before it applies a reading.
+data Faint { start: Size = 0, end: Size = 0, top_rows: Size = 0, bottom_rows: Size = 0 }
+
+pub type BandGrid {
+  width: Size,
+  bands: Bands,
+  misses: Misses,
+  sweeper: Sweeper,
+  reading: Reading?,
+  // The total of the weights, with the reading applied.
+  total: F64,
+  // For the band in each slot, a number that's at least its share of that total, within rounding.
+  bounds: List<F64>,
+  faint: Faint,
+  // Moves go down the mat and up it in turn, so each starts on the rows that are still in the
+  // cache.
+  is_downward: Bool,
+  // Scratch space for one row.
+  line: List<F32>,
+}
+
+// Every cell starts out equally likely. In a move, each gets `leak` parts of each neighbor's weight
+// for one part of its own.
+pub fn BandGrid.new(mat: Mat, leak: F32) -> BandGrid {
+  layout = Strips(mat.width)
+  misses = Misses(mat, layout)
+  weight = F64(1 << 50)
+  bands = Bands(layout, mat.height, F32(weight))
+  BandGrid {
+    width: mat.width,
+    sweeper: Sweeper(layout, misses.stride, leak),
+    bounds: List.filled(bands.count, weight * F64(mat.width * band_height)),
+    bands,
+    misses,
+    reading: none,
+    total: weight * F64(mat.width * mat.height),
+    faint: Faint {},
+    is_downward: true,
+    line: List.filled(mat.width, F32(0)),
+  }
+}
+
+inline fn BandGrid.scale(self) -> F32 { F32(1.0 / @total) }
+
+// The weight of a cell that has the least probability that a step starts from.
+inline fn BandGrid.floor(self) -> F32 { F32(F64(least_probability) * @total) }
+
+// Returns the weights of vector `at` in the band's row j, with the reading applied.
+inline fn BandGrid.weights(self, band: Band, at: Size, j: Size) -> Vector {
+  (@reading else no_reading).of(
+    @bands.stacks_of(band)[at][j],
+    @misses.from_row(band.top)[at * @misses.stride + j],
+  )
+}
+
+pub simd fn BandGrid.probability(self, cell: Cell) -> F32 {
+  band = @bands.holding(cell.y)
+  (lane, at) = @bands.layout.find(cell.x)
+  @weights(band, at, cell.y - band.top)[lane] * @scale()
+}
+
+pub simd fn BandGrid.probabilities(self) -> List<F32> {
+  var all = List.filled(@width * @bands.height, F32(0))
+  (scale, starts) = (@scale(), @bands.layout.starts)
+  for y in 0..@bands.height {
+    band = @bands.holding(y)
+    edit row = all[y * @width..][..@width]
+    for at in 0..@bands.layout.length {
+      probabilities = times(@weights(band, at, y - band.top), scale)
+      for lane in 0..lanes { row[starts[lane] + at] = probabilities[lane] }
+    }
+  }
+
+  all
+}
+
+// Returns the first cell that has the highest probability.
+pub simd fn BandGrid.likeliest(self) -> Cell {
+  height = @bands.height
+  var heaviest = @bands.holding(0)
+  for band in @bands.covering(0, height) {
+    if @bounds[band.slot] > @bounds[heaviest.slot] { heaviest = band }
+  }
+
+  // No cell outweighs its band, so the heaviest band's peak rules out most of the others.
+  var best = @peak_of(heaviest)
+  least_bound = 0.999 * F64(best.probability) * @total
+  for band in @bands.covering(0, height) {
+    if @bounds[band.slot] < least_bound or band.slot == heaviest.slot { continue }
+
+    peak = @peak_of(band)
+    is_tie_above = peak.probability == best.probability and peak.y < best.y
+    if peak.probability > best.probability or is_tie_above { best = peak }
+  }
+
+  band = @bands.holding(best.y)
+  scale = @scale()
+  for at in 0..@bands.layout.length {
+    found = vectors.equal_to(times(@weights(band, at, best.y - band.top), scale), best.probability)
+    if strips.has(found, best.lane) {
+      return Cell { x: @bands.layout.starts[best.lane] + at, y: best.y }
+    }
+  }
+
+  panic("the best strip holds its own peak")
+}
+
+// A band's highest probability, and the first row and strip that have it.
+data Peak { probability: F32, y: Int, lane: strips.Lane }
+
+inline fn BandGrid.peak_of(self, band: Band) -> Peak {
+  reading = @reading else no_reading
+  (misses, stride, scale) = (@misses.from_row(band.top), @misses.stride, @scale())
+  var peaks: Stack = [zero; band_height], highest = zero
+  for at, stack in @bands.stacks_of(band) {
+    masks = misses[at * stride..][..band_height]
+    for j in 0..band_height { peaks[j] = larger(reading.of(stack[j], masks[j]), peaks[j]) }
+  }
+
+  for j in 0..band_height {
+    peaks[j] = if @bands.is_on_mat(band.top + j) {
+      times(peaks[j], scale)
+    } else {
+      [F32(-1); lanes]
+    }
+
+    highest = larger(peaks[j], highest)
+  }
+
+  probability = vectors.peak(highest)
+  for j in 0..band_height {
+    found = vectors.equal_to(peaks[j], probability)
+    if found != 0 {
+      return Peak { probability, y: band.top + j, lane: found.trailing_zeros() }
+    }
+  }
+
+  panic("a band holds its own peak")
+}
+
+// Gives all of the probability to one cell.
+pub fn BandGrid.concentrate(edit self, cell: Cell) {
+  @bands.clear()
+  @line.fill(0.0)
+  @line[cell.x] = F32(usual_total)
+  @bands.write_row(cell.y, @line)
+
+  @reading = none
+  @total = usual_total
+  @bounds.fill(0.0)
+  @bounds[@bands.holding(cell.y).slot] = usual_total
+  @faint = Faint { end: @bands.layout.length }
+}
+
+// Multiplies each cell that doesn't have this color by `ratio`, which is at most 1. Some cell has
+// to have the color.
+pub simd fn BandGrid.reweight(edit self, color: Color, ratio: F32) {
+  if @reading is not none { @settle() }
+
+  reading = Reading { floor: @floor(), ratio }
+  @reading = reading
+  @misses.choose(color)
+
+  // The new total is at least `ratio` times the old one.
+  negligible = negligible_share * F64(ratio) * @total / F64(@bands.count)
+  most_raised = F64(reading.floor) * F64(@width * band_height)
+  var total = 0.0
+  for band in @bands.covering(0, @bands.height) {
+    @bounds[band.slot] += most_raised
+    if @bounds[band.slot] < negligible { continue }
+
+    (misses, stride) = (@misses.from_row(band.top), @misses.stride)
+    weight = @bands.total_of(band, (at, stack) => {
+      masks = misses[at * stride..][..band_height]
+      var reweighted = stack
+      for j in 0..band_height { reweighted[j] = reading.of(stack[j], masks[j]) }
+      reweighted
+    })
+
+    @bounds[band.slot] = weight
+    total += weight
+  }
+
+  @total = total
+}
+
+// Multiplies the reading into every weight, raises each to the floor, and puts their total back to
+// the usual one.
+simd fn BandGrid.settle(edit self) {
+  gain = F32(usual_total / @total)
+  most_raised = F64(@floor()) * F64(@width * band_height)
+  for band in @bands.covering(0, @bands.height) {
+    @settle_band(band, weights => times(weights, gain))
+    @bounds[band.slot] = (@bounds[band.slot] + most_raised) * F64(gain)
+  }
+
+  @reading = none
+  @total *= F64(gain)
+  @faint = Faint {}
+}
+
+inline fn BandGrid.settle_band(edit self, band: Band, finish: fn(Vector) -> Vector) {
+  (reading, floor) = (@reading else no_reading, @floor())
+  (misses, stride) = (@misses.from_row(band.top), @misses.stride)
+  for at, edit stack in @bands.stacks_of(band) {
+    masks = misses[at * stride..][..band_height]
+    for j in 0..band_height {
+      stack[j] = finish(at_least(reading.of(stack[j], masks[j]), floor))
+    }
+  }
+}
+
+// Shifts the grid, and then leaks each cell into its four neighbors. What would leave the mat stays
+// at its edge.
+pub simd fn BandGrid.move(edit self, dx: Int, dy: Int) {
+  require -@width < dx < @width, -@bands.height < dy < @bands.height
+
+  height = @bands.height
+  is_long = dx.abs() > @sweeper.reach
+  if is_long or not least_total <= @total <= greatest_total { @settle() }
+
+  // Rows are about to be piled up and emptied at the top and bottom. That has to come after their
+  // reading and their floor, so those bands are settled first, and the sweep only does the rest.
+  var start = max(max(@faint.top_rows, 1 - dy), 1)
+  end = height - max(max(@faint.bottom_rows, 1 + dy), 1)
+  if is_long {
+    @shift_far(dx)
+    start = end
+  } else {
+    for band in @bands.covering(0, height) {
+      if band.top < start or band.top + band_height > end { @settle_band(band, weights => weights) }
+    }
+  }
+
+  @bands.shift_down(dy)
+  @sweep(if is_long { 0 } else { dx }, dy, start, end)
+
+  length = @bands.layout.length
+  stacks = if dx == 0 { 0 } else if is_long { length } else { dx.abs() + 1 }
+  @faint = Faint {
+    start: if dx > 0 { 0 } else { length - stacks },
+    end: if dx > 0 { stacks } else { length },
+    top_rows: if dy > 0 { dy + 1 } else { 0 },
+    bottom_rows: if dy < 0 { 1 - dy } else { 0 },
+  }
+}
+
+// Sweeps every band, once the rows have been shifted down by dy. The only bands that still need the
+// reading and the floor are those that were wholly from row `start` up to `end` before that.
+inline fn BandGrid.sweep(edit self, dx: Int, dy: Int, start: Int, end: Int) {
+  height = @bands.height
+  reading = @reading else no_reading
+  prior = Prior { ratio: reading.ratio, floor: @floor() }
+  (first, last) = (@bands.holding(-1), @bands.holding(height))
+  (step, count) = (if @is_downward { 1 } else { -1 }, (last.top - first.top) / band_height + 1)
+
+  var total = 0.0, band = if @is_downward { first } else { last }
+  for _ in 0..count {
+    var weight = 0.0
+    edit stacks = @bands.stacks_of(band)
+    old_top = band.top - dy
+    if start <= old_top and old_top + band_height <= end {
+      for edit stack in stacks[@faint.start..@faint.end] {
+        for j in 0..band_height { stack[j] = at_least(stack[j], reading.floor) }
+      }
+
+      weight = @sweeper.sweep(edit stacks, @misses.from_row(old_top), prior, dx, @is_downward)
+    } else {
+      weight = @sweeper.sweep(
+        edit stacks,
+        @misses.from_row(0),
+        Prior { ratio: 1.0, floor: 0.0 },
+        dx,
+        @is_downward,
+      )
+    }
+
+    // The sweep has put each row one place further on, and its total may include rows off the mat.
+    top = band.top - step
+    if top < 0 or top + band_height > height {
+      weight = @bands.total_of(Band { ..band, top }, (_, stack) => stack)
+    }
+
+    @bounds[band.slot] = weight
+    total += weight
+    band = band.beside(step, @bands.count)
+  }
+
+  @bands.renumber(-step)
+  @is_downward = not @is_downward
+  @reading = none
+  @total = total
+}
+
+// Shifts settled weights sideways a row at a time, for a move that's beyond a sweep's reach.
+fn BandGrid.shift_far(edit self, dx: Int) {
+  edit line = @line[..]
+  (last, distance) = (line.size - 1, dx.abs())
+  for y in 0..@bands.height {
+    @bands.read_row(y, edit line)
+    if dx > 0 {
+      pile = line[last - distance..].sum(weight => F64(weight))
+      line.copy_items(0, distance, last - distance)
+      line[..distance].fill(0.0)
+      line[last] = F32(pile)
+    } else {
+      pile = line[..distance + 1].sum(weight => F64(weight))
+      line.copy_items(distance + 1, 1, last - distance)
+      line[last - distance + 1..].fill(0.0)
+      line[0] = F32(pile)
+    }
+
+    @bands.write_row(y, line)
+  }
+}

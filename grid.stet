@@ -1,0 +1,90 @@
+// A probability for each cell of a mat, and the steps that change it.
+
+import ./band_grid { BandGrid }
+import ./mat { Cell, Color, Mat }
+import ./row_grid { RowGrid }
+
+// In a move, a cell keeps the share `keep` and gives `leak` to each of its four neighbors. A
+// reading multiplies it by `hit` if it has that color, or else by `miss`.
+pub data Factors { keep: F32, leak: F32, hit: F32, miss: F32 }
+
+pub type Grid {
+  pub readonly width: Size,
+  pub readonly height: Size,
+  factors: Factors,
+  cells: Cells,
+} where width > 0 and height > 0
+
+type Cells = rows(RowGrid) | bands(BandGrid)
+
+// Bands are several times faster, but on a small or thin mat they'd be mostly padding. They also
+// measure the leak against what a cell keeps, so it has to keep something.
+fn suits_bands(mat: Mat, factors: Factors) -> Bool {
+  mat.width > 48 and mat.height >= 16 and factors.keep >= 0.0625
+}
+
+// Every cell starts out equally likely.
+pub fn Grid.new(mat: Mat, factors: Factors) -> Grid {
+  cells: Cells = if suits_bands(mat, factors) {
+    :bands(BandGrid(mat, leak: factors.leak / factors.keep))
+  } else {
+    :rows(RowGrid(mat.width, mat.height))
+  }
+
+  Grid { width: mat.width, height: mat.height, factors, cells }
+}
+
+pub fn Grid.probability(self, cell: Cell) -> F32 {
+  require 0 <= cell.x < @width, 0 <= cell.y < @height
+
+  match @cells {
+    :rows(grid) => grid.probability(cell.y * @width + cell.x)
+    :bands(grid) => grid.probability(cell)
+  }
+}
+
+pub fn Grid.probabilities(self) -> List<F32> {
+  match @cells {
+    :rows(grid) => grid.probabilities()
+    :bands(grid) => grid.probabilities()
+  }
+}
+
+// Returns the first cell that has the highest probability.
+pub fn Grid.likeliest(self) -> Cell {
+  match @cells {
+    :rows(grid) => {
+      index = grid.likeliest()
+      Cell { x: index % @width, y: index / @width }
+    }
+    :bands(grid) => grid.likeliest()
+  }
+}
+
+// Gives all of the probability to one cell.
+pub fn Grid.concentrate(edit self, cell: Cell) {
+  require 0 <= cell.x < @width, 0 <= cell.y < @height
+
+  match edit @cells {
+    :rows(grid) => grid.concentrate(cell.y * @width + cell.x)
+    :bands(grid) => grid.concentrate(cell)
+  }
+}
+
+// Reweights the grid by a reading. `colors` are the mat's, and some cell has to have this one.
+pub fn Grid.reweight(edit self, colors: [Color], color: Color) {
+  Factors { hit, miss, .. } = @factors
+  match edit @cells {
+    :rows(grid) => grid.reweight(colors, color, hit, miss)
+    :bands(grid) => grid.reweight(color, ratio: miss / hit)
+  }
+}
+
+// Shifts the grid, and then leaks each cell into its neighbors.
+pub fn Grid.move(edit self, dx: Int, dy: Int) {
+  Factors { keep, leak, .. } = @factors
+  match edit @cells {
+    :rows(grid) => grid.move(dx, dy, keep, leak)
+    :bands(grid) => grid.move(dx, dy)
+  }
+}

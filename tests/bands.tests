@@ -1,0 +1,112 @@
+// Compares the plain version with mats that are large enough to be kept in bands, which is from 49
+// by 16 cells.
+
+import locator { Cell, Locator, Mat, Noise }
+import random
+import ./pair { Pair, Step }
+
+type Width = Int where 49 <= it <= 100
+type Height = Int where 16 <= it <= 36
+
+fn expect_agreement(take pair: Pair, steps: [Step]) {
+  var both = pair
+  for step in steps {
+    both.apply(step)
+    expect both.broken_rule() is none
+  }
+}
+
+// Most are readings and short moves, in any order.
+fn random_steps(count: Size, seed: Int) -> List<Step> {
+  var rng = random.new(seed)
+  List.filled_by(count, _ => match rng.below(20) {
+    0 => Step.place(u16(rng.below(1000)), u16(rng.below(1000)))
+    1 | 2 => Step.move(i16(rng.below(81) - 40), i16(rng.below(41) - 20))
+    3..=10 => Step.move(i16(rng.below(7) - 3), i16(rng.below(7) - 3))
+    else => Step.sense(u8(rng.below(256)))
+  })
+}
+
+test "any steps keep the rules, and give the plain version's grid" (
+  width: Width,
+  height: Height,
+  noise: Noise,
+  seed: u16,
+  steps: [Step; 2],
+) {
+  set_time_limit(120s)
+  expect_agreement(Pair(width, height, noise, seed), steps[..] + random_steps(8, seed))
+}
+
+test "every number of strips that overlap" {
+  width = each(49..=64)
+  expect_agreement(Pair(width, 24 + width % 8, Noise {}, seed: width), random_steps(30, width))
+}
+
+test "moves just within a sweep's reach and just beyond it, between readings" {
+  (width, dx) = each((64, 2), (64, 3), (250, 14), (250, 15), (90, 89), (600, 1))
+  steps: List<Step> = [
+    :sense(0),
+    :move(i16(dx), 1),
+    :sense(1),
+    :move(i16(-dx), -1),
+    :sense(2),
+    :move(0, 0),
+  ]
+  expect_agreement(Pair(width, 32, Noise {}, seed: 1), steps)
+}
+
+test "the rows that a move empties are raised before the next reading is applied" {
+  dy = each(-47, -17, -9, -1, 1, 9, 17, 47)
+  steps: List<Step> = [:move(1, i16(dy)), :sense(0), :move(0, 0), :sense(1), :move(0, i16(-dy))]
+  expect_agreement(Pair(50, 48, Noise {}, seed: 1), steps)
+}
+
+test "few colors and many" {
+  color_count = each(1, 8, 9, 65, 256)
+  pair = Pair(52, 25, Noise {}, seed: 4, color_count: color_count)
+  expect_agreement(pair, random_steps(20, color_count))
+}
+
+// A robot that's sure of itself and then contradicted shrinks the total of the weights as fast as
+// anything can, and moves with a lot of slip grow it.
+test "the extremes of noise" {
+  set_time_limit(120s)
+
+  noise = Noise { slip: each(0.0, 1e-30, 0.93, 1.0), misread: each(0.0, 1e-30, 1e-9, 1.0) }
+  var steps: List<Step> = [:place(9, 12), :sense(0), :sense(1), :move(1, 0), :sense(2), :sense(3)]
+  steps.grow_by(12, :move(0, 0))
+  expect_agreement(Pair(49, 25, noise, seed: 3), steps + random_steps(10, 5))
+}
+
+test "cells that mirror each other tie, and the tie goes to the top left" {
+  // The cells of color 1 are at the corners of a rectangle, and in different bands.
+  mat = Mat(50, 30, List.filled_by(50 * 30, i => if i % 50 is 11 | 38 and i / 50 is 6 | 23 {
+    u8(1)
+  } else {
+    0
+  }))
+
+  var robot = Locator(mat, Noise { slip: 0.3 })
+  expect robot.likeliest().cell == Cell { x: 0, y: 0 }
+
+  for _ in 0..5 {
+    _ = robot.sense(1)
+    robot.move(0, 0)
+    spot = robot.likeliest()
+    expect spot.cell == Cell { x: 11, y: 6 }
+    expect robot.probability(Cell { x: 38, y: 23 }) == spot.probability
+  }
+}
+
+test "a robot that's placed is certain to be there" {
+  var robot = Locator(Mat(51, 17, List.filled(51 * 17, u8(0))))
+  robot.move(1, 1)
+  for y in 0..17 {
+    for x in 0..51 {
+      robot.place(Cell { x, y })
+      spot = robot.likeliest()
+      expect spot.cell == Cell { x, y } and spot.probability == 1.0
+    }
+  }
+}

@@ -19,7 +19,7 @@ const least_total = F64(1 << 24)
 const usual_total = F64(1 << 40) * F64(1 << 40)
 const greatest_total = usual_total * F64(1 << 20)
 
-// A reading's total leaves out bands that together are at most this share of it. That's less than
+// A step's total leaves out bands that together are at most this share of it. That's less than
 // half of the last place in an F32.
 const negligible_share = 1.0 / F64(1 << 25)
 
@@ -28,6 +28,7 @@ const negligible_share = 1.0 / F64(1 << 25)
 data Reading { floor: F32, ratio: F32 }
 
 const no_reading = Reading { floor: 0.0, ratio: 1.0 }
+const no_prior = Prior { ratio: 1.0, floor: 0.0 }
 
 inline fn Reading.of(self, weights: Vector, misses: Mask) -> Vector {
   raised = at_least(weights, @floor)
@@ -40,6 +41,9 @@ data Faint { start: Size = 0, end: Size = 0, top_rows: Size = 0, bottom_rows: Si
 
 pub type BandGrid {
   width: Size,
+  // What a reading multiplies cells of other colors by, and what a move multiplies the total by.
+  ratio: F32,
+  growth: F64,
   bands: Bands,
   misses: Misses,
   sweeper: Sweeper,
@@ -57,14 +61,17 @@ pub type BandGrid {
 }
 
 // Every cell starts out equally likely. In a move, each gets `leak` parts of each neighbor's weight
-// for one part of its own.
-pub fn BandGrid.new(mat: Mat, leak: F32) -> BandGrid {
+// for one part of its own. A reading multiplies cells of other colors by `ratio`, which is at
+// most 1.
+pub fn BandGrid.new(mat: Mat, leak: F32, ratio: F32) -> BandGrid {
   layout = Strips(mat.width)
   misses = Misses(mat, layout)
   weight = F64(1 << 50)
   bands = Bands(layout, mat.height, F32(weight))
   BandGrid {
     width: mat.width,
+    ratio,
+    growth: 1.0 + 4.0 * F64(leak),
     sweeper: Sweeper(layout, misses.stride, leak),
     bounds: List.filled(bands.count, weight * F64(mat.width * band_height)),
     bands,
@@ -81,6 +88,15 @@ inline fn BandGrid.scale(self) -> F32 { F32(1.0 / @total) }
 
 // The weight of a cell that has the least probability that a step starts from.
 inline fn BandGrid.floor(self) -> F32 { F32(F64(least_probability) * @total) }
+
+// The most that a band can gain by being raised to the floor.
+inline fn BandGrid.most_raised(self) -> F64 { F64(@floor()) * F64(@width * band_height) }
+
+// A band with less weight than this can be left out of the next total, even if a reading misses
+// every other cell.
+inline fn BandGrid.negligible(self) -> F64 {
+  negligible_share * F64(@ratio) * @total / F64(@bands.count)
+}
 
 // Returns the weights of vector `at` in the band's row j, with the reading applied.
 inline fn BandGrid.weights(self, band: Band, at: Size, j: Size) -> Vector {
@@ -189,18 +205,15 @@ pub fn BandGrid.concentrate(edit self, cell: Cell) {
   @faint = Faint { end: @bands.layout.length }
 }
 
-// Multiplies each cell that doesn't have this color by `ratio`, which is at most 1. Some cell has
-// to have the color.
-pub simd fn BandGrid.reweight(edit self, color: Color, ratio: F32) {
+// Reweights the grid by a reading. Some cell has to have the color.
+pub simd fn BandGrid.reweight(edit self, color: Color) {
   if @reading is not none { @settle() }
 
-  reading = Reading { floor: @floor(), ratio }
+  reading = Reading { floor: @floor(), ratio: @ratio }
   @reading = reading
   @misses.choose(color)
 
-  // The new total is at least `ratio` times the old one.
-  negligible = negligible_share * F64(ratio) * @total / F64(@bands.count)
-  most_raised = F64(reading.floor) * F64(@width * band_height)
+  (negligible, most_raised) = (@negligible(), @most_raised())
   var total = 0.0
   for band in @bands.covering(0, @bands.height) {
     @bounds[band.slot] += most_raised
@@ -225,7 +238,7 @@ pub simd fn BandGrid.reweight(edit self, color: Color, ratio: F32) {
 // the usual one.
 simd fn BandGrid.settle(edit self) {
   gain = F32(usual_total / @total)
-  most_raised = F64(@floor()) * F64(@width * band_height)
+  most_raised = @most_raised()
   for band in @bands.covering(0, @bands.height) {
     @settle_band(band, weights => times(weights, gain))
     @bounds[band.slot] = (@bounds[band.slot] + most_raised) * F64(gain)
@@ -291,35 +304,33 @@ inline fn BandGrid.sweep(edit self, dx: Int, dy: Int, start: Int, end: Int) {
   (first, last) = (@bands.holding(-1), @bands.holding(height))
   (step, count) = (if @is_downward { 1 } else { -1 }, (last.top - first.top) / band_height + 1)
 
-  var total = 0.0, band = if @is_downward { first } else { last }
+  // A band's new weight comes from itself and the band before. It's only added up if those may have
+  // enough to matter, or are at the rim, where rows pile up.
+  (negligible, most_raised) = (@negligible(), @most_raised())
+  var total = 0.0, band = if @is_downward { first } else { last }, bound_before = F64.infinity()
   for _ in 0..count {
-    var weight = 0.0
-    edit stacks = @bands.stacks_of(band)
     old_top = band.top - dy
-    if start <= old_top and old_top + band_height <= end {
+    is_settled = old_top < start or old_top + band_height > end
+    edit stacks = @bands.stacks_of(band)
+    if is_settled {
+      @sweeper.sweep(edit stacks, @misses.from_row(0), no_prior, dx, @is_downward)
+    } else {
       for edit stack in stacks[@faint.start..@faint.end] {
         for j in 0..band_height { stack[j] = at_least(stack[j], reading.floor) }
       }
 
-      weight = @sweeper.sweep(edit stacks, @misses.from_row(old_top), prior, dx, @is_downward)
-    } else {
-      weight = @sweeper.sweep(
-        edit stacks,
-        @misses.from_row(0),
-        Prior { ratio: 1.0, floor: 0.0 },
-        dx,
-        @is_downward,
-      )
+      @sweeper.sweep(edit stacks, @misses.from_row(old_top), prior, dx, @is_downward)
     }
 
-    // The sweep has put each row one place further on, and its total may include rows off the mat.
-    top = band.top - step
-    if top < 0 or top + band_height > height {
-      weight = @bands.total_of(Band { ..band, top }, (_, stack) => stack)
+    old_bound = if is_settled { F64.infinity() } else { @bounds[band.slot] + most_raised }
+    var bound = @growth * (old_bound + bound_before)
+    if bound >= negligible {
+      // The sweep has put each row one place further on.
+      bound = @bands.total_of(Band { ..band, top: band.top - step }, (_, stack) => stack)
+      total += bound
     }
 
-    @bounds[band.slot] = weight
-    total += weight
+    (@bounds[band.slot], bound_before) = (bound, old_bound)
     band = band.beside(step, @bands.count)
   }
 

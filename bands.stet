@@ -5,8 +5,12 @@
 // the mat. Those hold leftovers, which mustn't be counted.
 
 import ./strips { Mask, Strips, lanes }
-import ./sweep { Stack, band_height, stacks_per_carry }
+import ./sweep { Stack, band_height }
 import ./vectors { add, choose, zero }
+
+// A total is kept in F32 lanes for this many stacks, and then carried into an F64. That keeps its
+// rounding error from growing with the width of the mat.
+const stacks_per_carry = 32
 
 pub type Bands {
   pub readonly height: Size,

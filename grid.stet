@@ -26,7 +26,7 @@ fn suits_bands(mat: Mat, factors: Factors) -> Bool {
 // Every cell starts out equally likely.
 pub fn Grid.new(mat: Mat, factors: Factors) -> Grid {
   cells: Cells = if suits_bands(mat, factors) {
-    :bands(BandGrid(mat, leak: factors.leak / factors.keep))
+    :bands(BandGrid(mat, leak: factors.leak / factors.keep, ratio: factors.miss / factors.hit))
   } else {
     :rows(RowGrid(mat.width, mat.height))
   }
@@ -76,7 +76,7 @@ pub fn Grid.reweight(edit self, colors: [Color], color: Color) {
   Factors { hit, miss, .. } = @factors
   match edit @cells {
     :rows(grid) => grid.reweight(colors, color, hit, miss)
-    :bands(grid) => grid.reweight(color, ratio: miss / hit)
+    :bands(grid) => grid.reweight(color)
   }
 }
 

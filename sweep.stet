@@ -13,10 +13,6 @@ pub type Stack = [Vector; band_height]
 // The longest shift that a sweep can make. What it piles up at the rim is added in F32s.
 const longest_shift = 14
 
-// A total is kept in F32 lanes for this many stacks, and then carried into an F64. That keeps its
-// rounding error from growing with the width of the mat.
-pub const stacks_per_carry = 32
-
 // What's done to a weight before it moves: it's multiplied by `ratio` if the reading missed its
 // cell, and then raised to `floor`.
 pub data Prior { ratio: F32, floor: F32 }
@@ -33,8 +29,7 @@ type Course {
   step: Int,
   front_lane: Mask,
   back_lane: Mask,
-  // The strips whose last cell is also the next one's first.
-  repeats: Mask,
+  has_overlaps: Bool,
   // For a shuffle of two stacks in a row, which gives each lane what comes after its strip.
   from_next: [u32; lanes],
   // The same for what comes before its strip, given the last two stacks.
@@ -43,6 +38,8 @@ type Course {
 
 fn Course.new(layout: Strips, is_leftward: Bool) -> Course {
   step = if is_leftward { 1 } else { -1 }
+
+  // These are the strips whose last cell, going this way, is also the next one's first.
   repeats = if is_leftward { layout.overlaps } else { layout.overlaps << 1 }
 
   var from_next = [u32(0); lanes], from_previous = [u32(0); lanes]
@@ -61,7 +58,7 @@ fn Course.new(layout: Strips, is_leftward: Bool) -> Course {
     step,
     front_lane: if is_leftward { left } else { right },
     back_lane: if is_leftward { right } else { left },
-    repeats,
+    has_overlaps: repeats != 0,
     from_next,
     from_previous,
   }
@@ -97,7 +94,7 @@ pub fn Sweeper.new(layout: Strips, stride: Size, leak: F32) -> Sweeper {
   }
 }
 
-// Sweeps the next band down the mat, or up it, and returns the total that it wrote.
+// Sweeps the next band down the mat, or up it.
 //
 // A row can't be finished until the one after it has been read. So each row is written one place
 // further on: the band starts with the last row of the band before, and its own last row is left
@@ -109,7 +106,7 @@ pub fn Sweeper.sweep(
   prior: Prior,
   dx: Int,
   is_downward: Bool,
-) -> F64 {
+) {
   require -@reach <= dx <= @reach, @carried.size == band.size + 2
 
   if is_downward {
@@ -129,17 +126,17 @@ simd fn Sweeper.sweep_from<first_row>(
   misses: [Mask],
   prior: Prior,
   dx: Int,
-) -> F64 {
+) {
   require -longest_shift <= dx <= longest_shift, @carried.size == band.size + 2, band.size >= 2
 
   course = if dx <= 0 { @leftward } else { @rightward }
-  Course { first, step, front_lane, back_lane, repeats, from_next, from_previous } = course
+  Course { first, step, front_lane, back_lane, has_overlaps, from_next, from_previous } = course
   (distance, leak, stride) = (dx.abs(), @leak, @stride)
   edit carried = @carried[..]
   edit front = @front[..distance + 2]
 
   // The last of these is only used by strips that overlap.
-  for n in 0..distance + 1 + Int(repeats != 0) {
+  for n in 0..distance + 1 + Int(has_overlaps) {
     at = first + n * step
     masks = misses[at * stride..][..band_height]
     for j in 0..band_height {
@@ -180,59 +177,51 @@ simd fn Sweeper.sweep_from<first_row>(
   carry(edit carried[1], edit here)
 
   // Most cells come from further along their own strip.
-  var total = 0.0, sums = zero, n: Size = 0, to = first, from = first + (distance + 1) * step
-  var masks_at = from * stride
   straight = band.size - distance - 1
-  loop {
-    end = min(n + stacks_per_carry, straight)
-    while n < end {
-      masks = misses[masks_at..][..band_height]
-      stack = spread(
-        edit behind,
-        edit here,
-        edit carried[n + 2],
-        leak,
-        j => prior.of(band[from][j ^ first_row], masks[j ^ first_row]),
-      )
-      for j in 0..band_height { band[to][j ^ first_row] = stack[j] }
-      sums = add(sums, sum_of(stack))
-      (n, to, from, masks_at) = (n + 1, to + step, from + step, masks_at + step * stride)
-    }
-
-    if n >= straight { break }
-    total += F64(vectors.total(sums))
-    sums = zero
-  }
-
-  // The rest come from the start of the next strip, and the last strip gets zeros.
-  for i in 0..distance {
-    stack = spread(
+  var to = first, from = first + (distance + 1) * step, masks_at = from * stride
+  for n in 0..straight {
+    masks = misses[masks_at..][..band_height]
+    spread<first_row>(
+      edit band,
+      to,
       edit behind,
       edit here,
       edit carried[n + 2],
       leak,
-      j => choose(back_lane, zero, shuffle(front[i][j], front[i + 1][j], from_next)),
+      (stacks, j) => { prior.of(stacks[from][j ^ first_row], masks[j ^ first_row]) },
     )
-    for j in 0..band_height { band[to][j ^ first_row] = stack[j] }
-    sums = add(sums, sum_of(stack))
-    (n, to) = (n + 1, to + step)
+    (to, from, masks_at) = (to + step, from + step, masks_at + step * stride)
   }
 
+  // The rest come from the start of the next strip, and the last strip gets zeros.
+  for n in 0..distance {
+    spread<first_row>(
+      edit band,
+      to,
+      edit behind,
+      edit here,
+      edit carried[straight + n + 2],
+      leak,
+      (_, j) => {
+        choose(back_lane, zero, shuffle(front[n][j], front[n + 1][j], from_next))
+      },
+    )
+    to += step
+  }
+
+  // The back edge too stands in for its missing neighbor.
   edge = here
-  stack = spread(
+  spread<first_row>(
+    edit band,
+    to,
     edit behind,
     edit here,
-    edit carried[n + 2],
+    edit carried[band.size + 1],
     leak,
-    j => choose(
-      back_lane,
-      edge[j + 2],
-      shuffle(front[distance][j], front[distance + 1][j], from_next),
-    ),
+    (_, j) => {
+      choose(back_lane, edge[j + 2], shuffle(front[distance][j], front[distance + 1][j], from_next))
+    },
   )
-  for j in 0..band_height { band[to][j ^ first_row] = stack[j] }
-  sums = choose(repeats, sums, add(sums, sum_of(stack)))
-  total + F64(vectors.total(sums))
 }
 
 // Gives a column its first two rows from the band before, and keeps its last two for the next.
@@ -243,35 +232,30 @@ inline fn carry(edit carried: [Vector; 2], edit column: Column) {
   }
 }
 
-// Returns the rows of `here`, apart from its first and last, with what each gets from its four
-// neighbors. Then it steps to the column ahead, whose new rows come from `row_ahead`.
-inline fn spread(
+// Writes stack `to`, which is the rows of `here`, apart from its first and last, with what each
+// gets from its four neighbors. Then it steps to the column ahead, whose new rows come from
+// `row_ahead`. The columns are changed a row at a time, since without AVX-512 they're in memory,
+// and slow to copy.
+inline fn spread<first_row>(
+  edit band: [Stack],
+  to: Int,
   edit behind: Column,
   edit here: Column,
   edit carried: [Vector; 2],
   leak: F32,
-  row_ahead: fn(Int) -> Vector,
-) -> Stack {
-  var ahead = here, stack: Stack = [zero; band_height]
-  ahead[1] = carried[1]
+  row_ahead: fn([Stack], Int) -> Vector,
+) {
+  var above = here[0]
   for j in 0..band_height {
-    if j > 0 { ahead[j + 1] = row_ahead(j - 1) }
+    ahead = if j == 0 { carried[1] } else { row_ahead(band, j - 1) }
+    middle = here[j + 1]
 
     // Adding opposite neighbors first gives mirror images the same rounding, so ties stay ties.
-    neighbors = add(add(behind[j + 1], ahead[j + 1]), add(here[j], here[j + 2]))
-    stack[j] = times_plus(neighbors, leak, here[j + 1])
+    neighbors = add(add(behind[j + 1], ahead), add(above, here[j + 2]))
+    band[to][j ^ first_row] = times_plus(neighbors, leak, middle)
+    (above, behind[j + 1], here[j + 1]) = (middle, middle, ahead)
   }
 
-  ahead[band_height + 1] = row_ahead(band_height - 1)
-  carry(edit carried, edit ahead)
-  behind = here
-  here = ahead
-  stack
-}
-
-inline fn sum_of(stack: Stack) -> Vector {
-  add(
-    add(add(stack[0], stack[1]), add(stack[2], stack[3])),
-    add(add(stack[4], stack[5]), add(stack[6], stack[7])),
-  )
+  here[band_height + 1] = row_ahead(band, band_height - 1)
+  carry(edit carried, edit here)
 }

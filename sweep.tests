@@ -39,28 +39,24 @@ fn make_band(layout: Strips, top: Int) -> (List<Stack>, List<Mask>) {
   (band, masks)
 }
 
-test "a sweep gives the plain rows, one place further on, and their total" {
+test "a sweep gives the plain rows, one place further on" {
   (width, dx) = each((49, -2), (49, 0), (63, 0), (63, 2), (64, -1), (64, 1), (250, 14), (570, -1))
   is_downward = each(true, false)
   layout = Strips(width)
-  var sweeper = Sweeper(layout, stride: band_height, leak: 0.25), total = 0.0
+  var sweeper = Sweeper(layout, stride: band_height, leak: 0.25)
 
   // The first band only supplies the rows that are carried into the second.
   var band = List<Stack>()
   for top in if is_downward { [0, 8] } else { [16, 8] } {
     (stacks, masks) = make_band(layout, top)
     band = stacks
-    total = sweeper.sweep(edit band, masks, Prior { ratio: 0.5, floor: 2.0 }, dx, is_downward)
+    sweeper.sweep(edit band, masks, Prior { ratio: 0.5, floor: 2.0 }, dx, is_downward)
   }
 
-  var expected_total = 0.0
   for j in 0..band_height {
     expected = plain_swept(if is_downward { 7 + j } else { 9 + j }, width, dx)
-    expected_total += expected.sum(it => F64(it))
     for lane, start in layout.starts {
       expect band.map(stack => stack[j][lane]) == expected[start..][..layout.length]
     }
   }
-
-  expect total == expected_total
 }

@@ -35,7 +35,24 @@ pub fn Mat.new(width: Int, height: Int, colors: [Color]) -> Mat fails MatError {
 
   if width <= 0 or height <= 0 { fail :no_cells }
   if width.checked_mul(height) != colors.size { fail :wrong_color_count }
-  Mat { width, height, colors, palette: Set.of(colors) }
+  Mat { width, height, colors, palette: palette_of(colors) }
+}
+
+// Only a color's first cell is looked up in the set, which is many times as fast as `Set.of`.
+fn palette_of(colors: [Color]) -> Set<Color> {
+  claim every color: Color { result.has(color) == colors.has(color) }
+
+  var palette = Set<Color>(), is_known = [false; 256]
+  for i, color in colors {
+    invariant every other: Color { palette.has(other) == colors[..i].has(other) }
+    invariant every other: Color { not is_known[other] or palette.has(other) }
+
+    if is_known[color] { continue }
+    is_known[color] = true
+    _ = palette.add(color)
+  }
+
+  palette
 }
 
 pub fn Mat.has_cell(self, cell: Cell) -> Bool { 0 <= cell.x < @width and 0 <= cell.y < @height }

@@ -48,4 +48,5 @@ pub fn Strips.find(self, x: Size) -> (Lane, Size) {
   (lane, x - @starts[lane])
 }
 
-pub inline fn has(mask: Mask, lane: Lane) -> Bool { (mask >> lane) & 1 != 0 }
+// Written this way, a loop over the lanes is vectorized even without AVX2.
+pub inline fn has(mask: Mask, lane: Lane) -> Bool { u32(mask) & (u32(1) << lane) != 0 }

@@ -8,7 +8,7 @@ import ./bands { Band, Bands }
 import ./mat { Cell, Color, Mat }
 import ./misses { Misses }
 import ./rows { least_probability }
-import ./strips { Mask, Strips, lanes }
+import ./strips { Lane, Mask, Strips, lanes }
 import ./sweep { Prior, Stack, Sweeper, band_height }
 import ./vectors { Vector, at_least, choose, larger, times, zero }
 
@@ -80,7 +80,7 @@ pub fn BandGrid.new(mat: Mat, leak: F32, ratio: F32) -> BandGrid {
     total: weight * F64(mat.width * mat.height),
     faint: Faint {},
     is_downward: true,
-    line: List.filled(mat.width, F32(0)),
+    line: List.filled(mat.width + lanes, F32(0)),
   }
 }
 
@@ -98,32 +98,32 @@ inline fn BandGrid.negligible(self) -> F64 {
   negligible_share * F64(@ratio) * @total / F64(@bands.count)
 }
 
-// Returns the weights of vector `at` in the band's row j, with the reading applied.
-inline fn BandGrid.weights(self, band: Band, at: Size, j: Size) -> Vector {
-  (@reading else no_reading).of(
-    @bands.stacks_of(band)[at][j],
-    @misses.from_row(band.top)[at * @misses.stride + j],
-  )
+pub inline fn BandGrid.probability(self, cell: Cell) -> F32 {
+  (lane, at) = @bands.layout.find(cell.x)
+  @probability_at(cell.y, lane, at)
 }
 
-pub simd fn BandGrid.probability(self, cell: Cell) -> F32 {
-  band = @bands.holding(cell.y)
-  (lane, at) = @bands.layout.find(cell.x)
-  @weights(band, at, cell.y - band.top)[lane] * @scale()
+// This has to round just as the vector code does, so that the likeliest cell can be found by it.
+inline fn BandGrid.probability_at(self, y: Int, lane: Lane, at: Size) -> F32 {
+  (band, reading) = (@bands.holding(y), @reading else no_reading)
+  weight = @bands.stacks_of(band)[at][y - band.top][lane]
+  is_miss = strips.has(@misses.from_row(y)[at * @misses.stride], lane)
+  raised = if weight > reading.floor { weight } else { reading.floor }
+  raised * [1.0, reading.ratio][Int(is_miss)] * @scale()
 }
 
 pub simd fn BandGrid.probabilities(self) -> List<F32> {
-  var all = List.filled(@width * @bands.height, F32(0))
-  (scale, starts) = (@scale(), @bands.layout.starts)
+  count = @width * @bands.height
+  (reading, stride, scale) = (@reading else no_reading, @misses.stride, @scale())
+  var all = List.filled(count + lanes, F32(0))
   for y in 0..@bands.height {
-    band = @bands.holding(y)
-    edit row = all[y * @width..][..@width]
-    for at in 0..@bands.layout.length {
-      probabilities = times(@weights(band, at, y - band.top), scale)
-      for lane in 0..lanes { row[starts[lane] + at] = probabilities[lane] }
-    }
+    misses = @misses.from_row(y)
+    @bands.read_row(y, edit all[y * @width..], (at, weights) => {
+      times(reading.of(weights, misses[at * stride]), scale)
+    })
   }
 
+  all.truncate(count)
   all
 }
 
@@ -146,11 +146,8 @@ pub simd fn BandGrid.likeliest(self) -> Cell {
     if peak.probability > best.probability or is_tie_above { best = peak }
   }
 
-  band = @bands.holding(best.y)
-  scale = @scale()
   for at in 0..@bands.layout.length {
-    found = vectors.equal_to(times(@weights(band, at, best.y - band.top), scale), best.probability)
-    if strips.has(found, best.lane) {
+    if @probability_at(best.y, best.lane, at) == best.probability {
       return Cell { x: @bands.layout.starts[best.lane] + at, y: best.y }
     }
   }
@@ -159,7 +156,7 @@ pub simd fn BandGrid.likeliest(self) -> Cell {
 }
 
 // A band's highest probability, and the first row and strip that have it.
-data Peak { probability: F32, y: Int, lane: strips.Lane }
+data Peak { probability: F32, y: Int, lane: Lane }
 
 inline fn BandGrid.peak_of(self, band: Band) -> Peak {
   reading = @reading else no_reading
@@ -192,7 +189,7 @@ inline fn BandGrid.peak_of(self, band: Band) -> Peak {
 }
 
 // Gives all of the probability to one cell.
-pub fn BandGrid.concentrate(edit self, cell: Cell) {
+pub simd fn BandGrid.concentrate(edit self, cell: Cell) {
   @bands.clear()
   @line.fill(0.0)
   @line[cell.x] = F32(usual_total)
@@ -341,20 +338,20 @@ inline fn BandGrid.sweep(edit self, dx: Int, dy: Int, start: Int, end: Int) {
 }
 
 // Shifts settled weights sideways a row at a time, for a move that's beyond a sweep's reach.
-fn BandGrid.shift_far(edit self, dx: Int) {
+simd fn BandGrid.shift_far(edit self, dx: Int) {
   edit line = @line[..]
-  (last, distance) = (line.size - 1, dx.abs())
+  (last, distance) = (@width - 1, dx.abs())
   for y in 0..@bands.height {
-    @bands.read_row(y, edit line)
+    @bands.read_row(y, edit line, (_, weights) => weights)
     if dx > 0 {
-      pile = line[last - distance..].sum(weight => F64(weight))
+      pile = rows.sum_of(edit line[last - distance..@width])
       line.copy_items(0, distance, last - distance)
       line[..distance].fill(0.0)
       line[last] = F32(pile)
     } else {
-      pile = line[..distance + 1].sum(weight => F64(weight))
+      pile = rows.sum_of(edit line[..distance + 1])
       line.copy_items(distance + 1, 1, last - distance)
-      line[last - distance + 1..].fill(0.0)
+      line[@width - distance..@width].fill(0.0)
       line[0] = F32(pile)
     }
 

@@ -6,7 +6,7 @@
 
 import ./strips { Mask, Strips, lanes }
 import ./sweep { Stack, band_height }
-import ./vectors { add, choose, zero }
+import ./vectors { Square, Vector, add, choose, transpose, zero }
 
 // A total is kept in F32 lanes for this many stacks, and then carried into an F64. That keeps its
 // rounding error from growing with the width of the mat.
@@ -152,22 +152,45 @@ inline fn Bands.copy_row(edit self, from: Int, to: Int) {
   }
 }
 
-// Copies row y to `cells`, in order from the left.
-pub fn Bands.read_row(self, y: Int, edit cells: [F32]) {
+// Writes what `value` makes of each of row y's vectors to `cells`, in order from the left. It may
+// overwrite up to `lanes` cells past the end of the row, so `cells` needs room for those.
+pub inline fn Bands.read_row(self, y: Int, edit cells: [F32], value: fn(Size, Vector) -> Vector) {
   band = @holding(y)
   stacks = @stacks_of(band)
-  for lane, start in @layout.starts {
-    edit strip = cells[start..][..stacks.size]
-    for at in 0..stacks.size { strip[at] = stacks[at][y - band.top][lane] }
+
+  // A square that's not full spills into the next strip, so it's written first.
+  for number in reverse 0..stacks.size.ceil_div(lanes) {
+    first = number * lanes
+    var square: Square = [zero; lanes]
+    for i in 0..lanes {
+      if first + i < stacks.size {
+        square[i] = value(first + i, stacks[first + i][y - band.top])
+      }
+    }
+
+    transpose(edit square)
+    for lane in 0..lanes {
+      edit run = cells[@layout.starts[lane] + first..][..lanes]
+      for k in 0..lanes { run[k] = square[lane][k] }
+    }
   }
 }
 
-pub fn Bands.write_row(edit self, y: Int, cells: [F32]) {
+// Makes row y a copy of `cells`, which has `lanes` spare cells at its end.
+pub inline fn Bands.write_row(edit self, y: Int, cells: [F32]) {
   band = @holding(y)
   starts = @layout.starts
   edit stacks = @stacks_of(band)
-  for lane, start in starts {
-    strip = cells[start..][..stacks.size]
-    for at in 0..stacks.size { stacks[at][y - band.top][lane] = strip[at] }
+  for first in 0..stacks.size by lanes {
+    var square: Square = [zero; lanes]
+    for lane in 0..lanes {
+      run = cells[starts[lane] + first..][..lanes]
+      for k in 0..lanes { square[lane][k] = run[k] }
+    }
+
+    transpose(edit square)
+    for i in 0..lanes {
+      if first + i < stacks.size { stacks[first + i][y - band.top] = square[i] }
+    }
   }
 }

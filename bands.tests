@@ -1,9 +1,9 @@
 const width = 50
 
 fn row_of(bands: Bands, y: Int) -> List<F32> {
-  var cells = List.filled(width, F32(0))
-  bands.read_row(y, edit cells)
-  cells
+  var cells = List.filled(width + lanes, F32(0))
+  bands.read_row(y, edit cells, (_, weights) => weights)
+  cells[..width]
 }
 
 type Height = Int where 1 <= it <= 20
@@ -18,7 +18,7 @@ test "shifts pile rows up at the rim, and copy the edge rows to just off the mat
     var expected = List.filled(height, List.filled(width, F32(0)))
     for y in 0..height {
       cells = List.filled_by(width, x => F32(x + y * y))
-      bands.write_row(y, cells)
+      bands.write_row(y, cells + List.filled(lanes, F32(0)))
       for x, cell in cells { expected[(y + dy).clamp(0, height - 1)][x] += cell }
     }
 

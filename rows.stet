@@ -60,6 +60,9 @@ inline fn pile_up(edit cells: [F32], scale: F32) -> F32 {
   F32(rewrite(edit cells, (_, weight) => prior(weight, scale)))
 }
 
+// Returns the total of the cells, which it leaves as they were.
+pub inline fn sum_of(edit cells: [F32]) -> F64 { rewrite(edit cells, (_, weight) => weight) }
+
 // Writes what each cell of `middle` has left after it keeps the share `keep` of its own, and gets
 // the share `leak` of each neighbor's. Returns the total. The three rows that it reads have an
 // extra cell at each end.

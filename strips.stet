@@ -39,12 +39,11 @@ pub fn Strips.new(width: Size) -> Strips {
 }
 
 // Returns the lane of the last strip that has this column, and how far along the strip it is.
-pub fn Strips.find(self, x: Size) -> (Lane, Size) {
-  var lane: Lane = 0
-  for next in 1..lanes {
-    if @starts[next] <= x { lane = next }
-  }
-
+pub inline fn Strips.find(self, x: Size) -> (Lane, Size) {
+  // The strips that overlap come last, and start one cell closer together than the others.
+  apart = lanes - 1 - @overlaps.count_ones()
+  beyond = x - apart * @length
+  lane = if beyond < 0 { x / @length } else { min(apart + beyond / (@length - 1), lanes - 1) }
   (lane, x - @starts[lane])
 }
 

@@ -36,6 +36,30 @@ pub inline fn shuffle(a: Vector, b: Vector, picks: [u32; lanes]) -> Vector {
   by_lane(k => both[Int(picks[k] & 31)])
 }
 
+pub type Square = [Vector; lanes]
+
+// Interleaving the top half with the bottom half four times swaps rows and lanes.
+pub inline fn transpose(edit square: Square) {
+  for _ in 0..4 {
+    var mixed: Square = [zero; lanes]
+    for i in 0..8 {
+      for k in 0..lanes {
+        mixed[2 * i][k] = if k % 2 == 0 { square[i][k / 2] } else { square[i + 8][k / 2] }
+      }
+
+      for k in 0..lanes {
+        mixed[2 * i + 1][k] = if k % 2 == 0 {
+          square[i][8 + k / 2]
+        } else {
+          square[i + 8][8 + k / 2]
+        }
+      }
+    }
+
+    for i in 0..lanes { square[i] = mixed[i] }
+  }
+}
+
 // Returns the lanes that have this value.
 pub inline fn equal_to(a: Vector, value: F32) -> Mask {
   var mask: Mask = 0

@@ -49,8 +49,8 @@ pub fn Locator.new(take mat: Mat, noise: Noise = Noise {}) -> Locator {
 
 // Says that the robot is known to be on this cell, as when it's set down on a starting square.
 pub fn Locator.place(edit self, cell: Cell) fails OffMat {
-  tested claim succeeds == (0 <= cell.x < @mat.width and 0 <= cell.y < @mat.height)
-  tested claim if fails { identical(self, old self) }
+  claim succeeds == (0 <= cell.x < @mat.width and 0 <= cell.y < @mat.height)
+  claim if fails { identical(self, old self) }
 
   if not @mat.has_cell(cell) { fail OffMat { cell } }
   @grid.concentrate(cell)
@@ -70,8 +70,8 @@ pub fn Locator.move(edit self, dx: Int, dy: Int) {
 // Reweights each cell by how likely the sensor is to report this color there. A color that the mat
 // doesn't have says nothing about where the robot is, so it changes nothing.
 pub fn Locator.sense(edit self, color: Color) -> Reading {
-  tested claim (result == :used) == @mat.colors.has(color)
-  tested claim if result == :fits_nowhere { identical(self, old self) }
+  claim (result == :used) == @mat.colors.has(color)
+  claim if result == :fits_nowhere { identical(self, old self) }
   claim never allocates
 
   if not @mat.has_color(color) { return :fits_nowhere }
@@ -82,7 +82,7 @@ pub fn Locator.sense(edit self, color: Color) -> Reading {
 
 // Returns the likeliest cell. A tie goes to the top row, and then to the left.
 pub fn Locator.likeliest(self) -> Spot {
-  tested claim 0 <= result.cell.x < @mat.width and 0 <= result.cell.y < @mat.height
+  claim 0 <= result.cell.x < @mat.width and 0 <= result.cell.y < @mat.height
   claim never allocates
 
   cell = @grid.likeliest()

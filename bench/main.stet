@@ -6,7 +6,7 @@ import ../tests/pair { Pair }
 const calls = 2000
 
 fn main() {
-  var pair = Pair(256, 256, Noise {}, seed: 1)
+  var pair = Pair(256, 256, Noise {}, seed: 1, precision: :double)
   time("move", i => pair.robot.move(i % 5 - 2, i % 3 - 1))
   time("plain move", i => pair.plain.move(i % 5 - 2, i % 3 - 1))
   time("sense", i => { _ = pair.robot.sense(u8(i % 4)) })

@@ -20,6 +20,7 @@ fn main() {
   wander(49, 40_000, moves: 5, reach: 30_000)
   wander(2_000_000, 1, moves: 3, reach: 30_000)
   wander(1, 2_000_000, moves: 3, reach: 30_000)
+  circle(256, 256, moves: 2000)
   follow(256, 256, Noise {}, moves: 3000)
   follow(1000, 750, Noise {}, moves: 150)
   follow(100, 90, Noise { misread: 0.0 }, moves: 3000)
@@ -37,6 +38,19 @@ fn wander(width: Int, height: Int, moves: Int, reach: Int) {
   }
 
   Console.print("{width} by {height}: the two agree for {moves} moves")
+}
+
+// With no readings, nothing is ever forgotten, so rounding errors build up. Those of the plain
+// version in single precision reach 3e-5 here.
+fn circle(width: Int, height: Int, moves: Int) {
+  var pair = Pair(width, height, Noise {}, seed: 1, precision: :double)
+  for move in 0..moves {
+    compare(edit pair, [:move(i16(move % 5 - 2), i16(move % 3 - 1))], move)
+  }
+
+  for move in 0..moves { compare(edit pair, [:sense(u8(move % 4))], move) }
+
+  Console.print("{width} by {height}: the two agree for {moves} moves, and then as many readings")
 }
 
 // These readings are a real toy's, so the grid is soon sure of it, and most cells are near the

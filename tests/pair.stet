@@ -2,19 +2,26 @@
 
 import locator { Cell, Locator, Mat, Noise, Spot }
 import random
-import ./plain { PlainLocator }
+import ./plain { PlainLocator, Precision }
 
 pub type Step = move(i16, i16) | sense(u8) | place(u16, u16)
 
 pub data Pair { robot: Locator, plain: PlainLocator, color_count: Int }
 
 // The mat's colors are random, and count from 0.
-pub fn Pair.new(width: Int, height: Int, noise: Noise, seed: Int, color_count: Int = 4) -> Pair {
+pub fn Pair.new(
+  width: Int,
+  height: Int,
+  noise: Noise,
+  seed: Int,
+  color_count: Int = 4,
+  precision: Precision = :single,
+) -> Pair {
   var rng = random.new(seed)
   colors = List.filled_by(width * height, _ => u8(rng.below(color_count)))
   Pair {
     robot: Locator(Mat(width, height, colors), noise),
-    plain: PlainLocator(width, height, colors, noise.slip, noise.misread),
+    plain: PlainLocator(width, height, colors, noise.slip, noise.misread, precision),
     color_count,
   }
 }
@@ -47,7 +54,7 @@ pub fn Pair.broken_rule(self) -> Text? {
     if not actual >= 0.0 { return "cell {i} is {actual}" }
 
     expected = @plain.cells[i]
-    if not (actual - expected).abs() <= 1e-5 * expected + 1e-24 {
+    if not (F64(actual) - expected).abs() <= 1e-5 * expected + 1e-24 {
       return "cell {i} is {actual}, and the plain version has {expected}"
     }
 

@@ -1,12 +1,18 @@
 // The plain version, which works a cell at a time and shares no code with the package.
 
+// In single precision it rounds each result to an F32. A flat stretch of the grid is then rounded
+// the same way at every move, which can add up to 1e-5 of a cell's size in under a thousand moves.
+// Double precision shows what the answer should be.
+pub type Precision = single | double
+
 pub data PlainLocator {
   width: Int,
   height: Int,
   colors: List<u8>,
   slip: F64,
   misread: F64,
-  cells: List<F32>,
+  precision: Precision,
+  cells: List<F64>,
 }
 
 pub fn PlainLocator.new(
@@ -15,6 +21,7 @@ pub fn PlainLocator.new(
   colors: [u8],
   slip: F64,
   misread: F64,
+  precision: Precision,
 ) -> PlainLocator {
   var plain = PlainLocator {
     width,
@@ -22,7 +29,8 @@ pub fn PlainLocator.new(
     colors,
     slip,
     misread,
-    cells: List.filled(colors.size, F32(1)),
+    precision,
+    cells: List.filled(colors.size, 1.0),
   }
 
   plain.normalize()
@@ -30,7 +38,7 @@ pub fn PlainLocator.new(
 }
 
 pub fn PlainLocator.place(edit self, x: Int, y: Int) {
-  @cells = List.filled_by(@cells.size, i => if i == y * @width + x { F32(1) } else { F32(0) })
+  @cells = List.filled_by(@cells.size, i => if i == y * @width + x { 1.0 } else { 0.0 })
 }
 
 pub fn PlainLocator.move(edit self, dx: Int, dy: Int) {
@@ -38,18 +46,16 @@ pub fn PlainLocator.move(edit self, dx: Int, dy: Int) {
 
   var arrived = List.filled(@cells.size, 0.0)
   for y in 0..@height {
-    for x in 0..@width {
-      arrived[@nearest(x + dx, y + dy)] += F64(@cells[y * @width + x])
-    }
+    for x in 0..@width { arrived[@nearest(x + dx, y + dy)] += @cells[y * @width + x] }
   }
 
-  shifted = arrived.map(probability => F32(probability))
+  shifted = arrived.map(probability => @round(probability))
   for y in 0..@height {
     for x in 0..@width {
-      beside = shifted[@nearest(x - 1, y)] + shifted[@nearest(x + 1, y)]
-      above_and_below = shifted[@nearest(x, y - 1)] + shifted[@nearest(x, y + 1)]
-      kept = F32(1.0 - @slip) * shifted[y * @width + x]
-      @cells[y * @width + x] = kept + F32(@slip / 4.0) * (beside + above_and_below)
+      beside = @round(shifted[@nearest(x - 1, y)] + shifted[@nearest(x + 1, y)])
+      above_and_below = @round(shifted[@nearest(x, y - 1)] + shifted[@nearest(x, y + 1)])
+      kept = @times(1.0 - @slip, shifted[y * @width + x])
+      @cells[y * @width + x] = @round(kept + @times(@slip / 4.0, beside + above_and_below))
     }
   }
 
@@ -70,18 +76,29 @@ pub fn PlainLocator.sense(edit self, color: u8) {
 
   @rule_nothing_out()
   for i in 0..@cells.size {
-    @cells[i] *= F32(if @colors[i] == color { 1.0 - @misread + by_luck } else { by_luck })
+    chance = if @colors[i] == color { 1.0 - @misread + by_luck } else { by_luck }
+    @cells[i] = @times(@cells[i], chance)
   }
 
   @normalize()
 }
 
 fn PlainLocator.rule_nothing_out(edit self) {
-  for edit cell in @cells { cell = max(cell, 1e-20) }
+  least = @round(1e-20)
+  for edit cell in @cells { cell = max(cell, least) }
 }
 
 fn PlainLocator.normalize(edit self) {
   var total = 0.0
-  for cell in @cells { total += F64(cell) }
-  for edit cell in @cells { cell *= F32(1.0 / total) }
+  for cell in @cells { total += cell }
+  for i in 0..@cells.size { @cells[i] = @times(@cells[i], 1.0 / total) }
+}
+
+fn PlainLocator.times(self, a: F64, b: F64) -> F64 { @round(@round(a) * @round(b)) }
+
+fn PlainLocator.round(self, number: F64) -> F64 {
+  match @precision {
+    :single => F64(F32(number))
+    :double => number
+  }
 }

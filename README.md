@@ -53,34 +53,50 @@ This prints `(2, 2), with probability 0.95`.
 
 ## The demo
 It makes up a mat of 256 by 256 cells, follows a robot for 5,000 moves, and reports the likeliest spot
-beside the true one. It takes about 0.2 seconds.
+beside the true one. It takes about 0.05 seconds.
 
     stet build demo/main.stet -o tmp/demo && tmp/demo
 
 ## Speed
-These times are for 256 by 256 cells, on one core of a shared Xeon server.
+A step here is a move, a reading and a call of `likeliest`, for a toy that's followed over a patchwork
+of six colors. The times are for one core of a shared Xeon server, and vary by about a fifth.
 
-    stet build bench/main.stet -o tmp/bench && tmp/bench
+    stet build bench/follow.stet -o tmp/follow && tmp/follow 256 256 100000
 
-| Call | This package | The plain version |
-|-|-:|-:|
-| `move` | 20 to 35 µs | 190 µs |
-| `sense` | 10 µs | 85 µs |
-| `likeliest` | 3 µs | |
+| Mat | A step | Without AVX-512 | The whole program's memory |
+|-|-:|-:|-:|
+| 256 by 256 | 10 µs | 28 µs | 0.7 MB |
+| 1,000 by 750 | 130 µs | 280 µs | 5.2 MB |
+
+bench/main.stet times each call by itself, beside the plain version, whose step takes about 300 µs on
+256 by 256 cells.
+
+- A mat of at least 49 by 16 cells is kept in bands of eight rows (band_grid.stet). A reading waits for
+  the next move, and one pass does both. Totals and the likeliest cell come from the bands that have
+  enough weight to affect them, so a step takes up to 17 µs on 256 by 256 while the robot is lost, or
+  if `misread` is 0.
+- A sideways move of over 14 cells takes two more passes, and its step takes 40 µs there. On a mat
+  under 241 cells wide, that starts sooner: at about a sixteenth of the width.
+- Smaller mats, and a `slip` of over 15/16, get a pass for each step (row_grid.stet).
+- Bands use fused multiply-adds, which are emulated, slowly, on x86 processors without AVX2.
+- A locator needs about 4 bytes for each cell, and one bit more for each color, besides its mat. With
+  over eight colors, that's at most 21 bits.
 
 ## What's proved, and what's tested
 Proved, for calls that return:
 - A mat is accepted exactly when it has cells and one color for each.
 - A reading is reported as fitting nowhere exactly when no cell has its color, and then nothing changes.
 - `place` fails exactly when the cell is off the mat, and then nothing changes.
-- The spot that `likeliest` reports is on the mat.
 - `move`, `sense` and `likeliest` never allocate memory.
 
-The vector code's arithmetic is only tested, on generated steps, on the demo's size of mat for 3,000
-moves, and on mats of up to four million cells:
+That the spot which `likeliest` reports is on the mat is checked on every call.
+
+The vector code's arithmetic is only tested, on generated steps for both kinds of grid, on the demo's
+size of mat for 3,000 moves, and on mats of up to four million cells:
 - No probability is negative or a NaN, and they add up to one within 2e-6.
 - Each cell matches the plain cell-by-cell version in tests/plain.stet, within 1e-5 of its own size
-  (plus 1e-24).
+  (plus 1e-24). For a run of 2,000 moves with no reading, the plain version works in F64s, because in
+  F32s its own rounding would add up to 3e-5.
 - No cell is likelier than the reported one.
 
 On smaller mats, it's also tested that a robot that was picked up is found again, and that the reported

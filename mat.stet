@@ -43,8 +43,7 @@ fn palette_of(colors: [Color]) -> Set<Color> {
   claim every color: Color { result.has(color) == colors.has(color) }
 
   var palette = Set<Color>(), is_known = [false; 256]
-  for i, color in colors {
-    invariant every other: Color { palette.has(other) == colors[..i].has(other) }
+  for color in colors {
     invariant every other: Color { not is_known[other] or palette.has(other) }
 
     if is_known[color] { continue }

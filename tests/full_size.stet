@@ -4,7 +4,7 @@
 import locator { Noise }
 import random
 import ../demo/toy { Toy }
-import ../tests/pair { Pair, Step }
+import ./pair { Pair, Step }
 
 type Broken { report: Text }
 

@@ -162,9 +162,20 @@ inline fn BandGrid.peak_of(self, band: Band) -> Peak {
   reading = @reading else no_reading
   (misses, stride, scale) = (@misses.from_row(band.top), @misses.stride, @scale())
   var peaks: Stack = [zero; band_height], highest = zero
-  for at, stack in @bands.stacks_of(band) {
+  stacks = @bands.stacks_of(band)
+  last = stacks.size - 1
+  for at in 0..last {
     masks = misses[at * stride..][..band_height]
-    for j in 0..band_height { peaks[j] = larger(reading.of(stack[j], masks[j]), peaks[j]) }
+    for j in 0..band_height {
+      peaks[j] = larger(reading.of(stacks[at][j], masks[j]), peaks[j])
+    }
+  }
+
+  // The last stack has the spare copies, which don't count.
+  last_masks = misses[last * stride..][..band_height]
+  for j in 0..band_height {
+    weights = choose(@bands.layout.overlaps, zero, reading.of(stacks[last][j], last_masks[j]))
+    peaks[j] = larger(weights, peaks[j])
   }
 
   for j in 0..band_height {

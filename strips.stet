@@ -5,7 +5,8 @@
 // side, and only the ends of the strips need a shuffle.
 //
 // If the width isn't a multiple of 16, some strips start on the last cell of the one before. Such a
-// cell is kept twice, with the same value, and the mat's edges are still at the ends of strips.
+// cell is kept twice, and the mat's edges are still at the ends of strips. The copy that ends a
+// strip is the spare one. It can differ from the other by rounding, so no answer may come from it.
 
 pub const lanes = 16
 

@@ -99,6 +99,22 @@ test "cells that mirror each other tie, and the tie goes to the top left" {
   }
 }
 
+// Column 21 is in two strips. Its cell and the one in column 32 are at the floor when they become
+// the likeliest, and one of its copies has been raised by a last digit.
+test "the spare copy of a cell that's in two strips doesn't make it the likeliest" {
+  var colors = List.filled(49 * 40, u8(0))
+  for (x, y) in [(10, 20), (21, 18), (32, 20)] { colors[y * 49 + x] = 1 }
+  for (x, y) in [(21, 20), (32, 22)] { colors[y * 49 + x] = 2 }
+
+  var robot = Locator(Mat(49, 40, colors), Noise { slip: each(0.06, 0.1, 0.3), misread: 0.0 })
+  robot.place(Cell { x: 11, y: 20 })
+  robot.move(-1, 0)
+  _ = robot.sense(1)
+  robot.move(0, 2)
+  _ = robot.sense(2)
+  expect robot.likeliest().probability == robot.probabilities().max()
+}
+
 test "a robot that's placed is certain to be there" {
   var robot = Locator(Mat(51, 17, List.filled(51 * 17, u8(0))))
   robot.move(1, 1)

@@ -113,3 +113,12 @@ test "the same holds on long runs, at the extremes of noise" {
   (leak, ratio) = (each(F32(0), 0.03, 3.75), each(F32(0), 1e-30, 1e-9, 0.02, 1.0))
   expect_true_beliefs(53, 61, leak, ratio, seed: 1, steps: 120)
 }
+
+test "settling adds what it raises to the bounds" {
+  mat = Mat(49, 40, List.filled(49 * 40, u8(0)))
+  var grid = BandGrid(mat, leak: 0.03, ratio: 0.02)
+  grid.concentrate(Cell { x: 5, y: 5 })
+  grid.settle()
+  grid.expect_bounds_and_total(mat, 0)
+  grid.expect_only_faint_cells_under_floor()
+}

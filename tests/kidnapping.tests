@@ -15,12 +15,13 @@ fn drive(edit robot: Locator, start: Cell, moves: Int) -> Cell {
 
 test "a robot that's picked up and set down elsewhere is found again" {
   var rng = random.new(each(0..5))
-  mat = Mat(100, 20, List.filled_by(2000, _ => u8(rng.below(6))))
+  height = each(15, 20)  // One is kept in rows, and the other in bands.
+  mat = Mat(100, height, List.filled_by(100 * height, _ => u8(rng.below(6))))
   var robot = Locator(mat, each(Noise {}, Noise { slip: 0.0, misread: 0.0 }))
 
   picked_up = drive(edit robot, Cell { x: 0, y: 2 }, moves: 90)
   expect robot.likeliest().cell == picked_up
 
-  stopped = drive(edit robot, Cell { x: 5, y: 17 }, moves: 40)
+  stopped = drive(edit robot, Cell { x: 5, y: height - 3 }, moves: 40)
   expect robot.likeliest().cell == stopped
 }

@@ -49,9 +49,16 @@ pub fn Pair.apply(edit self, step: Step) {
 // an unlikely cell shows too. The tests are written so that a NaN fails them.
 pub fn Pair.broken_rule(self) -> Text? {
   grid = @robot.probabilities()
+  if grid.size != @plain.cells.size { return "there are {grid.size} cells" }
+
   var total = 0.0, best = 0
   for i, actual in grid {
     if not actual >= 0.0 { return "cell {i} is {actual}" }
+
+    alone = @robot.probability(Cell { x: i % @plain.width, y: i / @plain.width })
+    if alone != actual {
+      return "cell {i} is {actual}, but not when it's asked for alone"
+    }
 
     expected = @plain.cells[i]
     if not (F64(actual) - expected).abs() <= 1e-5 * expected + 1e-24 {

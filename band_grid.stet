@@ -5,7 +5,7 @@
 // likeliest cell come from the few bands that have enough weight to affect them.
 
 import ./bands { Band, Bands }
-import ./mat { Cell, Color, Mat }
+import ./mat { Cell, Color, Mat, most_cells }
 import ./misses { Misses }
 import ./rows { least_probability }
 import ./strips { Lane, Mask, Strips, lanes }
@@ -40,7 +40,8 @@ inline fn Reading.of(self, weights: Vector, misses: Mask) -> Vector {
 data Faint { start: Size = 0, end: Size = 0, top_rows: Size = 0, bottom_rows: Size = 0 }
 
 pub type BandGrid {
-  width: Size,
+  pub readonly width: Size,
+  pub readonly height: Size,
   // What a reading multiplies cells of other colors by, and what a move multiplies the total by.
   ratio: F32,
   growth: F64,
@@ -59,17 +60,31 @@ pub type BandGrid {
   // Scratch space for one row.
   line: List<F32>,
 }
+  where bands.layout.width == width
+    and bands.height == height
+    and bounds.size == bands.count
+    and line.size == width + lanes
+    and misses.height == height
+    and misses.length == bands.layout.length
+    and sweeper.stride == misses.stride
+    and sweeper.length == bands.layout.length
+  claim @width * @height <= most_cells
+  claim @faint.start <= @faint.end <= @bands.layout.length
 
 // Every cell starts out equally likely. In a move, each gets `leak` parts of each neighbor's weight
 // for one part of its own. A reading multiplies cells of other colors by `ratio`, which is at
 // most 1.
 pub fn BandGrid.new(mat: Mat, leak: F32, ratio: F32) -> BandGrid {
+  require mat.width > lanes
+  claim result.width == mat.width and result.height == mat.height
+
   layout = Strips(mat.width)
   misses = Misses(mat, layout)
   weight = F64(1 << 50)
   bands = Bands(layout, mat.height, F32(weight))
   BandGrid {
     width: mat.width,
+    height: mat.height,
     ratio,
     growth: 1.0 + 4.0 * F64(leak),
     sweeper: Sweeper(layout, misses.stride, leak),
@@ -99,6 +114,8 @@ inline fn BandGrid.negligible(self) -> F64 {
 }
 
 pub inline fn BandGrid.probability(self, cell: Cell) -> F32 {
+  require 0 <= cell.x < @width, 0 <= cell.y < @height
+
   (lane, at) = @bands.layout.find(cell.x)
   @probability_at(cell.y, lane, at)
 }
@@ -113,10 +130,10 @@ inline fn BandGrid.probability_at(self, y: Int, lane: Lane, at: Size) -> F32 {
 }
 
 pub simd fn BandGrid.probabilities(self) -> List<F32> {
-  count = @width * @bands.height
+  count = @width * @height
   (reading, stride, scale) = (@reading else no_reading, @misses.stride, @scale())
   var all = List.filled(count + lanes, F32(0))
-  for y in 0..@bands.height {
+  for y in 0..@height {
     misses = @misses.from_row(y)
     @bands.read_row(y, edit all[y * @width..], (at, weights) => {
       times(reading.of(weights, misses[at * stride]), scale)
@@ -129,7 +146,9 @@ pub simd fn BandGrid.probabilities(self) -> List<F32> {
 
 // Returns the first cell that has the highest probability.
 pub simd fn BandGrid.likeliest(self) -> Cell {
-  height = @bands.height
+  claim 0 <= result.x < @width and 0 <= result.y < @height
+
+  height = @height
   var heaviest = @bands.holding(0)
   for band in @bands.covering(0, height) {
     if @bounds[band.slot] > @bounds[heaviest.slot] { heaviest = band }
@@ -191,7 +210,7 @@ inline fn BandGrid.peak_of(self, band: Band) -> Peak {
   probability = vectors.peak(highest)
   for j in 0..band_height {
     found = vectors.equal_to(peaks[j], probability)
-    if found != 0 {
+    if found != 0 and @bands.is_on_mat(band.top + j) {
       return Peak { probability, y: band.top + j, lane: found.trailing_zeros() }
     }
   }
@@ -201,6 +220,8 @@ inline fn BandGrid.peak_of(self, band: Band) -> Peak {
 
 // Gives all of the probability to one cell.
 pub simd fn BandGrid.concentrate(edit self, cell: Cell) {
+  require 0 <= cell.x < @width, 0 <= cell.y < @height
+
   @bands.clear()
   @line.fill(0.0)
   @line[cell.x] = F32(usual_total)
@@ -223,7 +244,7 @@ pub simd fn BandGrid.reweight(edit self, color: Color) {
 
   (negligible, most_raised) = (@negligible(), @most_raised())
   var total = 0.0
-  for band in @bands.covering(0, @bands.height) {
+  for band in @bands.covering(0, @height) {
     @bounds[band.slot] += most_raised
     if @bounds[band.slot] < negligible { continue }
 
@@ -247,7 +268,7 @@ pub simd fn BandGrid.reweight(edit self, color: Color) {
 simd fn BandGrid.settle(edit self) {
   gain = F32(usual_total / @total)
   most_raised = @most_raised()
-  for band in @bands.covering(0, @bands.height) {
+  for band in @bands.covering(0, @height) {
     @settle_band(band, weights => times(weights, gain))
     @bounds[band.slot] = (@bounds[band.slot] + most_raised) * F64(gain)
   }
@@ -271,9 +292,9 @@ inline fn BandGrid.settle_band(edit self, band: Band, finish: fn(Vector) -> Vect
 // Shifts the grid, and then leaks each cell into its four neighbors. What would leave the mat stays
 // at its edge.
 pub simd fn BandGrid.move(edit self, dx: Int, dy: Int) {
-  require -@width < dx < @width, -@bands.height < dy < @bands.height
+  require -@width < dx < @width, -@height < dy < @height
 
-  height = @bands.height
+  height = @height
   is_long = dx.abs() > @sweeper.reach
   if is_long or not least_total <= @total <= greatest_total { @settle() }
 
@@ -306,7 +327,7 @@ pub simd fn BandGrid.move(edit self, dx: Int, dy: Int) {
 // Sweeps every band, once the rows have been shifted down by dy. The only bands that still need the
 // reading and the floor are those that were wholly from row `start` up to `end` before that.
 inline fn BandGrid.sweep(edit self, dx: Int, dy: Int, start: Int, end: Int) {
-  height = @bands.height
+  height = @height
   reading = @reading else no_reading
   prior = Prior { ratio: reading.ratio, floor: @floor() }
   (first, last) = (@bands.holding(-1), @bands.holding(height))
@@ -350,9 +371,11 @@ inline fn BandGrid.sweep(edit self, dx: Int, dy: Int, start: Int, end: Int) {
 
 // Shifts settled weights sideways a row at a time, for a move that's beyond a sweep's reach.
 simd fn BandGrid.shift_far(edit self, dx: Int) {
+  require -@width < dx < @width
+
   edit line = @line[..]
   (last, distance) = (@width - 1, dx.abs())
-  for y in 0..@bands.height {
+  for y in 0..@height {
     @bands.read_row(y, edit line, (_, weights) => weights)
     if dx > 0 {
       pile = rows.sum_of(edit line[last - distance..@width])

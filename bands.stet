@@ -4,6 +4,7 @@
 // mat's first row can be anywhere in a band, and the first and last bands have rows that are off
 // the mat. Those hold leftovers, which mustn't be counted.
 
+import ./mat { most_cells }
 import ./strips { Mask, Strips, lanes }
 import ./sweep { Stack, band_height }
 import ./vectors { Square, Vector, add, choose, transpose, zero }
@@ -20,12 +21,18 @@ pub type Bands {
   // The place of row 0 in the ring, counted in rows.
   origin: Size,
 }
+  where height > 0
+    and count == (height + 2 * band_height) / band_height
+    and stacks.size == count * layout.length
+    and origin < count * band_height
 
 // A band's place in the ring, and the number of its first row.
 pub data Band { slot: Size, top: Int }
 
 // Returns the band below this one if `step` is 1, or above it if it's -1, in a ring of `count`.
 pub inline fn Band.beside(self, step: Int, count: Size) -> Band {
+  require -1 <= step <= 1, @slot < count
+
   slot = @slot + step
   Band {
     slot: if slot == count { 0 } else if slot < 0 { count - 1 } else { slot },
@@ -35,6 +42,10 @@ pub inline fn Band.beside(self, step: Int, count: Size) -> Band {
 
 // There's room for a row above the mat and one below it, without those ever sharing a band.
 pub fn Bands.new(layout: Strips, height: Size, weight: F32) -> Bands {
+  require height > 0
+  proved require layout.width * height <= most_cells
+  claim result.layout == layout and result.height == height
+
   count = (height + 2 + band_height - 1).ceil_div(band_height)
   stack: Stack = [[weight; lanes]; band_height]
   Bands { height, layout, count, stacks: List.filled(count * layout.length, stack), origin: 0 }
@@ -42,6 +53,9 @@ pub fn Bands.new(layout: Strips, height: Size, weight: F32) -> Bands {
 
 // Returns the band that has row y, which may be just off the mat.
 pub inline fn Bands.holding(self, y: Int) -> Band {
+  require -1 <= y <= @height
+  claim result.slot < @count and result.top <= y < result.top + band_height
+
   size = @count * band_height
   unwrapped = @origin + y
   place = if unwrapped < 0 {
@@ -60,7 +74,8 @@ pub inline fn Bands.covering(self, start: Int, end: Int) -> Run {
   Run { band: @holding(start), end, count: @count }
 }
 
-pub type Run { band: Band, end: Int, count: Size }
+pub type Run { pub readonly band: Band, pub readonly end: Int, pub readonly count: Size }
+  where band.slot < count
 
 pub Run is Iterator {
   inline fn next(edit self) -> Band? {
@@ -72,6 +87,8 @@ pub Run is Iterator {
 }
 
 pub inline fn Bands.stacks_of(self, band: Band) -> edit [Stack] {
+  require band.slot < @count
+
   length = @layout.length
   @stacks[band.slot * length..][..length]
 }

@@ -14,6 +14,10 @@ pub type Grid {
   factors: Factors,
   cells: Cells,
 } where width > 0 and height > 0
+  claim match @cells {
+    :rows(grid) => grid.width == @width and grid.height == @height
+    :bands(grid) => grid.width == @width and grid.height == @height
+  }
 
 type Cells = rows(RowGrid) | bands(BandGrid)
 
@@ -52,6 +56,8 @@ pub fn Grid.probabilities(self) -> List<F32> {
 
 // Returns the first cell that has the highest probability.
 pub fn Grid.likeliest(self) -> Cell {
+  claim 0 <= result.x < @width and 0 <= result.y < @height
+
   match @cells {
     :rows(grid) => {
       index = grid.likeliest()
@@ -73,6 +79,8 @@ pub fn Grid.concentrate(edit self, cell: Cell) {
 
 // Reweights the grid by a reading. `colors` are the mat's, and some cell has to have this one.
 pub fn Grid.reweight(edit self, colors: [Color], color: Color) {
+  proved require colors.size == @width * @height
+
   Factors { hit, miss, .. } = @factors
   match edit @cells {
     :rows(grid) => grid.reweight(colors, color, hit, miss)
@@ -82,6 +90,8 @@ pub fn Grid.reweight(edit self, colors: [Color], color: Color) {
 
 // Shifts the grid, and then leaks each cell into its neighbors.
 pub fn Grid.move(edit self, dx: Int, dy: Int) {
+  require -@width < dx < @width, -@height < dy < @height
+
   Factors { keep, leak, .. } = @factors
   match edit @cells {
     :rows(grid) => grid.move(dx, dy, keep, leak)

@@ -2,6 +2,8 @@
 
 pub module
 
+must only panic explicitly
+
 import ./grid { Factors, Grid }
 import ./mat as mats
 

@@ -6,6 +6,9 @@ pub type Color = u8
 // Columns count from 0 at the left, and rows from 0 at the top.
 pub data Cell { x: Int, y: Int }
 
+// No list can hold more colors than this.
+pub const most_cells = 1 << 48
+
 pub type Mat {
   pub readonly width: Size,
   pub readonly height: Size,

@@ -1,5 +1,6 @@
 // A grid that's stored a row at a time, and makes one pass for each step. It takes any mat.
 
+import ./mat { most_cells }
 import ./rows
 import ./window { Window }
 
@@ -15,11 +16,12 @@ pub type RowGrid {
   weights: List<F32>,
   scale: F32,
   window: Window,
-} where width > 0 and height > 0 and weights.size == width * height
+} where width > 0 and height > 0 and weights.size == width * height and window.width == width
 
 // Every cell starts out equally likely.
 pub fn RowGrid.new(width: Size, height: Size) -> RowGrid {
   require width > 0, height > 0
+  proved require width * height <= most_cells
 
   count = width * height
   RowGrid {
@@ -31,7 +33,11 @@ pub fn RowGrid.new(width: Size, height: Size) -> RowGrid {
   }
 }
 
-pub fn RowGrid.probability(self, index: Size) -> F32 { @weights[index] * @scale }
+pub fn RowGrid.probability(self, index: Size) -> F32 {
+  proved require index < @width * @height
+
+  @weights[index] * @scale
+}
 
 pub fn RowGrid.probabilities(self) -> List<F32> { @weights.map(weight => weight * @scale) }
 
@@ -49,6 +55,8 @@ pub simd fn RowGrid.likeliest(self) -> Size {
 
 // Gives all of the probability to one cell.
 pub fn RowGrid.concentrate(edit self, index: Size) {
+  proved require index < @width * @height
+
   @weights.fill(0.0)
   @weights[index] = 1.0
   @scale = 1.0
@@ -77,7 +85,12 @@ pub simd fn RowGrid.move(edit self, dx: Int, dy: Int, keep: F32, leak: F32) {
   (origin, stride) = if dy > 0 { (last * width, -width) } else { (0, width) }
 
   top_of_pile = if dy > 0 { last - distance } else { 0 }
-  @window.load_pile(edit @weights[top_of_pile * width..][..(distance + 1) * width], @scale, dx)
+  @window.load_pile(
+    edit @weights[top_of_pile * width..][..(distance + 1) * width],
+    distance + 1,
+    @scale,
+    dx,
+  )
 
   var total = 0.0
   for y in 0..@height {

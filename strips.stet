@@ -16,35 +16,49 @@ pub type Lane = Int where 0 <= it < lanes
 pub type Mask = u16
 
 pub type Strips {
+  pub readonly width: Size,
   // How many cells each strip has, and so how many vectors a row has.
   pub readonly length: Size,
   // The column at which each strip starts.
   pub readonly starts: [Size; lanes],
   // The strips whose last cell is also the next one's first.
   pub readonly overlaps: Mask,
+  // How many strips come before those.
+  apart: Lane,
 }
+  where length >= 2
+    and width == length * lanes - (lanes - 1 - apart)
+    and starts.all(start => start + length <= width)
+  claim every lane in 0..lanes { @starts[lane] == lane * @length - max(lane - @apart, 0) }
+  claim every lane in 0..lanes { has(@overlaps, lane) == (@apart <= lane < lanes - 1) }
 
 pub fn Strips.new(width: Size) -> Strips {
   require width > lanes
+  claim result.width == width
 
   length = width.ceil_div(lanes)
-  shared = length * lanes - width
-  var starts: [Size; lanes] = [0; lanes], overlaps: Mask = 0
-  for lane in 0..lanes - 1 {
-    is_overlapping = lane >= lanes - 1 - shared
-    starts[lane + 1] = starts[lane] + length - Int(is_overlapping)
-    if is_overlapping { overlaps |= 1 << lane }
-  }
+  apart: Lane = lanes - 1 - (length * lanes - width)
+  var starts: [Size; lanes] = [0; lanes]
+  for lane in 0..lanes { starts[lane] = lane * length - max(lane - apart, 0) }
 
-  Strips { length, starts, overlaps }
+  overlaps = (Mask.max_value() <<% apart) & (Mask.max_value() >> 1)
+  Strips { width, length, starts, overlaps, apart }
+}
+
+// Whether this place holds the spare copy of a cell that's in two strips.
+pub spec fn Strips.is_spare(self, lane: Lane, at: Int) -> Bool {
+  at == @length - 1 and has(@overlaps, lane)
 }
 
 // Returns the lane of the last strip that has this column, and how far along the strip it is.
 pub inline fn Strips.find(self, x: Size) -> (Lane, Size) {
+  require x < @width
+  claim result.1 < @length and @starts[result.0] + result.1 == x
+  claim not @is_spare(result.0, result.1)
+
   // The strips that overlap come last, and start one cell closer together than the others.
-  apart = lanes - 1 - @overlaps.count_ones()
-  beyond = x - apart * @length
-  lane = if beyond < 0 { x / @length } else { min(apart + beyond / (@length - 1), lanes - 1) }
+  beyond = x - @apart * @length
+  lane = if beyond < 0 { x / @length } else { min(@apart + beyond / (@length - 1), lanes - 1) }
   (lane, x - @starts[lane])
 }
 

@@ -37,6 +37,9 @@ type Course {
 }
 
 fn Course.new(layout: Strips, is_leftward: Bool) -> Course {
+  claim result.step == if is_leftward { 1 } else { -1 }
+  claim result.first == if is_leftward { 0 } else { layout.length - 1 }
+
   step = if is_leftward { 1 } else { -1 }
 
   // These are the strips whose last cell, going this way, is also the next one's first.
@@ -65,12 +68,14 @@ fn Course.new(layout: Strips, is_leftward: Bool) -> Course {
 }
 
 pub type Sweeper {
+  // How many stacks a band has.
+  pub readonly length: Size,
   // The longest shift that it can make on these strips.
   pub readonly reach: Size,
   // What a cell gets from each neighbor, for each part of its own that it keeps.
   leak: F32,
   // The distance from one stack's masks to the next's.
-  stride: Size,
+  pub readonly stride: Size,
   leftward: Course,
   rightward: Course,
   // The last two rows of the band before, already shifted, with an extra vector at each end.
@@ -78,12 +83,19 @@ pub type Sweeper {
   // The first few stacks of this band, which the shift takes round to the ends of other strips.
   front: List<Stack>,
 }
+  where reach <= longest_shift
+    and reach + 2 <= length
+    and carried.size == length + 2
+    and front.size == reach + 2
+  claim @leftward.first == 0 and @leftward.step == 1
+  claim @rightward.first == @length - 1 and @rightward.step == -1
 
 pub fn Sweeper.new(layout: Strips, stride: Size, leak: F32) -> Sweeper {
-  require layout.length >= 2
+  claim result.length == layout.length and result.stride == stride
 
   reach = min(layout.length - 2, longest_shift)
   Sweeper {
+    length: layout.length,
     reach,
     leak,
     stride,
@@ -107,7 +119,8 @@ pub fn Sweeper.sweep(
   dx: Int,
   is_downward: Bool,
 ) {
-  require -@reach <= dx <= @reach, @carried.size == band.size + 2
+  require -@reach <= dx <= @reach, band.size == @length
+  proved require misses.size >= (@length - 1) * @stride + band_height
 
   if is_downward {
     @sweep_from<0>(edit band, misses, prior, dx)
@@ -127,7 +140,8 @@ simd fn Sweeper.sweep_from<first_row>(
   prior: Prior,
   dx: Int,
 ) {
-  require -longest_shift <= dx <= longest_shift, @carried.size == band.size + 2, band.size >= 2
+  require -@reach <= dx <= @reach, band.size == @length
+  proved require misses.size >= (@length - 1) * @stride + band_height
 
   course = if dx <= 0 { @leftward } else { @rightward }
   Course { first, step, front_lane, back_lane, has_overlaps, from_next, from_previous } = course
@@ -180,6 +194,9 @@ simd fn Sweeper.sweep_from<first_row>(
   straight = band.size - distance - 1
   var to = first, from = first + (distance + 1) * step, masks_at = from * stride
   for n in 0..straight {
+    invariant to == first + n * step and from == to + (distance + 1) * step
+    invariant masks_at == from * stride
+
     masks = misses[masks_at..][..band_height]
     spread<first_row>(
       edit band,
@@ -195,6 +212,8 @@ simd fn Sweeper.sweep_from<first_row>(
 
   // The rest come from the start of the next strip, and the last strip gets zeros.
   for n in 0..distance {
+    invariant to == first + (straight + n) * step
+
     spread<first_row>(
       edit band,
       to,

@@ -1,15 +1,22 @@
 // Scratch space for a move. It holds the last three rows that were shifted, which is all that's
 // needed to work out the slip for the middle one.
 
+import ./mat { most_cells }
 import ./rows
 
 // Each row has this many spare cells on either side. Only the nearest is used, and the rest keep
 // the rows aligned with each other for vector loads.
 const margin = 16
 
-pub type Window { width: Size, stride: Size, cells: List<F32>, pile: List<F64> }
+pub type Window { pub readonly width: Size, stride: Size, cells: List<F32>, pile: List<F64> }
+  where width > 0
+    and stride >= width + 2 * margin
+    and cells.size == 3 * stride
+    and pile.size == width
 
 pub fn Window.new(width: Size) -> Window {
+  require 0 < width <= most_cells
+
   stride = width.round_up(margin) + 2 * margin
   Window { width, stride, cells: List.filled(3 * stride, F32(0)), pile: List.filled(width, 0.0) }
 }
@@ -33,15 +40,17 @@ pub inline fn Window.clear(edit self, y: Int) {
 
 // Makes row 0 the sum of the shifted rows of `source`, for the rows that end up against the rim.
 // The sum is in F64s, since it may be of every row on the mat.
-pub inline fn Window.load_pile(edit self, edit source: [F32], scale: F32, dx: Int) {
+pub inline fn Window.load_pile(edit self, edit source: [F32], count: Size, scale: F32, dx: Int) {
+  require source.size == count * @width
+
   width = @width
   start = @start_of(0)
   edit row = @cells[start..][..width]
   edit pile = @pile[..width]
 
   pile.fill(0.0)
-  for at in 0..source.size by width {
-    rows.shift(edit source[at..][..width], scale, dx, edit row)
+  for y in 0..count {
+    rows.shift(edit source[y * width..][..width], scale, dx, edit row)
     for x in 0..width { pile[x] += F64(row[x]) }
   }
 

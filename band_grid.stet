@@ -8,6 +8,7 @@ import ./bands { Band, Bands }
 import ./mat { Cell, Color, Mat, most_cells }
 import ./misses { Misses }
 import ./rows { least_probability }
+import ./signs { Factor }
 import ./strips { Lane, Mask, Strips, lanes }
 import ./sweep { Prior, Stack, Sweeper, band_height }
 import ./vectors { Vector, at_least, choose, larger, times, zero }
@@ -43,7 +44,7 @@ pub type BandGrid {
   pub readonly width: Size,
   pub readonly height: Size,
   // What a reading multiplies cells of other colors by, and what a move multiplies the total by.
-  ratio: F32,
+  ratio: Factor,
   growth: F64,
   bands: Bands,
   misses: Misses,
@@ -70,11 +71,12 @@ pub type BandGrid {
     and sweeper.length == bands.layout.length
   claim @width * @height <= most_cells
   claim @faint.start <= @faint.end <= @bands.layout.length
+  claim if @reading is some(reading) { not reading.floor < 0.0 and not reading.ratio < 0.0 }
 
 // Every cell starts out equally likely. In a move, each gets `leak` parts of each neighbor's weight
 // for one part of its own. A reading multiplies cells of other colors by `ratio`, which is at
 // most 1.
-pub fn BandGrid.new(mat: Mat, leak: F32, ratio: F32) -> BandGrid {
+pub fn BandGrid.new(mat: Mat, leak: F32, ratio: Factor) -> BandGrid {
   require mat.width > lanes
   claim result.width == mat.width and result.height == mat.height
 
@@ -99,10 +101,16 @@ pub fn BandGrid.new(mat: Mat, leak: F32, ratio: F32) -> BandGrid {
   }
 }
 
-inline fn BandGrid.scale(self) -> F32 { F32(1.0 / @total) }
+// The total is never negative, so `abs` changes nothing here or in `floor`. But the prover can't
+// follow a sign through the sweep's `mul_add` unless it knows that nothing overflows.
+inline fn BandGrid.scale(self) -> F32 {
+  claim not result < 0.0
+
+  F32(1.0 / @total).abs()
+}
 
 // The weight of a cell that has the least probability that a step starts from.
-inline fn BandGrid.floor(self) -> F32 { F32(F64(least_probability) * @total) }
+inline fn BandGrid.floor(self) -> F32 { F32(F64(least_probability) * @total).abs() }
 
 // The most that a band can gain by being raised to the floor.
 inline fn BandGrid.most_raised(self) -> F64 { F64(@floor()) * F64(@width * band_height) }

@@ -3,10 +3,11 @@
 import ./band_grid { BandGrid }
 import ./mat { Cell, Color, Mat }
 import ./row_grid { RowGrid }
+import ./signs { Factor }
 
 // In a move, a cell keeps the share `keep` and gives `leak` to each of its four neighbors. A
 // reading multiplies it by `hit` if it has that color, or else by `miss`.
-pub data Factors { keep: F32, leak: F32, hit: F32, miss: F32 }
+pub data Factors { keep: Factor, leak: Factor, hit: Factor, miss: Factor }
 
 pub type Grid {
   pub readonly width: Size,
@@ -29,6 +30,8 @@ fn suits_bands(mat: Mat, factors: Factors) -> Bool {
 
 // Every cell starts out equally likely.
 pub fn Grid.new(mat: Mat, factors: Factors) -> Grid {
+  proved require factors.hit > 0.0
+
   cells: Cells = if suits_bands(mat, factors) {
     :bands(BandGrid(mat, leak: factors.leak / factors.keep, ratio: factors.miss / factors.hit))
   } else {
@@ -40,6 +43,7 @@ pub fn Grid.new(mat: Mat, factors: Factors) -> Grid {
 
 pub fn Grid.probability(self, cell: Cell) -> F32 {
   require 0 <= cell.x < @width, 0 <= cell.y < @height
+  claim not result < 0.0
 
   match @cells {
     :rows(grid) => grid.probability(cell.y * @width + cell.x)

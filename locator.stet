@@ -93,6 +93,9 @@ pub fn Locator.likeliest(self) -> Spot {
 
 // Returns the probability that the robot is on this cell, or none if the cell is off the mat.
 pub fn Locator.probability(self, cell: Cell) -> F32? {
+  claim (result is not none) == (0 <= cell.x < @mat.width and 0 <= cell.y < @mat.height)
+  claim if result is some(probability) { not probability < 0.0 }
+
   if @mat.has_cell(cell) { @grid.probability(cell) } else { none }
 }
 

@@ -62,7 +62,12 @@ pub fn Mat.has_cell(self, cell: Cell) -> Bool { 0 <= cell.x < @width and 0 <= ce
 pub fn Mat.has_color(self, color: Color) -> Bool { @palette.has(color) }
 
 // Returns how many different colors the mat has.
-pub fn Mat.color_count(self) -> Size { @palette.size }
+pub fn Mat.color_count(self) -> Size {
+  claim result > 0
+
+  prove @palette.has(@colors[0])
+  @palette.size
+}
 
 // Returns where a cell is in a list that goes a row at a time, or none if it's off the mat.
 pub fn Mat.index_of(self, cell: Cell) -> Size? {

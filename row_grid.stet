@@ -2,6 +2,7 @@
 
 import ./mat { most_cells }
 import ./rows
+import ./signs { Factor, keeps_signs, none_negative }
 import ./window { Window }
 
 // The search for the likeliest cell finds the best run of this many cells, and then looks inside
@@ -17,6 +18,7 @@ pub type RowGrid {
   scale: F32,
   window: Window,
 } where width > 0 and height > 0 and weights.size == width * height and window.width == width
+  claim none_negative(@weights) and not @scale < 0.0
 
 // Every cell starts out equally likely.
 pub fn RowGrid.new(width: Size, height: Size) -> RowGrid {
@@ -64,7 +66,7 @@ pub fn RowGrid.concentrate(edit self, index: Size) {
 
 // Multiplies each cell by `hit` if it has this color, or else by `miss`. Some cell has to have the
 // color. No cell depends on its neighbors, so the whole grid is treated as one long row.
-pub simd fn RowGrid.reweight(edit self, colors: [u8], color: u8, hit: F32, miss: F32) {
+pub simd fn RowGrid.reweight(edit self, colors: [u8], color: u8, hit: Factor, miss: Factor) {
   require colors.size == @weights.size
 
   total = rows.reweight(edit @weights, @scale, colors, color, hit, miss)
@@ -76,7 +78,7 @@ pub simd fn RowGrid.reweight(edit self, colors: [u8], color: u8, hit: F32, miss:
 //
 // It does both in place, in one pass. Rows are counted from the edge that the robot is heading for,
 // so row y comes from row y + |dy|, which hasn't been overwritten yet.
-pub simd fn RowGrid.move(edit self, dx: Int, dy: Int, keep: F32, leak: F32) {
+pub simd fn RowGrid.move(edit self, dx: Int, dy: Int, keep: Factor, leak: Factor) {
   require -@width < dx < @width, -@height < dy < @height
 
   width = @width
@@ -94,6 +96,8 @@ pub simd fn RowGrid.move(edit self, dx: Int, dy: Int, keep: F32, leak: F32) {
 
   var total = 0.0
   for y in 0..@height {
+    invariant none_negative(@weights) and keeps_signs(total)
+
     source = y + 1 + distance
     if source <= last {
       @window.load(y + 1, edit @weights[origin + source * stride..][..width], @scale, dx)

@@ -1,6 +1,8 @@
 // The vector loops, each of which runs along a row of cells. They're all inline, so that they get
 // the vector instructions of the `simd fn` that calls them.
 
+import ./signs { Factor, keeps_signs, none_negative }
+
 // Each step first raises every cell to this probability. So no cell is ruled out for good, a
 // reading can't bring the total to 0, and unlikely cells don't fade into subnormal floats, on which
 // many processors are tens of times slower.
@@ -22,10 +24,11 @@ pub inline fn reweight(
   scale: F32,
   colors: [u8],
   color: u8,
-  hit: F32,
-  miss: F32,
+  hit: Factor,
+  miss: Factor,
 ) -> F64 {
   require colors.size == row.size
+  claim none_negative(row) and keeps_signs(result)
 
   // The colors are compared as u32s, so that their lanes line up with the floats'.
   rewrite(edit row, (x, weight) => {
@@ -37,6 +40,8 @@ pub inline fn reweight(
 // last cell before it. The row's own contents are used up.
 pub inline fn shift(edit row: [F32], scale: F32, dx: Int, edit shifted: [F32]) {
   require shifted.size == row.size, -row.size < dx < row.size
+  claim none_negative(shifted)
+  claim if none_negative(old row) { none_negative(row) }
 
   last = row.size - 1
   if dx >= 0 {
@@ -70,11 +75,13 @@ pub inline fn spread(
   before: [F32],
   middle: [F32],
   after: [F32],
-  keep: F32,
-  leak: F32,
+  keep: Factor,
+  leak: Factor,
   edit row: [F32],
 ) -> F64 {
   require before.size == row.size + 2, middle.size == row.size + 2, after.size == row.size + 2
+  proved require none_negative(before), none_negative(middle), none_negative(after)
+  claim none_negative(row) and keeps_signs(result)
 
   rewrite(edit row, (x, _) => {
     neighbors = (middle[x] + middle[x + 2]) + (before[x + 1] + after[x + 1])
@@ -106,12 +113,28 @@ inline fn larger(a: F32, b: F32) -> F32 {
 }
 
 // Replaces each cell with `value(x, cell)`, and returns the new total.
-inline fn rewrite(edit row: [F32], value: fn(Int, F32) -> F32) -> F64 {
+inline fn rewrite(edit row: [F32], value: pure fn(Int, F32) -> F32) -> F64 {
+  claim every x in 0..row.size { identical(row[x], value(x, (old row)[x])) }
+  claim if none_negative(row) { keeps_signs(result) }
+
   var total = 0.0, at: Size = 0
   while at + 32 <= row.size {
+    invariant at <= row.size and every i in 0..row.size {
+      identical(row[i], if i < at { value(i, (old row)[i]) } else { (old row)[i] })
+    }
+
+    invariant if none_negative(row[..at]) { keeps_signs(total) }
+
     end = min(at + cells_per_carry, row.size)
     var sums = [F32(0); 32]
     while at + 32 <= end {
+      invariant at <= row.size and every i in 0..row.size {
+        identical(row[i], if i < at { value(i, (old row)[i]) } else { (old row)[i] })
+      }
+
+      invariant if none_negative(row[..at]) { keeps_signs(total) }
+      invariant if none_negative(row[..at]) { none_negative(sums) }
+
       rewrite_block<32>(edit row, at, edit sums, value)
       at += 32
     }
@@ -125,6 +148,12 @@ inline fn rewrite(edit row: [F32], value: fn(Int, F32) -> F32) -> F64 {
   }
 
   while at + 8 <= row.size {
+    invariant at <= row.size and every i in 0..row.size {
+      identical(row[i], if i < at { value(i, (old row)[i]) } else { (old row)[i] })
+    }
+
+    invariant if none_negative(row[..at]) { keeps_signs(total) }
+
     var sums = [F32(0); 8]
     rewrite_block<8>(edit row, at, edit sums, value)
     total += lane_total(sums)
@@ -132,6 +161,12 @@ inline fn rewrite(edit row: [F32], value: fn(Int, F32) -> F32) -> F64 {
   }
 
   for x in at..row.size {
+    invariant every i in 0..row.size {
+      identical(row[i], if i < x { value(i, (old row)[i]) } else { (old row)[i] })
+    }
+
+    invariant if none_negative(row[..x]) { keeps_signs(total) }
+
     row[x] = value(x, row[x])
     total += F64(row[x])
   }
@@ -143,9 +178,14 @@ inline fn rewrite_block<n>(
   edit row: [F32],
   at: Size,
   edit sums: [F32; n],
-  value: fn(Int, F32) -> F32,
+  value: pure fn(Int, F32) -> F32,
 ) {
   require at + n <= row.size
+  claim every x in 0..row.size {
+    identical(row[x], if at <= x < at + n { value(x, (old row)[x]) } else { (old row)[x] })
+  }
+
+  claim if none_negative(old sums) and none_negative(row[at..at + n]) { none_negative(sums) }
 
   var block = [F32(0); n]
   for k in 0..n { block[k] = value(at + k, row[at + k]) }
@@ -154,6 +194,8 @@ inline fn rewrite_block<n>(
 }
 
 inline fn lane_total(sums: [F32; 8]) -> F64 {
+  claim if none_negative(sums) { not result < 0.0 }
+
   var halves = [F32(0); 4]
   for k in 0..4 { halves[k] = sums[k] + sums[k + 4] }
   F64((halves[0] + halves[2]) + (halves[1] + halves[3]))

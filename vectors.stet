@@ -7,9 +7,17 @@ pub type Vector = [F32; lanes]
 
 pub const zero: Vector = [0.0; lanes]
 
-pub inline fn add(a: Vector, b: Vector) -> Vector { by_lane(k => a[k] + b[k]) }
+pub inline fn add(a: Vector, b: Vector) -> Vector {
+  claim every k in 0..lanes { identical(result[k], a[k] + b[k]) }
 
-pub inline fn times(a: Vector, factor: F32) -> Vector { by_lane(k => a[k] * factor) }
+  by_lane(k => a[k] + b[k])
+}
+
+pub inline fn times(a: Vector, factor: F32) -> Vector {
+  claim every k in 0..lanes { identical(result[k], a[k] * factor) }
+
+  by_lane(k => a[k] * factor)
+}
 
 // Returns `a * factor + b`, rounded once.
 pub inline fn times_plus(a: Vector, factor: F32, b: Vector) -> Vector {
@@ -18,13 +26,27 @@ pub inline fn times_plus(a: Vector, factor: F32, b: Vector) -> Vector {
 
 // `max` would take several instructions to handle NaNs, which a grid's cells never are.
 pub inline fn larger(a: Vector, b: Vector) -> Vector {
+  claim every k in 0..lanes {
+    identical(result[k], if a[k] > b[k] { a[k] } else { b[k] })
+  }
+
   by_lane(k => if a[k] > b[k] { a[k] } else { b[k] })
 }
 
-pub inline fn at_least(a: Vector, floor: F32) -> Vector { larger(a, [floor; lanes]) }
+pub inline fn at_least(a: Vector, floor: F32) -> Vector {
+  claim every k in 0..lanes {
+    identical(result[k], if a[k] > floor { a[k] } else { floor })
+  }
+
+  larger(a, [floor; lanes])
+}
 
 // Takes the mask's lanes from `a`, and the others from `b`.
 pub inline fn choose(mask: Mask, a: Vector, b: Vector) -> Vector {
+  claim every k in 0..lanes {
+    identical(result[k], if has(mask, k) { a[k] } else { b[k] })
+  }
+
   by_lane(k => if has(mask, k) { a[k] } else { b[k] })
 }
 
@@ -83,7 +105,9 @@ inline fn fold(a: Vector, join: fn(F32, F32) -> F32) -> F32 {
   join(join(four[0], four[2]), join(four[1], four[3]))
 }
 
-inline fn by_lane(value: fn(Lane) -> F32) -> Vector {
+inline fn by_lane(value: pure fn(Lane) -> F32) -> Vector {
+  claim every k in 0..lanes { identical(result[k], value(k)) }
+
   var vector = zero
   for k in 0..lanes { vector[k] = value(k) }
   vector

@@ -3,6 +3,7 @@
 
 import ./mat { most_cells }
 import ./rows
+import ./signs { none_negative }
 
 // Each row has this many spare cells on either side. Only the nearest is used, and the rest keep
 // the rows aligned with each other for vector loads.
@@ -13,6 +14,7 @@ pub type Window { pub readonly width: Size, stride: Size, cells: List<F32>, pile
     and stride >= width + 2 * margin
     and cells.size == 3 * stride
     and pile.size == width
+  claim none_negative(@cells)
 
 pub fn Window.new(width: Size) -> Window {
   require 0 < width <= most_cells
@@ -27,6 +29,8 @@ pub inline fn Window.padded_row(self, y: Int) -> [F32] { @cells[@start_of(y) - 1
 
 // Makes row y a shifted copy of `source`, whose contents are used up.
 pub inline fn Window.load(edit self, y: Int, edit source: [F32], scale: F32, dx: Int) {
+  claim if none_negative(old source) { none_negative(source) }
+
   start = @start_of(y)
   rows.shift(edit source, scale, dx, edit @cells[start..][..@width])
   @pad(y)
@@ -42,6 +46,7 @@ pub inline fn Window.clear(edit self, y: Int) {
 // The sum is in F64s, since it may be of every row on the mat.
 pub inline fn Window.load_pile(edit self, edit source: [F32], count: Size, scale: F32, dx: Int) {
   require source.size == count * @width
+  claim if none_negative(old source) { none_negative(source) }
 
   width = @width
   start = @start_of(0)
@@ -50,6 +55,8 @@ pub inline fn Window.load_pile(edit self, edit source: [F32], count: Size, scale
 
   pile.fill(0.0)
   for y in 0..count {
+    invariant every sum in pile { not sum < 0.0 }
+
     rows.shift(edit source[y * width..][..width], scale, dx, edit row)
     for x in 0..width { pile[x] += F64(row[x]) }
   }

@@ -31,7 +31,16 @@ data Reading { floor: F32, ratio: F32 }
 const no_reading = Reading { floor: 0.0, ratio: 1.0 }
 const no_prior = Prior { ratio: 1.0, floor: 0.0 }
 
+spec fn Reading.of_one(self, weight: F32, is_miss: Bool) -> F32 {
+  raised = if weight > @floor { weight } else { @floor }
+  if is_miss { raised * @ratio } else { raised }
+}
+
 inline fn Reading.of(self, weights: Vector, misses: Mask) -> Vector {
+  claim every k in 0..lanes {
+    identical(result[k], @of_one(weights[k], strips.has(misses, k)))
+  }
+
   raised = at_least(weights, @floor)
   choose(misses, times(raised, @ratio), raised)
 }
@@ -128,28 +137,63 @@ pub inline fn BandGrid.probability(self, cell: Cell) -> F32 {
   @probability_at(cell.y, lane, at)
 }
 
+// A cell's weight, with the reading applied.
+spec fn BandGrid.weight(self, y: Int, lane: Lane, at: Int) -> F32 {
+  require 0 <= y < @height, 0 <= at < @bands.layout.length
+  claim not result < 0.0
+
+  is_miss = strips.has(@misses.mask(y, at), lane)
+  (@reading else no_reading).of_one(@bands.vector(y, at)[lane], is_miss)
+}
+
 // This has to round just as the vector code does, so that the likeliest cell can be found by it.
 inline fn BandGrid.probability_at(self, y: Int, lane: Lane, at: Size) -> F32 {
+  require 0 <= y < @height, at < @bands.layout.length
+  claim identical(result, @weight(y, lane, at) * @scale())
+
   (band, reading) = (@bands.holding(y), @reading else no_reading)
   weight = @bands.stacks_of(band)[at][y - band.top][lane]
   is_miss = strips.has(@misses.from_row(y)[at * @misses.stride], lane)
+  prove identical(weight, @bands.vector(y, at)[lane])
+  prove is_miss == strips.has(@misses.mask(y, at), lane)
+
   raised = if weight > reading.floor { weight } else { reading.floor }
-  raised * [1.0, reading.ratio][Int(is_miss)] * @scale()
+  [raised, raised * reading.ratio][Int(is_miss)] * @scale()
 }
 
 pub simd fn BandGrid.probabilities(self) -> List<F32> {
+  claim result.size == @width * @height
+  claim every y in 0..@height {
+    every x in 0..@width {
+      identical(result[y * @width + x], @probability(Cell { x, y }))
+    }
+  }
+
   count = @width * @height
-  (reading, stride, scale) = (@reading else no_reading, @misses.stride, @scale())
   var all = List.filled(count + lanes, F32(0))
   for y in 0..@height {
-    misses = @misses.from_row(y)
-    @bands.read_row(y, edit all[y * @width..], (at, weights) => {
-      times(reading.of(weights, misses[at * stride]), scale)
-    })
+    invariant every above in 0..y {
+      every x in 0..@width {
+        identical(all[above * @width + x], @probability(Cell { x, y: above }))
+      }
+    }
+
+    @read_probabilities(y, edit all[y * @width..])
   }
 
   all.truncate(count)
   all
+}
+
+inline fn BandGrid.read_probabilities(self, y: Int, edit cells: [F32]) {
+  require 0 <= y < @height, cells.size >= @width + lanes
+  claim every x in 0..@width { identical(cells[x], @probability(Cell { x, y })) }
+
+  (reading, stride, scale) = (@reading else no_reading, @misses.stride, @scale())
+  misses = @misses.from_row(y)
+  @bands.read_row(y, edit cells, (at, weights) => {
+    times(reading.of(weights, misses[at * stride]), scale)
+  })
 }
 
 // Returns the first cell that has the highest probability.
@@ -229,6 +273,11 @@ inline fn BandGrid.peak_of(self, band: Band) -> Peak {
 // Gives all of the probability to one cell.
 pub simd fn BandGrid.concentrate(edit self, cell: Cell) {
   require 0 <= cell.x < @width, 0 <= cell.y < @height
+  claim every y in 0..@height {
+    every x in 0..@width {
+      @probability(Cell { x, y }) == if x == cell.x and y == cell.y { 1.0 } else { 0.0 }
+    }
+  }
 
   @bands.clear()
   @line.fill(0.0)
@@ -240,6 +289,26 @@ pub simd fn BandGrid.concentrate(edit self, cell: Cell) {
   @bounds.fill(0.0)
   @bounds[@bands.holding(cell.y).slot] = usual_total
   @faint = Faint { end: @bands.layout.length }
+
+  prove every y in 0..@height {
+    every at in 0..@bands.layout.length {
+      every lane in 0..lanes {
+        is_there = y == cell.y and @bands.layout.starts[lane] + at == cell.x
+        identical(@bands.vector(y, at)[lane], if is_there { F32(usual_total) } else { 0.0 })
+      }
+    }
+  }
+
+  prove every y in 0..@height {
+    every at in 0..@bands.layout.length {
+      every lane in 0..lanes {
+        is_there = y == cell.y and @bands.layout.starts[lane] + at == cell.x
+        identical(@weight(y, lane, at), if is_there { F32(usual_total) } else { 0.0 })
+      }
+    }
+  }
+
+  prove F32(usual_total) * @scale() == 1.0 and F32(0) * @scale() == 0.0
 }
 
 // Reweights the grid by a reading. Some cell has to have the color.

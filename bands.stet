@@ -51,10 +51,25 @@ pub fn Bands.new(layout: Strips, height: Size, weight: F32) -> Bands {
   Bands { height, layout, count, stacks: List.filled(count * layout.length, stack), origin: 0 }
 }
 
+// Whether the ring has a band in that slot which starts at that row.
+pub spec fn Bands.has(self, band: Band) -> Bool {
+  turn = @origin + band.top - band.slot * band_height
+  band.slot < @count and (turn == 0 or turn.abs() == @count * band_height)
+}
+
+// The weights that row y has at one place along its strips.
+pub spec fn Bands.vector(self, y: Int, at: Int) -> Vector {
+  require -1 <= y <= @height, 0 <= at < @layout.length
+
+  band = @holding(y)
+  @stacks[band.slot * @layout.length + at][y - band.top]
+}
+
 // Returns the band that has row y, which may be just off the mat.
 pub inline fn Bands.holding(self, y: Int) -> Band {
   require -1 <= y <= @height
   claim result.slot < @count and result.top <= y < result.top + band_height
+  claim @has(result)
 
   size = @count * band_height
   unwrapped = @origin + y
@@ -118,7 +133,13 @@ pub inline fn Bands.total_of(self, band: Band, weigh: fn(Size, Stack) -> Stack) 
   total
 }
 
-pub fn Bands.clear(edit self) { @stacks.fill([zero; band_height]) }
+pub fn Bands.clear(edit self) {
+  claim every y in 0..@height {
+    every at in 0..@layout.length { identical(@vector(y, at), zero) }
+  }
+
+  @stacks.fill([zero; band_height])
+}
 
 // Adds `rows` to the number of every row.
 pub inline fn Bands.renumber(edit self, rows: Int) {
@@ -171,43 +192,151 @@ inline fn Bands.copy_row(edit self, from: Int, to: Int) {
 
 // Writes what `value` makes of each of row y's vectors to `cells`, in order from the left. It may
 // overwrite up to `lanes` cells past the end of the row, so `cells` needs room for those.
-pub inline fn Bands.read_row(self, y: Int, edit cells: [F32], value: fn(Size, Vector) -> Vector) {
+pub inline fn Bands.read_row(
+  self,
+  y: Int,
+  edit cells: [F32],
+  value: pure fn(Size, Vector) -> Vector,
+) {
+  require -1 <= y <= @height, cells.size >= @layout.width + lanes
+  claim every lane in 0..lanes {
+    every at in 0..@layout.length {
+      @layout.is_spare(lane, at)
+        or identical(cells[@layout.starts[lane] + at], value(at, @vector(y, at))[lane])
+    }
+  }
+
+  proof @layout.are_in_order()
   band = @holding(y)
   stacks = @stacks_of(band)
 
   // A square that's not full spills into the next strip, so it's written first.
   for number in reverse 0..stacks.size.ceil_div(lanes) {
+    invariant every lane in 0..lanes {
+      every at in number * lanes..stacks.size {
+        @layout.is_spare(lane, at)
+          or identical(cells[@layout.starts[lane] + at], value(at, @vector(y, at))[lane])
+      }
+    }
+
     first = number * lanes
     var square: Square = [zero; lanes]
     for i in 0..lanes {
+      invariant every at in first..min(first + i, stacks.size) {
+        identical(square[at - first], value(at, @vector(y, at)))
+      }
+
       if first + i < stacks.size {
         square[i] = value(first + i, stacks[first + i][y - band.top])
       }
     }
 
     transpose(edit square)
-    for lane in 0..lanes {
-      edit run = cells[@layout.starts[lane] + first..][..lanes]
-      for k in 0..lanes { run[k] = square[lane][k] }
+    put_runs(square, @layout, first, edit cells)
+  }
+}
+
+// Writes a run of cells into each strip, from place `first` on. The places after those are kept.
+inline fn put_runs(runs: Square, layout: Strips, first: Size, edit cells: [F32]) {
+  require first < layout.length, cells.size >= layout.width + lanes
+  claim has_runs(runs, layout, first, lanes, old cells, cells)
+
+  proof layout.are_in_order()
+  for lane in 0..lanes {
+    invariant has_runs(runs, layout, first, lane, old cells, cells)
+
+    vectors.store(runs[lane], layout.starts[lane] + first, edit cells)
+  }
+}
+
+spec fn has_runs(
+  runs: Square,
+  layout: Strips,
+  first: Size,
+  done: Int,
+  before: [F32],
+  cells: [F32],
+) -> Bool {
+  before.size >= layout.width and cells.size >= layout.width and every lane in 0..lanes {
+    every at in first..layout.length {
+      x = layout.starts[lane] + at
+      expected = if lane < done and at < first + lanes { runs[lane][at - first] } else { before[x] }
+      layout.is_spare(lane, at)
+        or (lane >= done and at < first + lanes)
+        or identical(cells[x], expected)
     }
   }
 }
 
 // Makes row y a copy of `cells`, which has `lanes` spare cells at its end.
 pub inline fn Bands.write_row(edit self, y: Int, cells: [F32]) {
+  require -1 <= y <= @height, cells.size >= @layout.width + lanes
+  claim every at in 0..@layout.length {
+    every lane in 0..lanes {
+      identical(@vector(y, at)[lane], cells[@layout.starts[lane] + at])
+    }
+  }
+
+  claim every other in -1..=@height {
+    every at in 0..@layout.length {
+      other == y or identical(@vector(other, at), (old self).vector(other, at))
+    }
+  }
+
   band = @holding(y)
-  starts = @layout.starts
-  edit stacks = @stacks_of(band)
-  for first in 0..stacks.size by lanes {
+  layout = @layout
+  write_into(edit @stacks_of(band), y - band.top, layout, cells)
+}
+
+inline fn write_into(edit stacks: [Stack], row: Size, layout: Strips, cells: [F32]) {
+  require row < band_height, stacks.size == layout.length, cells.size >= layout.width + lanes
+  claim is_written(old stacks, stacks, row, layout, cells, stacks.size)
+
+  for number in 0..stacks.size.ceil_div(lanes) {
+    invariant is_written(old stacks, stacks, row, layout, cells, number * lanes)
+
+    first = number * lanes
     var square: Square = [zero; lanes]
     for lane in 0..lanes {
-      run = cells[starts[lane] + first..][..lanes]
-      for k in 0..lanes { square[lane][k] = run[k] }
+      invariant every done in 0..lane {
+        every k in 0..lanes {
+          identical(square[done][k], cells[layout.starts[done] + first + k])
+        }
+      }
+
+      square[lane] = vectors.load(cells, layout.starts[lane] + first)
     }
 
     transpose(edit square)
     for i in 0..lanes {
-      if first + i < stacks.size { stacks[first + i][y - band.top] = square[i] }
+      invariant is_written(old stacks, stacks, row, layout, cells, first + i)
+
+      if first + i < stacks.size { stacks[first + i][row] = square[i] }
     }
   }
+}
+
+// Whether that row of the first `done` stacks now has the cells, and nothing else has changed.
+spec fn is_written(
+  before: [Stack],
+  stacks: [Stack],
+  row: Size,
+  layout: Strips,
+  cells: [F32],
+  done: Int,
+) -> Bool {
+  before.size == stacks.size
+    and stacks.size == layout.length
+    and cells.size >= layout.width
+    and every at in 0..stacks.size {
+      every j in 0..band_height {
+        if j == row and at < done {
+          every lane in 0..lanes {
+            identical(stacks[at][j][lane], cells[layout.starts[lane] + at])
+          }
+        } else {
+          identical(stacks[at][j], before[at][j])
+        }
+      }
+    }
 }

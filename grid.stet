@@ -52,6 +52,13 @@ pub fn Grid.probability(self, cell: Cell) -> F32 {
 }
 
 pub fn Grid.probabilities(self) -> List<F32> {
+  claim result.size == @width * @height
+  claim every y in 0..@height {
+    every x in 0..@width {
+      identical(result[y * @width + x], @probability(Cell { x, y }))
+    }
+  }
+
   match @cells {
     :rows(grid) => grid.probabilities()
     :bands(grid) => grid.probabilities()
@@ -74,6 +81,11 @@ pub fn Grid.likeliest(self) -> Cell {
 // Gives all of the probability to one cell.
 pub fn Grid.concentrate(edit self, cell: Cell) {
   require 0 <= cell.x < @width, 0 <= cell.y < @height
+  claim every y in 0..@height {
+    every x in 0..@width {
+      @probability(Cell { x, y }) == if x == cell.x and y == cell.y { 1.0 } else { 0.0 }
+    }
+  }
 
   match edit @cells {
     :rows(grid) => grid.concentrate(cell.y * @width + cell.x)

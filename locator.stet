@@ -53,6 +53,13 @@ pub fn Locator.new(take mat: Mat, noise: Noise = Noise {}) -> Locator {
 pub fn Locator.place(edit self, cell: Cell) fails OffMat {
   claim succeeds == (0 <= cell.x < @mat.width and 0 <= cell.y < @mat.height)
   claim if fails { identical(self, old self) }
+  claim if succeeds {
+    every y in 0..@mat.height {
+      every x in 0..@mat.width {
+        @probability(Cell { x, y }) == if x == cell.x and y == cell.y { F32(1) } else { F32(0) }
+      }
+    }
+  }
 
   if not @mat.has_cell(cell) { fail OffMat { cell } }
   @grid.concentrate(cell)
@@ -85,6 +92,7 @@ pub fn Locator.sense(edit self, color: Color) -> Reading {
 // Returns the likeliest cell. A tie goes to the top row, and then to the left.
 pub fn Locator.likeliest(self) -> Spot {
   claim 0 <= result.cell.x < @mat.width and 0 <= result.cell.y < @mat.height
+  claim @probability(result.cell) is some(p) and identical(result.probability, p)
   claim never allocates
 
   cell = @grid.likeliest()
@@ -100,4 +108,13 @@ pub fn Locator.probability(self, cell: Cell) -> F32? {
 }
 
 // Returns a copy of every cell's probability, in the same order as the mat's colors.
-pub fn Locator.probabilities(self) -> List<F32> { @grid.probabilities() }
+pub fn Locator.probabilities(self) -> List<F32> {
+  claim result.size == @mat.width * @mat.height
+  claim every y in 0..@mat.height {
+    every x in 0..@mat.width {
+      @probability(Cell { x, y }) is some(p) and identical(result[y * @mat.width + x], p)
+    }
+  }
+
+  @grid.probabilities()
+}

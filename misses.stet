@@ -124,6 +124,13 @@ inline fn combine(planes: [Mask], a: Size, b: Size, c: Size, edit any: [Mask]) {
   for i in 0..any.size { any[i] = first[i] | second[i] | third[i] }
 }
 
+// The lanes of one of row y's vectors that don't have the chosen color.
+pub spec fn Misses.mask(self, y: Int, at: Int) -> Mask {
+  require 0 <= y < @height, 0 <= at < @length
+
+  @planes[@chosen + margin + y + at * @stride]
+}
+
 // Returns the chosen color's masks from row y on. The mask for vector i of row y + j is at
 // `i * stride + j`.
 pub inline fn Misses.from_row(self, y: Int) -> [Mask] {

@@ -50,6 +50,15 @@ pub spec fn Strips.is_spare(self, lane: Lane, at: Int) -> Bool {
   at == @length - 1 and has(@overlaps, lane)
 }
 
+// Leaving out the spare copies, each strip's cells are to the left of every later strip's.
+pub proof fn Strips.are_in_order(self) {
+  claim every later in 0..lanes {
+    every lane in 0..later {
+      @starts[lane] + @length - Int(has(@overlaps, lane)) <= @starts[later]
+    }
+  }
+}
+
 // Returns the lane of the last strip that has this column, and how far along the strip it is.
 pub inline fn Strips.find(self, x: Size) -> (Lane, Size) {
   require x < @width

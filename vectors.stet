@@ -7,6 +7,22 @@ pub type Vector = [F32; lanes]
 
 pub const zero: Vector = [0.0; lanes]
 
+pub inline fn load(cells: [F32], start: Size) -> Vector {
+  require start + lanes <= cells.size
+  claim every k in 0..lanes { identical(result[k], cells[start + k]) }
+
+  by_lane(k => cells[start + k])
+}
+
+pub inline fn store(vector: Vector, start: Size, edit cells: [F32]) {
+  require start + lanes <= cells.size
+  claim every x in 0..cells.size {
+    identical(cells[x], if start <= x < start + lanes { vector[x - start] } else { (old cells)[x] })
+  }
+
+  for k in 0..lanes { cells[start + k] = vector[k] }
+}
+
 pub inline fn add(a: Vector, b: Vector) -> Vector {
   claim every k in 0..lanes { identical(result[k], a[k] + b[k]) }
 
@@ -62,24 +78,41 @@ pub type Square = [Vector; lanes]
 
 // Interleaving the top half with the bottom half four times swaps rows and lanes.
 pub inline fn transpose(edit square: Square) {
-  for _ in 0..4 {
-    var mixed: Square = [zero; lanes]
-    for i in 0..8 {
-      for k in 0..lanes {
-        mixed[2 * i][k] = if k % 2 == 0 { square[i][k / 2] } else { square[i + 8][k / 2] }
-      }
+  claim every i in 0..lanes {
+    every k in 0..lanes { identical(square[i][k], (old square)[k][i]) }
+  }
 
-      for k in 0..lanes {
-        mixed[2 * i + 1][k] = if k % 2 == 0 {
-          square[i][8 + k / 2]
-        } else {
-          square[i + 8][8 + k / 2]
-        }
-      }
+  interleave(edit square)
+  interleave(edit square)
+  interleave(edit square)
+  interleave(edit square)
+}
+
+spec fn interleaved(square: Square, i: Lane, k: Lane) -> F32 {
+  square[i / 2 + k % 2 * 8][k / 2 + i % 2 * 8]
+}
+
+inline fn interleave(edit square: Square) {
+  claim every i in 0..lanes {
+    every k in 0..lanes { identical(square[i][k], interleaved(old square, i, k)) }
+  }
+
+  var mixed: Square = [zero; lanes]
+  for i in 0..8 {
+    invariant every done in 0..2 * i {
+      every k in 0..lanes { identical(mixed[done][k], interleaved(square, done, k)) }
     }
 
-    for i in 0..lanes { square[i] = mixed[i] }
+    mixed[2 * i] = alternate<0>(square[i], square[i + 8])
+    mixed[2 * i + 1] = alternate<8>(square[i], square[i + 8])
   }
+
+  for i in 0..lanes { square[i] = mixed[i] }
+}
+
+// Takes a lane from each in turn, starting at lane `first`.
+inline fn alternate<first>(a: Vector, b: Vector) -> Vector {
+  by_lane(k => if k % 2 == 0 { a[first + k / 2] } else { b[first + k / 2] })
 }
 
 // Returns the lanes that have this value.

@@ -4,11 +4,13 @@
 // Until then, whoever reads a weight applies the reading to it. The reading's new total and the
 // likeliest cell come from the few bands that have enough weight to affect them.
 
+part band_search, proofs/band_search
+
 import ./bands { Band, Bands }
 import ./mat { Cell, Color, Mat, most_cells }
 import ./misses { Misses }
 import ./rows { least_probability }
-import ./signs { Factor }
+import ./signs { Factor, beats }
 import ./strips { Lane, Mask, Strips, lanes }
 import ./sweep { Prior, Stack, Sweeper, band_height }
 import ./vectors { Vector, at_least, choose, larger, times, zero }
@@ -146,10 +148,16 @@ spec fn BandGrid.weight(self, y: Int, lane: Lane, at: Int) -> F32 {
   (@reading else no_reading).of_one(@bands.vector(y, at)[lane], is_miss)
 }
 
+spec fn BandGrid.scaled(self, y: Int, lane: Lane, at: Int) -> F32 {
+  require 0 <= y < @height, 0 <= at < @bands.layout.length
+
+  @weight(y, lane, at) * @scale()
+}
+
 // This has to round just as the vector code does, so that the likeliest cell can be found by it.
 inline fn BandGrid.probability_at(self, y: Int, lane: Lane, at: Size) -> F32 {
   require 0 <= y < @height, at < @bands.layout.length
-  claim identical(result, @weight(y, lane, at) * @scale())
+  claim identical(result, @scaled(y, lane, at))
 
   (band, reading) = (@bands.holding(y), @reading else no_reading)
   weight = @bands.stacks_of(band)[at][y - band.top][lane]
@@ -194,80 +202,6 @@ inline fn BandGrid.read_probabilities(self, y: Int, edit cells: [F32]) {
   @bands.read_row(y, edit cells, (at, weights) => {
     times(reading.of(weights, misses[at * stride]), scale)
   })
-}
-
-// Returns the first cell that has the highest probability.
-pub simd fn BandGrid.likeliest(self) -> Cell {
-  claim 0 <= result.x < @width and 0 <= result.y < @height
-
-  height = @height
-  var heaviest = @bands.holding(0)
-  for band in @bands.covering(0, height) {
-    if @bounds[band.slot] > @bounds[heaviest.slot] { heaviest = band }
-  }
-
-  // No cell outweighs its band, so the heaviest band's peak rules out most of the others.
-  var best = @peak_of(heaviest)
-  least_bound = 0.999 * F64(best.probability) * @total
-  for band in @bands.covering(0, height) {
-    if @bounds[band.slot] < least_bound or band.slot == heaviest.slot { continue }
-
-    peak = @peak_of(band)
-    is_tie_above = peak.probability == best.probability and peak.y < best.y
-    if peak.probability > best.probability or is_tie_above { best = peak }
-  }
-
-  for at in 0..@bands.layout.length {
-    if @probability_at(best.y, best.lane, at) == best.probability {
-      return Cell { x: @bands.layout.starts[best.lane] + at, y: best.y }
-    }
-  }
-
-  panic("the best strip holds its own peak")
-}
-
-// A band's highest probability, and the first row and strip that have it.
-data Peak { probability: F32, y: Int, lane: Lane }
-
-inline fn BandGrid.peak_of(self, band: Band) -> Peak {
-  reading = @reading else no_reading
-  (misses, stride, scale) = (@misses.from_row(band.top), @misses.stride, @scale())
-  var peaks: Stack = [zero; band_height], highest = zero
-  stacks = @bands.stacks_of(band)
-  last = stacks.size - 1
-  for at in 0..last {
-    masks = misses[at * stride..][..band_height]
-    for j in 0..band_height {
-      peaks[j] = larger(reading.of(stacks[at][j], masks[j]), peaks[j])
-    }
-  }
-
-  // The last stack has the spare copies, which don't count.
-  last_masks = misses[last * stride..][..band_height]
-  for j in 0..band_height {
-    weights = choose(@bands.layout.overlaps, zero, reading.of(stacks[last][j], last_masks[j]))
-    peaks[j] = larger(weights, peaks[j])
-  }
-
-  for j in 0..band_height {
-    peaks[j] = if @bands.is_on_mat(band.top + j) {
-      times(peaks[j], scale)
-    } else {
-      [F32(-1); lanes]
-    }
-
-    highest = larger(peaks[j], highest)
-  }
-
-  probability = vectors.peak(highest)
-  for j in 0..band_height {
-    found = vectors.equal_to(peaks[j], probability)
-    if found != 0 and @bands.is_on_mat(band.top + j) {
-      return Peak { probability, y: band.top + j, lane: found.trailing_zeros() }
-    }
-  }
-
-  panic("a band holds its own peak")
 }
 
 // Gives all of the probability to one cell.

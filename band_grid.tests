@@ -36,6 +36,7 @@ fn BandGrid.expect_bounds_and_total(self, mat: Mat, color: Color) {
 
   for slot, weight in weights { expect weight <= @bounds[slot] * (1.0 + rounding) }
   expect (weights.sum() - @total).abs() <= @total * rounding
+  expect @bounds_cover_cells()
 }
 
 fn BandGrid.expect_only_faint_cells_under_floor(self) {

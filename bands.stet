@@ -57,6 +57,11 @@ pub spec fn Bands.has(self, band: Band) -> Bool {
   band.slot < @count and (turn == 0 or turn.abs() == @count * band_height)
 }
 
+pub proof fn Bands.holds_its_rows(self, band: Band) {
+  require @has(band)
+  claim every y in max(band.top, 0)..min(band.top + band_height, @height) { @holding(y) == band }
+}
+
 // The weights that row y has at one place along its strips.
 pub spec fn Bands.vector(self, y: Int, at: Int) -> Vector {
   require -1 <= y <= @height, 0 <= at < @layout.length

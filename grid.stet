@@ -3,7 +3,7 @@
 import ./band_grid { BandGrid }
 import ./mat { Cell, Color, Mat }
 import ./row_grid { RowGrid }
-import ./signs { Factor }
+import ./signs { Factor, beats }
 
 // In a move, a cell keeps the share `keep` and gives `leak` to each of its four neighbors. A
 // reading multiplies it by `hit` if it has that color, or else by `miss`.
@@ -17,7 +17,8 @@ pub type Grid {
 } where width > 0 and height > 0
   claim match @cells {
     :rows(grid) => grid.width == @width and grid.height == @height
-    :bands(grid) => grid.width == @width and grid.height == @height
+    :bands(grid) =>
+      grid.width == @width and grid.height == @height and @width > 48 and @height >= 16
   }
 
 type Cells = rows(RowGrid) | bands(BandGrid)
@@ -65,9 +66,22 @@ pub fn Grid.probabilities(self) -> List<F32> {
   }
 }
 
+// What the search for the likeliest cell takes on trust. Only bands have bounds.
+pub spec fn Grid.bounds_cover_cells(self) -> Bool {
+  if @cells is :bands(grid) { grid.bounds_cover_cells() }
+}
+
 // Returns the first cell that has the highest probability.
 pub fn Grid.likeliest(self) -> Cell {
   claim 0 <= result.x < @width and 0 <= result.y < @height
+  claim if @bounds_cover_cells() {
+    every y in 0..@height {
+      every x in 0..@width {
+        is_earlier = y < result.y or (y == result.y and x < result.x)
+        not beats(@probability(Cell { x, y }), @probability(result), is_earlier)
+      }
+    }
+  }
 
   match @cells {
     :rows(grid) => {

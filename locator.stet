@@ -2,7 +2,7 @@
 
 pub module
 
-must only panic explicitly
+must not panic
 
 import ./grid { Factors, Grid }
 import ./mat as mats
@@ -93,6 +93,17 @@ pub fn Locator.sense(edit self, color: Color) -> Reading {
 pub fn Locator.likeliest(self) -> Spot {
   claim 0 <= result.cell.x < @mat.width and 0 <= result.cell.y < @mat.height
   claim @probability(result.cell) is some(p) and identical(result.probability, p)
+  claim if @mat.width < 49 or @mat.height < 16 or @grid.bounds_cover_cells() {
+    every y in 0..@mat.height {
+      every x in 0..@mat.width {
+        is_earlier = y < result.cell.y or (y == result.cell.y and x < result.cell.x)
+        @probability(Cell { x, y }) is some(other)
+          and not other > result.probability
+          and not (other == result.probability and is_earlier)
+      }
+    }
+  }
+
   claim never allocates
 
   cell = @grid.likeliest()

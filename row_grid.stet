@@ -1,8 +1,9 @@
 // A grid that's stored a row at a time, and makes one pass for each step. It takes any mat.
 
+import cpu/simd512
 import ./mat { most_cells }
 import ./rows
-import ./signs { Factor, keeps_signs, none_negative }
+import ./signs { Factor, beats, keeps_signs, none_negative }
 import ./window { Window }
 
 // The search for the likeliest cell finds the best run of this many cells, and then looks inside
@@ -45,14 +46,37 @@ pub fn RowGrid.probabilities(self) -> List<F32> { @weights.map(weight => weight 
 
 // Returns the index of the first cell that has the highest probability.
 pub simd fn RowGrid.likeliest(self) -> Size {
-  var best = F32(0), best_run: Size = 0
-  for at in 0..@weights.size by cells_per_run {
-    probability = rows.peak(@weights[at..].first_items(cells_per_run)) * @scale
-    if probability > best { (best, best_run) = (probability, at) }
+  claim result < @width * @height
+  claim every i in 0..@width * @height {
+    not beats(@probability(i), @probability(result), i < result)
   }
 
-  offset = @weights[best_run..].find_where(weight => weight * @scale == best)
-  best_run + (offset else panic("the best run holds its own peak"))
+  simd512.enable()
+  var best = F32(0), best_run: Size = 0, at: Size = 0
+  prove not @weights[0] * @scale < 0.0
+  while at < @weights.size {
+    invariant best >= 0.0 and best_run <= at <= @weights.size
+    invariant every i in 0..at { not beats(@weights[i] * @scale, best, i < best_run) }
+    invariant any i in best_run..@weights.size { not @weights[i] * @scale < best }
+
+    end = min(at + cells_per_run, @weights.size)
+    peak = rows.peak(@weights[at..end])
+    prove every i in at..end {
+      not @weights[i] * @scale > if peak * @scale >= 0.0 { peak * @scale } else { 0.0 }
+    } by {
+      signs.scaling_keeps_order(@weights[i], peak, @scale)
+    }
+
+    if peak * @scale > best { (best, best_run) = (peak * @scale, at) }
+    at = end
+  }
+
+  // "Not less" is the same as "equal" here, but would still find a cell if the grid had a NaN.
+  for i in best_run..@weights.size {
+    if not @weights[i] * @scale < best { return i }
+  }
+
+  never
 }
 
 // Gives all of the probability to one cell.

@@ -91,20 +91,70 @@ pub inline fn spread(
 
 // Returns the largest weight in the row.
 pub inline fn peak(row: [F32]) -> F32 {
+  claim are_peaks([result], row)
+
   var peaks = [F32(0); 32], at: Size = 0
   while at + 32 <= row.size {
-    for k in 0..32 { peaks[k] = larger(row[at + k], peaks[k]) }
+    invariant at <= row.size and are_peaks(peaks, row[..at])
+
+    raise(edit peaks, row, at)
     at += 32
   }
 
   var folded = [F32(0); 8], best = F32(0)
-  for k in 0..8 {
-    folded[k] = larger(larger(peaks[k], peaks[k + 8]), larger(peaks[k + 16], peaks[k + 24]))
+  for part in 0..4 {
+    invariant are_peaks(folded, peaks[..8 * part])
+
+    raise(edit folded, peaks, 8 * part)
   }
 
-  for k in 0..8 { best = larger(folded[k], best) }
-  for weight in row[at..] { best = larger(weight, best) }
+  for k in 0..8 {
+    invariant are_peaks([best], folded[..k])
+
+    best = larger(folded[k], best)
+  }
+
+  proof peaks_of_peaks([best], folded, peaks)
+  proof peaks_of_peaks([best], peaks, row[..at])
+  for x in at..row.size {
+    invariant are_peaks([best], row[..x])
+
+    best = larger(row[x], best)
+  }
+
   best
+}
+
+// Whether each peak is 0 or one of the weights, and no weight is above all of them.
+pub spec fn are_peaks(peaks: [F32], weights: [F32]) -> Bool {
+  (every peak in peaks {
+    peak == 0.0 or (peak > 0.0 and any weight in weights { weight == peak })
+  })
+    and every weight in weights {
+      any peak in peaks { not weight > peak }
+    }
+}
+
+proof fn peaks_of_peaks(highest: [F32], peaks: [F32], weights: [F32]) {
+  require are_peaks(highest, peaks), are_peaks(peaks, weights)
+  claim are_peaks(highest, weights)
+}
+
+inline fn raise<n>(edit peaks: [F32; n], row: [F32], at: Size) {
+  require at + n <= row.size
+  proved require are_peaks(peaks, row[..at])
+  claim are_peaks(peaks, row[..at + n])
+
+  for k in 0..n {
+    invariant every i in 0..n {
+      identical(peaks[i], if i < k { larger(row[at + i], (old peaks)[i]) } else { (old peaks)[i] })
+    }
+
+    peaks[k] = larger(row[at + k], peaks[k])
+  }
+
+  prove every k in 0..n { peaks[k] >= (old peaks)[k] }
+  prove every x in at..at + n { not row[x] > peaks[x - at] }
 }
 
 // This is one instruction, where `max` takes several to handle NaNs, which a grid never has.

@@ -1,5 +1,5 @@
-// Words for claims about the sign of a float. A NaN passes these tests, so they hold however far a
-// number overflows.
+// Words for claims about the sign and order of floats. A NaN passes these tests, so they hold
+// however far a number overflows.
 
 pub spec fn none_negative(numbers: [F32]) -> Bool {
   every number in numbers { not number < 0.0 }
@@ -10,3 +10,13 @@ pub spec fn keeps_signs(total: F64) -> Bool { not total < 0.0 and not 1.0 / tota
 
 // Something that weights are multiplied by.
 pub type Factor = F32 where not it < 0.0
+
+// Whether a cell should be reported in place of the best so far. A tie goes to the earlier one.
+pub spec fn beats(probability: F32, best: F32, is_earlier: Bool) -> Bool {
+  probability > best or (probability == best and is_earlier)
+}
+
+pub proof fn scaling_keeps_order(weight: F32, peak: F32, scale: F32) {
+  require not weight < 0.0, not weight > peak, peak >= 0.0, not scale < 0.0
+  claim not weight * scale > if peak * scale >= 0.0 { peak * scale } else { 0.0 }
+}

@@ -115,19 +115,28 @@ inline fn alternate<first>(a: Vector, b: Vector) -> Vector {
   by_lane(k => if k % 2 == 0 { a[first + k / 2] } else { b[first + k / 2] })
 }
 
-// Returns the lanes that have this value.
-pub inline fn equal_to(a: Vector, value: F32) -> Mask {
+// Returns the first lane that isn't less than this value.
+pub inline fn first_not_less(a: Vector, value: F32) -> Lane? {
+  claim if result is some(lane) { not a[lane] < value }
+  claim every k in 0..lanes { a[k] < value or (result is some(lane) and lane <= k) }
+
   var mask: Mask = 0
   for k in 0..lanes {
-    mask |= if a[k] == value { Mask(1) << k } else { 0 }
+    invariant every i in 0..lanes { has(mask, i) == (i < k and not a[i] < value) }
+
+    mask |= if a[k] < value { 0 } else { Mask(1) << k }
   }
 
-  mask
+  if mask == 0 { none } else { mask.trailing_zeros() }
 }
 
 pub inline fn total(a: Vector) -> F32 { fold(a, (x, y) => x + y) }
 
 pub inline fn peak(a: Vector) -> F32 {
+  proved require every k in 0..lanes { a[k] >= 0.0 }
+  claim every k in 0..lanes { a[k] <= result }
+  claim any k in 0..lanes { a[k] == result }
+
   fold(a, (x, y) => if x > y { x } else { y })
 }
 

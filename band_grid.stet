@@ -76,9 +76,9 @@ pub type BandGrid {
     and bands.height == height
     and bounds.size == bands.count
     and line.size == width + lanes
-    and misses.height == height
-    and misses.length == bands.layout.length
-    and sweeper.stride == misses.stride
+    and misses.planes.height == height
+    and misses.planes.length == bands.layout.length
+    and sweeper.stride == misses.planes.stride
     and sweeper.length == bands.layout.length
   claim @width * @height <= most_cells
   claim @faint.start <= @faint.end <= @bands.layout.length
@@ -100,7 +100,7 @@ pub fn BandGrid.new(mat: Mat, leak: F32, ratio: Factor) -> BandGrid {
     height: mat.height,
     ratio,
     growth: 1.0 + 4.0 * F64(leak),
-    sweeper: Sweeper(layout, misses.stride, leak),
+    sweeper: Sweeper(layout, misses.planes.stride, leak),
     bounds: List.filled(bands.count, weight * F64(mat.width * band_height)),
     bands,
     misses,
@@ -161,7 +161,7 @@ inline fn BandGrid.probability_at(self, y: Int, lane: Lane, at: Size) -> F32 {
 
   (band, reading) = (@bands.holding(y), @reading else no_reading)
   weight = @bands.stacks_of(band)[at][y - band.top][lane]
-  is_miss = strips.has(@misses.from_row(y)[at * @misses.stride], lane)
+  is_miss = strips.has(@misses.from_row(y)[at * @misses.planes.stride], lane)
   prove identical(weight, @bands.vector(y, at)[lane])
   prove is_miss == strips.has(@misses.mask(y, at), lane)
 
@@ -197,7 +197,7 @@ inline fn BandGrid.read_probabilities(self, y: Int, edit cells: [F32]) {
   require 0 <= y < @height, cells.size >= @width + lanes
   claim every x in 0..@width { identical(cells[x], @probability(Cell { x, y })) }
 
-  (reading, stride, scale) = (@reading else no_reading, @misses.stride, @scale())
+  (reading, stride, scale) = (@reading else no_reading, @misses.planes.stride, @scale())
   misses = @misses.from_row(y)
   @bands.read_row(y, edit cells, (at, weights) => {
     times(reading.of(weights, misses[at * stride]), scale)
@@ -259,7 +259,7 @@ pub simd fn BandGrid.reweight(edit self, color: Color) {
     @bounds[band.slot] += most_raised
     if @bounds[band.slot] < negligible { continue }
 
-    (misses, stride) = (@misses.from_row(band.top), @misses.stride)
+    (misses, stride) = (@misses.from_row(band.top), @misses.planes.stride)
     weight = @bands.total_of(band, (at, stack) => {
       masks = misses[at * stride..][..band_height]
       var reweighted = stack
@@ -291,7 +291,7 @@ simd fn BandGrid.settle(edit self) {
 
 inline fn BandGrid.settle_band(edit self, band: Band, finish: fn(Vector) -> Vector) {
   (reading, floor) = (@reading else no_reading, @floor())
-  (misses, stride) = (@misses.from_row(band.top), @misses.stride)
+  (misses, stride) = (@misses.from_row(band.top), @misses.planes.stride)
   for at, edit stack in @bands.stacks_of(band) {
     masks = misses[at * stride..][..band_height]
     for j in 0..band_height {

@@ -165,7 +165,7 @@ inline fn BandGrid.raise_peaks(self, band: Band, at: Size, spares: Mask, edit pe
 
   proof @bands.holds_its_rows(band)
   (reading, stacks) = (@reading else no_reading, @bands.stacks_of(band))
-  masks = @misses.from_row(band.top)[at * @misses.stride..][..band_height]
+  masks = @misses.from_row(band.top)[at * @misses.planes.stride..][..band_height]
   for j in 0..band_height {
     invariant every i in 0..j { @are_heaviest(peaks[i], band.top + i, at + 1) }
     invariant every i in j..band_height { @are_heaviest(peaks[i], band.top + i, at) }

@@ -4,52 +4,70 @@
 // plane. With more colors that would take too much memory. The colors are then numbered in base 8,
 // there's a plane for each value of each digit, and a reading combines its digits' planes.
 
-import ./mat { Color, Mat, most_cells }
-import ./strips { Mask, Strips, lanes }
+import ./mat { Color, Mat }
+import ./planes { Planes, margin }
+import ./strips { Lane, Mask, Strips, has, lanes }
 
 const base = 8
-
-// A plane has this many rows above and below the mat, so that a band which hangs over the edge can
-// read it like any other.
-const margin = 8
 
 type Digits = Int where 1 <= it <= 3
 
 pub type Misses {
-  // The mat's colors are numbered from 0, with no gaps.
-  numbers: [u8; 256],
-  digits: Digits,
-  pub readonly height: Size,
-  // How many vectors a row has.
-  pub readonly length: Size,
-  // A plane goes down the mat for the rows' first vectors, then for their second, and so on. This
-  // is the distance from one of a row's masks to its next.
-  pub readonly stride: Size,
-  plane_size: Size,
-  planes: List<Mask>,
-  // Where the plane of the chosen color starts.
+  pub readonly mat: ProofOnly<Mat>,
+  pub readonly layout: ProofOnly<Strips>,
+  pub readonly planes: Planes,
+  numbering: Numbering,
+  // The plane of the chosen color.
   chosen: Size,
-}
-  where length > 0
-    and stride == height + 2 * margin
-    and plane_size == length * stride
-    and chosen + plane_size <= planes.size
-  // Each digit of each color has a plane, apart from the one that holds a combination.
-  claim every color in 0..256 {
-    every digit in 0..@digits {
-      (plane_of(@numbers[color], digit) + 1 + Int(@digits > 1)) * @plane_size <= @planes.size
-    }
+} where chosen < planes.count
+  // With several digits, one more plane at the end holds the combination.
+  claim @planes.count == @numbering.plane_count + Int(@numbering.digits > 1)
+  claim @numbering.tells_apart(@mat)
+  claim is_marked(@planes, @numbering, @mat, @layout, Place { y: @mat.height })
+
+// The mat's colors are numbered from 0, with no gaps.
+type Numbering { numbers: [u8; 256], digits: Digits, plane_count: Size }
+  where 1 <= plane_count <= 20
+  claim every number in @numbers {
+    every digit in 0..@digits { plane_of(number, digit) < @plane_count }
+  }
+  claim every number in @numbers {
+    number < if @digits == 1 { base } else if @digits == 2 { base * base } else { 256 }
   }
 
-pub fn Misses.new(mat: Mat, strips: Strips) -> Misses {
-  require strips.width == mat.width
-  claim result.height == mat.height and result.length == strips.length
+spec fn Numbering.tells_apart(self, mat: Mat) -> Bool {
+  every a: Color {
+    every b: Color {
+      if mat.has_color(a) and mat.has_color(b) and a != b { @numbers[a] != @numbers[b] }
+    }
+  }
+}
+
+// Whether this is the plane of one of the color's first few digits.
+spec fn Numbering.has_plane(self, color: Color, plane: Int, digits: Int) -> Bool {
+  number = @numbers[color]
+  (digits > 0 and plane == plane_of(number, 0))
+    or (digits > 1 and plane == plane_of(number, 1))
+    or (digits > 2 and plane == plane_of(number, 2))
+}
+
+fn Numbering.new(mat: Mat) -> Numbering {
+  claim result.tells_apart(mat)
 
   var numbers = [u8(0); 256], count: Size = 0
   for color in 0..256 {
     invariant count <= color
     invariant every other in 0..256 { numbers[other] < max(count, 1) }
     invariant count > 0 or mat.colors[0] >= color
+    invariant every a: Color {
+      if a < color and mat.has_color(a) { numbers[a] < count }
+    }
+
+    invariant every a: Color {
+      every b: Color {
+        if a < b < color and mat.has_color(a) and mat.has_color(b) { numbers[a] < numbers[b] }
+      }
+    }
 
     if mat.has_color(u8(color)) {
       numbers[color] = u8(count)
@@ -57,43 +75,8 @@ pub fn Misses.new(mat: Mat, strips: Strips) -> Misses {
     }
   }
 
-  // With several digits, one more plane at the end holds the combination.
   digits = if count <= base { 1 } else if count <= base * base { 2 } else { 3 }
-  plane_count = plane_of(u8(count - 1), digits - 1) + 1 + Int(digits > 1)
-  stride = mat.height + 2 * margin
-  plane_size = strips.length * stride
-  prove plane_size <= 17 * most_cells and plane_count <= 21
-  prove every color in 0..256 {
-    every digit in 0..digits {
-      plane_of(numbers[color], digit) + Int(digits > 1) < plane_count
-    }
-  }
-
-  var planes = List.filled(plane_count * plane_size, Mask.max_value())
-
-  for y in 0..mat.height {
-    for lane in 0..lanes {
-      strip = mat.colors[y * mat.width + strips.starts[lane]..][..strips.length]
-      for at, color in strip {
-        for digit in 0..digits {
-          plane = plane_of(numbers[color], digit)
-          prove plane < plane_count and at * stride + margin + y < plane_size
-          planes[plane * plane_size + at * stride + margin + y] &= ~(Mask(1) << lane)
-        }
-      }
-    }
-  }
-
-  Misses {
-    numbers,
-    digits,
-    height: mat.height,
-    length: strips.length,
-    stride,
-    plane_size,
-    planes,
-    chosen: 0,
-  }
+  Numbering { numbers, digits, plane_count: plane_of(u8(count - 1), digits - 1) + 1 }
 }
 
 fn plane_of(number: u8, digit: Size) -> Size {
@@ -102,40 +85,132 @@ fn plane_of(number: u8, digit: Size) -> Size {
   digit * base + (Int(number) >> (3 * digit)) % base
 }
 
+pub spec fn color_of(mat: Mat, layout: Strips, y: Int, lane: Lane, at: Int) -> Color {
+  require layout.width == mat.width, 0 <= y < mat.height, 0 <= at < layout.length
+  claim mat.has_color(result)
+
+  mat.colors[y * mat.width + layout.starts[lane] + at]
+}
+
+// How far `Misses.new` has got.
+spec data Place { y: Int, lane: Int = 0, at: Int = 0, digit: Int = 0 }
+
+// Whether the bits that are clear are exactly those of the digits that come before `next`.
+spec fn is_marked(
+  planes: Planes,
+  numbering: Numbering,
+  mat: Mat,
+  layout: Strips,
+  next: Place,
+) -> Bool {
+  layout.width == mat.width
+    and planes.height == mat.height
+    and planes.length == layout.length
+    and planes.count >= numbering.plane_count
+    and every plane in 0..numbering.plane_count {
+      every y in 0..mat.height {
+        every at in 0..layout.length {
+          every lane in 0..lanes {
+            color = color_of(mat, layout, y, lane, at)
+            has(planes.mask(plane, y, at), lane)
+              != numbering.has_plane(color, plane, next.digits_done(y, lane, at, numbering.digits))
+          }
+        }
+      }
+    }
+}
+
+spec fn Place.digits_done(self, y: Int, lane: Int, at: Int, digits: Int) -> Int {
+  if y == @y and lane == @lane and at == @at { return @digit }
+  if y < @y or (y == @y and (lane < @lane or (lane == @lane and at < @at))) { digits } else { 0 }
+}
+
+pub fn Misses.new(mat: Mat, layout: Strips) -> Misses {
+  require layout.width == mat.width
+  claim result.planes.height == mat.height and result.planes.length == layout.length
+  claim identical(result.mat, mat) and result.layout == layout
+
+  numbering = Numbering(mat)
+  var planes =
+    Planes(u8(numbering.plane_count + Int(numbering.digits > 1)), mat.height, layout.length)
+  for y in 0..mat.height {
+    invariant is_marked(planes, numbering, mat, layout, Place { y })
+
+    for lane in 0..lanes {
+      invariant is_marked(planes, numbering, mat, layout, Place { y, lane })
+
+      strip = mat.colors[y * mat.width + layout.starts[lane]..][..layout.length]
+      for at, color in strip {
+        invariant is_marked(planes, numbering, mat, layout, Place { y, lane, at })
+
+        prove color == color_of(mat, layout, y, lane, at)
+        for digit in 0..numbering.digits {
+          invariant is_marked(planes, numbering, mat, layout, Place { y, lane, at, digit })
+
+          planes.clear_bit(plane_of(numbering.numbers[color], digit), y, at, lane)
+        }
+      }
+    }
+  }
+
+  Misses { mat: proof_only(mat), layout: proof_only(layout), planes, numbering, chosen: 0 }
+}
+
 // Makes `from_row` answer for this color, which has to be on the mat.
 pub simd fn Misses.choose(edit self, color: Color) {
-  number = @numbers[color]
-  size = @plane_size
-  if @digits == 1 {
-    @chosen = plane_of(number, 0) * size
+  claim if @mat.has_color(color) {
+    every y in 0..@mat.height {
+      every at in 0..@layout.length {
+        every lane in 0..lanes {
+          has(@mask(y, at), lane) == (color_of(@mat, @layout, y, lane, at) != color)
+        }
+      }
+    }
+  }
+
+  (number, digits) = (@numbering.numbers[color], @numbering.digits)
+  proof @numbering.digits_decide(color)
+  if digits == 1 {
+    @chosen = plane_of(number, 0)
     return
   }
 
   // A cell has another color if any of its digits differs.
-  last = @planes.size - size
-  (low, middle, high) = (plane_of(number, 0), plane_of(number, 1), plane_of(number, @digits - 1))
-  combine(@planes[..last], low * size, middle * size, high * size, edit @planes[last..])
-  @chosen = last
+  @planes.combine(plane_of(number, 0), plane_of(number, 1), plane_of(number, digits - 1))
+  @chosen = @planes.count - 1
+  prove every y in 0..@mat.height {
+    every at in 0..@layout.length {
+      every lane in 0..lanes {
+        has(@mask(y, at), lane)
+          == (has(@planes.mask(plane_of(number, 0), y, at), lane)
+            or has(@planes.mask(plane_of(number, 1), y, at), lane)
+            or has(@planes.mask(plane_of(number, digits - 1), y, at), lane))
+      }
+    }
+  }
 }
 
-inline fn combine(planes: [Mask], a: Size, b: Size, c: Size, edit any: [Mask]) {
-  (first, second, third) =
-    (planes[a..][..any.size], planes[b..][..any.size], planes[c..][..any.size])
-  for i in 0..any.size { any[i] = first[i] | second[i] | third[i] }
+proof fn Numbering.digits_decide(self, color: Color) {
+  number = @numbers[color]
+  claim every other: Color {
+    (@numbers[other] == number)
+      == (@has_plane(other, plane_of(number, 0), @digits)
+        and @has_plane(other, plane_of(number, min(1, @digits - 1)), @digits)
+        and @has_plane(other, plane_of(number, @digits - 1), @digits))
+  }
 }
 
 // The lanes of one of row y's vectors that don't have the chosen color.
 pub spec fn Misses.mask(self, y: Int, at: Int) -> Mask {
-  require 0 <= y < @height, 0 <= at < @length
+  require 0 <= y < @planes.height, 0 <= at < @planes.length
 
-  @planes[@chosen + margin + y + at * @stride]
+  @planes.mask(@chosen, y, at)
 }
 
-// Returns the chosen color's masks from row y on. The mask for vector i of row y + j is at
-// `i * stride + j`.
+// Returns the chosen color's masks from row y on, as `Planes.from_row` does.
 pub inline fn Misses.from_row(self, y: Int) -> [Mask] {
-  require -margin <= y <= @height
-  claim result.size >= (@length - 1) * @stride + margin
+  require -margin <= y <= @planes.height
+  claim result.size >= (@planes.length - 1) * @planes.stride + margin
 
-  @planes[@chosen + margin + y..]
+  @planes.from_row(@chosen, y)
 }

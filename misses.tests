@@ -11,7 +11,8 @@ test "a cell's bit is set exactly when it has another color" {
     misses.choose(u8(color))
     for i, actual in mat.colors {
       (lane, at) = strips.find(i % mat.width)
-      expect has(misses.from_row(i / mat.width)[at * misses.stride], lane) == (actual != color)
+      expect has(misses.from_row(i / mat.width)[at * misses.planes.stride], lane)
+        == (actual != color)
     }
   }
 }

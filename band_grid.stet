@@ -10,7 +10,7 @@ import ./bands { Band, Bands }
 import ./mat { Cell, Color, Mat, most_cells }
 import ./misses { Misses }
 import ./rows { least_probability }
-import ./signs { Factor, beats }
+import ./signs { Factor, beats, raised }
 import ./strips { Lane, Mask, Strips, lanes }
 import ./sweep { Prior, Stack, Sweeper, band_height }
 import ./vectors { Vector, at_least, choose, larger, times, zero }
@@ -34,8 +34,7 @@ const no_reading = Reading { floor: 0.0, ratio: 1.0 }
 const no_prior = Prior { ratio: 1.0, floor: 0.0 }
 
 spec fn Reading.of_one(self, weight: F32, is_miss: Bool) -> F32 {
-  raised = if weight > @floor { weight } else { @floor }
-  if is_miss { raised * @ratio } else { raised }
+  if is_miss { raised(weight, @floor) * @ratio } else { raised(weight, @floor) }
 }
 
 inline fn Reading.of(self, weights: Vector, misses: Mask) -> Vector {
@@ -43,8 +42,8 @@ inline fn Reading.of(self, weights: Vector, misses: Mask) -> Vector {
     identical(result[k], @of_one(weights[k], strips.has(misses, k)))
   }
 
-  raised = at_least(weights, @floor)
-  choose(misses, times(raised, @ratio), raised)
+  priors = at_least(weights, @floor)
+  choose(misses, times(priors, @ratio), priors)
 }
 
 // Where there may be weights under the floor. After a move, those are only the cells that it left
@@ -81,15 +80,18 @@ pub type BandGrid {
     and sweeper.stride == misses.planes.stride
     and sweeper.length == bands.layout.length
   claim @width * @height <= most_cells
+  claim @misses.layout == @bands.layout
   claim @faint.start <= @faint.end <= @bands.layout.length
   claim if @reading is some(reading) { not reading.floor < 0.0 and not reading.ratio < 0.0 }
+
+pub spec fn BandGrid.is_for(self, mat: Mat) -> Bool { identical(@misses.mat, mat) }
 
 // Every cell starts out equally likely. In a move, each gets `leak` parts of each neighbor's weight
 // for one part of its own. A reading multiplies cells of other colors by `ratio`, which is at
 // most 1.
 pub fn BandGrid.new(mat: Mat, leak: F32, ratio: Factor) -> BandGrid {
   require mat.width > lanes
-  claim result.width == mat.width and result.height == mat.height
+  claim result.width == mat.width and result.height == mat.height and result.is_for(mat)
 
   layout = Strips(mat.width)
   misses = Misses(mat, layout)
@@ -112,7 +114,7 @@ pub fn BandGrid.new(mat: Mat, leak: F32, ratio: Factor) -> BandGrid {
   }
 }
 
-// The total is never negative, so `abs` changes nothing here or in `floor`. But the prover can't
+// The total is never negative, so `abs` changes nothing here or in `floor_of`. But the prover can't
 // follow a sign through the sweep's `mul_add` unless it knows that nothing overflows.
 inline fn BandGrid.scale(self) -> F32 {
   claim not result < 0.0
@@ -121,7 +123,12 @@ inline fn BandGrid.scale(self) -> F32 {
 }
 
 // The weight of a cell that has the least probability that a step starts from.
-inline fn BandGrid.floor(self) -> F32 { F32(F64(least_probability) * @total).abs() }
+inline fn BandGrid.floor(self) -> F32 { floor_of(@total) }
+
+inline fn floor_of(total: F64) -> F32 { F32(F64(least_probability) * total).abs() }
+
+// What puts the total back to the usual one.
+inline fn BandGrid.gain(self) -> F32 { F32(usual_total / @total) }
 
 // The most that a band can gain by being raised to the floor.
 inline fn BandGrid.most_raised(self) -> F64 { F64(@floor()) * F64(@width * band_height) }
@@ -143,6 +150,9 @@ pub inline fn BandGrid.probability(self, cell: Cell) -> F32 {
 spec fn BandGrid.weight(self, y: Int, lane: Lane, at: Int) -> F32 {
   require 0 <= y < @height, 0 <= at < @bands.layout.length
   claim not result < 0.0
+  claim if @reading is none { identical(result, raised(@bands.vector(y, at)[lane], 0.0)) } by {
+    signs.one_changes_nothing(raised(@bands.vector(y, at)[lane], 0.0))
+  }
 
   is_miss = strips.has(@misses.mask(y, at), lane)
   (@reading else no_reading).of_one(@bands.vector(y, at)[lane], is_miss)
@@ -165,8 +175,8 @@ inline fn BandGrid.probability_at(self, y: Int, lane: Lane, at: Size) -> F32 {
   prove identical(weight, @bands.vector(y, at)[lane])
   prove is_miss == strips.has(@misses.mask(y, at), lane)
 
-  raised = if weight > reading.floor { weight } else { reading.floor }
-  [raised, raised * reading.ratio][Int(is_miss)] * @scale()
+  prior = if weight > reading.floor { weight } else { reading.floor }
+  [prior, prior * reading.ratio][Int(is_miss)] * @scale()
 }
 
 pub simd fn BandGrid.probabilities(self) -> List<F32> {
@@ -245,14 +255,69 @@ pub simd fn BandGrid.concentrate(edit self, cell: Cell) {
   prove F32(usual_total) * @scale() == 1.0 and F32(0) * @scale() == 0.0
 }
 
+// The weight that a reading starts from. An earlier reading is settled first.
+spec fn BandGrid.prior_to_reading(self, y: Int, lane: Lane, at: Int) -> F32 {
+  require 0 <= y < @height, 0 <= at < @bands.layout.length
+
+  if @reading is none { return raised(@weight(y, lane, at), @floor()) }
+  raised(@settled(y, lane, at), floor_of(@total * F64(@gain())))
+}
+
+// The rule for a reading, a cell at a time.
+pub spec fn BandGrid.is_reweighted(self, before: BandGrid, mat: Mat, color: Color) -> Bool {
+  @bands.layout == before.bands.layout and @height == before.height and every y in 0..@height {
+    every x in 0..@width {
+      (lane, at) = @bands.layout.find(x)
+      prior = before.prior_to_reading(y, lane, at)
+      is_hit = mat.color_at(Cell { x, y }) == color
+      identical(@weight(y, lane, at), if is_hit { prior } else { prior * before.ratio })
+    }
+  }
+}
+
 // Reweights the grid by a reading. Some cell has to have the color.
 pub simd fn BandGrid.reweight(edit self, color: Color) {
+  claim if @misses.mat.has_color(color) { @is_reweighted(old self, @misses.mat, color) }
+
   if @reading is not none { @settle() }
 
-  reading = Reading { floor: @floor(), ratio: @ratio }
-  @reading = reading
-  @misses.choose(color)
+  floor = @floor()
+  prove every y in 0..@height {
+    every at in 0..@bands.layout.length {
+      every lane in 0..lanes {
+        identical(
+          raised(@bands.vector(y, at)[lane], floor),
+          (old self).prior_to_reading(y, lane, at),
+        )
+      }
+    }
+  } by {
+    signs.floor_hides_zero(@bands.vector(y, at)[lane], floor)
+  }
 
+  @begin_reading(color)
+  @add_up()
+}
+
+inline fn BandGrid.begin_reading(edit self, color: Color) {
+  claim if @misses.mat.has_color(color) {
+    every y in 0..@height {
+      every x in 0..@width {
+        (lane, at) = @bands.layout.find(x)
+        prior = raised(@bands.vector(y, at)[lane], @floor())
+        is_hit = @misses.mat.color_at(Cell { x, y }) == color
+        identical(@weight(y, lane, at), if is_hit { prior } else { prior * @ratio })
+      }
+    }
+  }
+
+  @reading = Reading { floor: @floor(), ratio: @ratio }
+  @misses.choose(color)
+}
+
+// Works out the total and the bounds that a new reading gives.
+inline fn BandGrid.add_up(edit self) {
+  reading = @reading else no_reading
   (negligible, most_raised) = (@negligible(), @most_raised())
   var total = 0.0
   for band in @bands.covering(0, @height) {
@@ -274,12 +339,40 @@ pub simd fn BandGrid.reweight(edit self, color: Color) {
   @total = total
 }
 
+spec fn BandGrid.settled(self, y: Int, lane: Lane, at: Int) -> F32 {
+  require 0 <= y < @height, 0 <= at < @bands.layout.length
+
+  raised(@weight(y, lane, at), @floor()) * @gain()
+}
+
 // Multiplies the reading into every weight, raises each to the floor, and puts their total back to
 // the usual one.
 simd fn BandGrid.settle(edit self) {
-  gain = F32(usual_total / @total)
-  most_raised = @most_raised()
+  claim @reading is none and identical(@total, (old self).total * F64((old self).gain()))
+  claim every y in 0..@height {
+    every at in 0..@bands.layout.length {
+      every lane in 0..lanes {
+        identical(@bands.vector(y, at)[lane], (old self).settled(y, lane, at))
+      }
+    }
+  }
+
+  (gain, most_raised) = (@gain(), @most_raised())
   for band in @bands.covering(0, @height) {
+    invariant @bands.has(_rest.band) and _rest.band.top > -band_height
+    invariant every y in 0..@height {
+      every at in 0..@bands.layout.length {
+        identical(
+          @bands.vector(y, at),
+          if y < _rest.band.top {
+            times((old self).priors(y, at), gain)
+          } else {
+            (old self).bands.vector(y, at)
+          },
+        )
+      }
+    }
+
     @settle_band(band, weights => times(weights, gain))
     @bounds[band.slot] = (@bounds[band.slot] + most_raised) * F64(gain)
   }
@@ -289,15 +382,40 @@ simd fn BandGrid.settle(edit self) {
   @faint = Faint {}
 }
 
-inline fn BandGrid.settle_band(edit self, band: Band, finish: fn(Vector) -> Vector) {
-  (reading, floor) = (@reading else no_reading, @floor())
-  (misses, stride) = (@misses.from_row(band.top), @misses.planes.stride)
-  for at, edit stack in @bands.stacks_of(band) {
-    masks = misses[at * stride..][..band_height]
-    for j in 0..band_height {
-      stack[j] = finish(at_least(reading.of(stack[j], masks[j]), floor))
+// The weights that the next step starts from, at one place along row y's strips.
+spec fn BandGrid.priors(self, y: Int, at: Int) -> Vector {
+  require 0 <= y < @height, 0 <= at < @bands.layout.length
+
+  at_least((@reading else no_reading).of(@bands.vector(y, at), @misses.mask(y, at)), @floor())
+}
+
+inline fn BandGrid.settle_band(edit self, band: Band, finish: pure fn(Vector) -> Vector) {
+  require band.slot < @bands.count, -band_height < band.top < @height
+  proved require @bands.has(band)
+  claim every y in 0..@height {
+    every at in 0..@bands.layout.length {
+      identical(
+        @bands.vector(y, at),
+        if band.top <= y < band.top + band_height {
+          finish((old self).priors(y, at))
+        } else {
+          (old self).bands.vector(y, at)
+        },
+      )
     }
   }
+
+  (reading, floor) = (@reading else no_reading, @floor())
+  (misses, stride) = (@misses.from_row(band.top), @misses.planes.stride)
+  prove every y in max(band.top, 0)..min(band.top + band_height, @height) {
+    every at in 0..@bands.layout.length {
+      misses[at * stride + y - band.top] == @misses.mask(y, at)
+    }
+  }
+
+  @bands.rewrite(band, (at, j, weights) => {
+    finish(at_least(reading.of(weights, misses[at * stride + j]), floor))
+  })
 }
 
 // Shifts the grid, and then leaks each cell into its four neighbors. What would leave the mat stays
@@ -318,6 +436,8 @@ pub simd fn BandGrid.move(edit self, dx: Int, dy: Int) {
     start = end
   } else {
     for band in @bands.covering(0, height) {
+      invariant @bands.has(_rest.band) and _rest.band.top > -band_height
+
       if band.top < start or band.top + band_height > end { @settle_band(band, weights => weights) }
     }
   }

@@ -138,6 +138,45 @@ pub inline fn Bands.total_of(self, band: Band, weigh: fn(Size, Stack) -> Stack) 
   total
 }
 
+// Replaces each of a band's vectors with `value(at, j, weights)`, where j is its row in the band.
+pub inline fn Bands.rewrite(edit self, band: Band, value: pure fn(Size, Size, Vector) -> Vector) {
+  require band.slot < @count
+  proved require @has(band), -band_height < band.top < @height
+  claim every y in 0..@height {
+    every at in 0..@layout.length {
+      (j, before) = (y - band.top, (old self).vector(y, at))
+      identical(@vector(y, at), if 0 <= j < band_height { value(at, j, before) } else { before })
+    }
+  }
+
+  proof @holds_its_rows(band)
+  prove every y in 0..@height {
+    (@holding(y).slot == band.slot) == (band.top <= y < band.top + band_height)
+  }
+
+  rewrite_stacks(edit @stacks_of(band), value)
+}
+
+inline fn rewrite_stacks(edit stacks: [Stack], value: pure fn(Size, Size, Vector) -> Vector) {
+  claim every at in 0..stacks.size {
+    every j in 0..band_height { identical(stacks[at][j], value(at, j, (old stacks)[at][j])) }
+  }
+
+  for at in 0..stacks.size {
+    invariant every i in 0..stacks.size {
+      every j in 0..band_height {
+        identical(
+          stacks[i][j],
+          if i < at { value(i, j, (old stacks)[i][j]) } else { (old stacks)[i][j] },
+        )
+      }
+    }
+
+    edit stack = stacks[at]
+    for j in 0..band_height { stack[j] = value(at, j, stack[j]) }
+  }
+}
+
 pub fn Bands.clear(edit self) {
   claim every y in 0..@height {
     every at in 0..@layout.length { identical(@vector(y, at), zero) }

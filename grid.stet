@@ -29,9 +29,14 @@ fn suits_bands(mat: Mat, factors: Factors) -> Bool {
   mat.width > 48 and mat.height >= 16 and factors.keep >= 0.0625
 }
 
+pub spec fn Grid.is_for(self, mat: Mat) -> Bool {
+  @width == mat.width and @height == mat.height and if @cells is :bands(grid) { grid.is_for(mat) }
+}
+
 // Every cell starts out equally likely.
 pub fn Grid.new(mat: Mat, factors: Factors) -> Grid {
   proved require factors.hit > 0.0
+  claim result.is_for(mat)
 
   cells: Cells = if suits_bands(mat, factors) {
     :bands(BandGrid(mat, leak: factors.leak / factors.keep, ratio: factors.miss / factors.hit))
@@ -107,13 +112,24 @@ pub fn Grid.concentrate(edit self, cell: Cell) {
   }
 }
 
-// Reweights the grid by a reading. `colors` are the mat's, and some cell has to have this one.
-pub fn Grid.reweight(edit self, colors: [Color], color: Color) {
-  proved require colors.size == @width * @height
+// Whether each cell's weight is what a reading should make of the one that it had before.
+pub spec fn Grid.is_reweighted(self, before: Grid, mat: Mat, color: Color) -> Bool {
+  Factors { hit, miss, .. } = before.factors
+  match @cells {
+    :rows(grid) =>
+      before.cells is :rows(earlier) and grid.is_reweighted(earlier, mat.colors, color, hit, miss)
+    :bands(grid) => before.cells is :bands(earlier) and grid.is_reweighted(earlier, mat, color)
+  }
+}
+
+// Reweights the grid by a reading.
+pub fn Grid.reweight(edit self, mat: Mat, color: Color) {
+  proved require @is_for(mat), mat.has_color(color)
+  claim @is_for(mat) and @is_reweighted(old self, mat, color)
 
   Factors { hit, miss, .. } = @factors
   match edit @cells {
-    :rows(grid) => grid.reweight(colors, color, hit, miss)
+    :rows(grid) => grid.reweight(mat.colors, color, hit, miss)
     :bands(grid) => grid.reweight(color)
   }
 }

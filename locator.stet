@@ -23,7 +23,7 @@ pub data Noise {
 }
 
 pub type Locator { pub readonly mat: Mat, pub readonly noise: Noise, grid: Grid }
-  claim @grid.width == @mat.width and @grid.height == @mat.height
+  claim @grid.is_for(@mat)
 
 // What became of a reading.
 pub type Reading = used | fits_nowhere
@@ -80,12 +80,13 @@ pub fn Locator.move(edit self, dx: Int, dy: Int) {
 // doesn't have says nothing about where the robot is, so it changes nothing.
 pub fn Locator.sense(edit self, color: Color) -> Reading {
   claim (result == :used) == @mat.colors.has(color)
+  claim if result == :used { @grid.is_reweighted(old @grid, @mat, color) }
   claim if result == :fits_nowhere { identical(self, old self) }
   claim never allocates
 
   if not @mat.has_color(color) { return :fits_nowhere }
 
-  @grid.reweight(@mat.colors, color)
+  @grid.reweight(@mat, color)
   :used
 }
 

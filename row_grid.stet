@@ -88,10 +88,34 @@ pub fn RowGrid.concentrate(edit self, index: Size) {
   @scale = 1.0
 }
 
+// The probability that a step starts from.
+spec fn RowGrid.prior(self, index: Int) -> F32 {
+  require 0 <= index < @width * @height
+
+  if @probability(index) < 1e-20 { 1e-20 } else { @probability(index) }
+}
+
+// The rule for a reading, a cell at a time.
+pub spec fn RowGrid.is_reweighted(
+  self,
+  before: RowGrid,
+  colors: [u8],
+  color: u8,
+  hit: F32,
+  miss: F32,
+) -> Bool {
+  @weights.size == colors.size
+    and before.weights.size == colors.size
+    and every i in 0..colors.size {
+      identical(@weights[i], before.prior(i) * if colors[i] == color { hit } else { miss })
+    }
+}
+
 // Multiplies each cell by `hit` if it has this color, or else by `miss`. Some cell has to have the
 // color. No cell depends on its neighbors, so the whole grid is treated as one long row.
 pub simd fn RowGrid.reweight(edit self, colors: [u8], color: u8, hit: Factor, miss: Factor) {
   require colors.size == @weights.size
+  claim @is_reweighted(old self, colors, color, hit, miss)
 
   total = rows.reweight(edit @weights, @scale, colors, color, hit, miss)
   @scale = F32(1.0 / total)

@@ -11,6 +11,10 @@ pub spec fn keeps_signs(total: F64) -> Bool { not total < 0.0 and not 1.0 / tota
 // Something that weights are multiplied by.
 pub type Factor = F32 where not it < 0.0
 
+pub spec fn raised(weight: F32, floor: F32) -> F32 {
+  if weight > floor { weight } else { floor }
+}
+
 // Whether a cell should be reported in place of the best so far. A tie goes to the earlier one.
 pub spec fn beats(probability: F32, best: F32, is_earlier: Bool) -> Bool {
   probability > best or (probability == best and is_earlier)
@@ -20,3 +24,10 @@ pub proof fn scaling_keeps_order(weight: F32, peak: F32, scale: F32) {
   require not weight < 0.0, not weight > peak, peak >= 0.0, not scale < 0.0
   claim not weight * scale > if peak * scale >= 0.0 { peak * scale } else { 0.0 }
 }
+
+pub proof fn floor_hides_zero(weight: F32, floor: F32) {
+  require not floor < 0.0
+  claim identical(raised(raised(weight, 0.0), floor), raised(weight, floor))
+}
+
+pub proof fn one_changes_nothing(weight: F32) { claim identical(weight * 1.0, weight) }

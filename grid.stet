@@ -134,9 +134,19 @@ pub fn Grid.reweight(edit self, mat: Mat, color: Color) {
   }
 }
 
+// Whether each cell's weight is what a move should make of those that were there before.
+pub spec fn Grid.is_moved(self, before: Grid, dx: Int, dy: Int) -> Bool {
+  Factors { keep, leak, .. } = before.factors
+  match @cells {
+    :rows(grid) => before.cells is :rows(earlier) and grid.is_moved(earlier, dx, dy, keep, leak)
+    :bands(_) => before.cells is :bands(_)
+  }
+}
+
 // Shifts the grid, and then leaks each cell into its neighbors.
 pub fn Grid.move(edit self, dx: Int, dy: Int) {
   require -@width < dx < @width, -@height < dy < @height
+  claim @is_moved(old self, dx, dy)
 
   Factors { keep, leak, .. } = @factors
   match edit @cells {

@@ -68,6 +68,10 @@ pub fn Locator.place(edit self, cell: Cell) fails OffMat {
 // Says that the wheels rolled dx cells to the right and dy cells down. Either may be negative. The
 // mat has a rim, so a robot that reaches an edge stops there, and slides along it.
 pub fn Locator.move(edit self, dx: Int, dy: Int) {
+  claim if -@mat.width < dx < @mat.width and -@mat.height < dy < @mat.height {
+    @grid.is_moved(old @grid, dx, dy)
+  }
+
   claim never allocates
 
   // Once every cell has reached the rim, rolling farther changes nothing.

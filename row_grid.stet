@@ -3,7 +3,7 @@
 import cpu/simd512
 import ./mat { most_cells }
 import ./rows
-import ./signs { Factor, beats, keeps_signs, none_negative }
+import ./signs { Factor, beats, both, keeps_signs, none_negative }
 import ./window { Window }
 
 // The search for the likeliest cell finds the best run of this many cells, and then looks inside
@@ -121,45 +121,160 @@ pub simd fn RowGrid.reweight(edit self, colors: [u8], color: u8, hit: Factor, mi
   @scale = F32(1.0 / total)
 }
 
+// What a shift brings to a cell that isn't at the rim.
+spec fn RowGrid.shifted(self, x: Int, y: Int, dx: Int, dy: Int) -> F32 {
+  is_from_mat = 0 <= x - dx < @width and 0 <= y - dy < @height
+  if is_from_mat { @prior((y - dy) * @width + x - dx) } else { 0.0 }
+}
+
+spec fn RowGrid.moved(self, x: Int, y: Int, dx: Int, dy: Int, keep: F32, leak: F32) -> F32 {
+  beside = @shifted(x - 1, y, dx, dy) + @shifted(x + 1, y, dx, dy)
+  above_and_below = both(@shifted(x, y - 1, dx, dy), @shifted(x, y + 1, dx, dy))
+  keep * @shifted(x, y, dx, dy) + leak * (beside + above_and_below)
+}
+
+// The rule for a move, a cell at a time. It leaves out the two cells nearest each edge, which get a
+// share of what piles up there.
+pub spec fn RowGrid.is_moved(
+  self,
+  before: RowGrid,
+  dx: Int,
+  dy: Int,
+  keep: F32,
+  leak: F32,
+) -> Bool {
+  every y in 2..@height - 2 {
+    every x in 2..@width - 2 {
+      identical(@weights[y * @width + x], before.moved(x, y, dx, dy, keep, leak))
+    }
+  }
+}
+
 // Shifts the grid, and then has each cell keep the share `keep` and give `leak` to each of its four
 // neighbors. What would leave the mat stays at its edge.
 //
 // It does both in place, in one pass. Rows are counted from the edge that the robot is heading for,
-// so row y comes from row y + |dy|, which hasn't been overwritten yet.
+// so row n comes from row n + |dy|, which hasn't been overwritten yet.
 pub simd fn RowGrid.move(edit self, dx: Int, dy: Int, keep: Factor, leak: Factor) {
   require -@width < dx < @width, -@height < dy < @height
+  claim @is_moved(old self, dx, dy, keep, leak)
 
   width = @width
   last = @height - 1
   distance = dy.abs()
-  (origin, stride) = if dy > 0 { (last * width, -width) } else { (0, width) }
 
   top_of_pile = if dy > 0 { last - distance } else { 0 }
-  @window.load_pile(
-    edit @weights[top_of_pile * width..][..(distance + 1) * width],
-    distance + 1,
-    @scale,
-    dx,
-  )
+  @load_pile(top_of_pile, distance + 1, dx)
 
   var total = 0.0
-  for y in 0..@height {
-    invariant none_negative(@weights) and keeps_signs(total)
-
-    source = y + 1 + distance
-    if source <= last {
-      @window.load(y + 1, edit @weights[origin + source * stride..][..width], @scale, dx)
-    } else {
-      @window.clear(y + 1)
+  for n in 0..@height {
+    invariant keeps_signs(total)
+    invariant every y in 0..@height {
+      every x in 0..width {
+        if counted(y, dy, last) > n + distance { identical(@weight(x, y), (old self).weight(x, y)) }
+      }
     }
 
-    // A row at the edge stands in for its missing neighbor, and so gets its own leak back.
-    before = @window.padded_row(max(y - 1, 0))
-    middle = @window.padded_row(y)
-    after = @window.padded_row(min(y + 1, last))
-    edit row = @weights[origin + y * stride..][..width]
-    total += rows.spread(before, middle, after, keep, leak, edit row)
+    invariant every row in max(n - 1, 1)..min(n + 1, @height) {
+      every x in 1..width - 1 {
+        identical(@window.cell(x, row), (old self).shifted(x, counted(row, dy, last), dx, dy))
+      }
+    }
+
+    invariant every y in 2..@height - 2 {
+      every x in 2..width - 2 {
+        if counted(y, dy, last) < n {
+          identical(@weight(x, y), (old self).moved(x, y, dx, dy, keep, leak))
+        }
+      }
+    }
+
+    source = n + 1 + distance
+    if source <= last {
+      @load_row(counted(source, dy, last), n + 1, dx)
+    } else {
+      @window.clear(n + 1)
+    }
+
+    prove every row in max(n - 1, 1)..min(n + 2, @height) {
+      every x in 1..width - 1 {
+        identical(@window.cell(x, row), (old self).shifted(x, counted(row, dy, last), dx, dy))
+      }
+    }
+
+    total += @spread_row(counted(n, dy, last), n, keep, leak)
+    prove if 2 <= n < @height - 2 {
+      every x in 2..width - 2 {
+        identical(
+          @weight(x, counted(n, dy, last)),
+          (old self).moved(x, counted(n, dy, last), dx, dy, keep, leak),
+        )
+      }
+    } by {
+      cases dy > 0
+    }
   }
 
   @scale = F32(1.0 / total)
+}
+
+// Turns a row's number into its count from the edge that the robot is heading for, or back.
+inline fn counted(y: Int, dy: Int, last: Size) -> Size {
+  require 0 <= y <= last
+
+  if dy > 0 { last - y } else { y }
+}
+
+spec fn RowGrid.weight(self, x: Int, y: Int) -> F32 {
+  require 0 <= x < @width, 0 <= y < @height
+
+  @weights[y * @width + x]
+}
+
+spec fn RowGrid.only_changes_rows(self, before: RowGrid, start: Int, end: Int) -> Bool {
+  @width == before.width and @height == before.height and every y in 0..@height {
+    every x in 0..@width {
+      start <= y < end or identical(@weight(x, y), before.weight(x, y))
+    }
+  }
+}
+
+inline fn RowGrid.load_pile(edit self, top: Size, count: Size, dx: Int) {
+  require top + count <= @height
+  claim @only_changes_rows(old self, top, top + count)
+
+  @window.load_pile(edit @weights[top * @width..][..count * @width], count, @scale, dx)
+}
+
+// Shifts row y into the window's row n.
+inline fn RowGrid.load_row(edit self, y: Size, n: Size, dx: Int) {
+  require y < @height
+  claim @only_changes_rows(old self, y, y + 1) and @window.keeps_rows_before(n, old @window)
+  claim every x in 1..@width - 1 {
+    identical(
+      @window.cell(x, n),
+      if 0 <= x - dx < @width { rows.prior((old self).weight(x - dx, y), @scale) } else { 0.0 },
+    )
+  }
+
+  @window.load(n, edit @weights[y * @width..][..@width], @scale, dx)
+}
+
+// Writes row y from the window's row n and its neighbors, and returns its total.
+inline fn RowGrid.spread_row(edit self, y: Size, n: Size, keep: Factor, leak: Factor) -> F64 {
+  require y < @height, n < @height
+  claim @only_changes_rows(old self, y, y + 1) and not result < 0.0
+  claim if 0 < n < @height - 1 {
+    every x in 1..@width - 1 {
+      beside = @window.cell(x - 1, n) + @window.cell(x + 1, n)
+      neighbors = beside + (@window.cell(x, n - 1) + @window.cell(x, n + 1))
+      identical(@weight(x, y), keep * @window.cell(x, n) + leak * neighbors)
+    }
+  }
+
+  // A row at the edge stands in for its missing neighbor, and so gets its own leak back.
+  before = @window.padded_row(max(n - 1, 0))
+  middle = @window.padded_row(n)
+  after = @window.padded_row(min(n + 1, @height - 1))
+  rows.spread(before, middle, after, keep, leak, edit @weights[y * @width..][..@width])
 }

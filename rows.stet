@@ -13,7 +13,7 @@ pub const least_probability: F32 = 1e-20
 const cells_per_carry = 1024
 
 // Returns the probability that a step starts from, for a cell with this weight.
-inline fn prior(weight: F32, scale: F32) -> F32 {
+pub inline fn prior(weight: F32, scale: F32) -> F32 {
   probability = weight * scale
   if probability < least_probability { least_probability } else { probability }
 }
@@ -36,10 +36,18 @@ pub inline fn reweight(
   })
 }
 
+// This leaves out the cells at the rim, where others pile up.
+spec fn is_shifted(shifted: [F32], row: [F32], scale: F32, dx: Int) -> Bool {
+  shifted.size == row.size and every x in 1..row.size - 1 {
+    identical(shifted[x], if 0 <= x - dx < row.size { prior(row[x - dx], scale) } else { 0.0 })
+  }
+}
+
 // Writes the row to `shifted`, moved right by dx cells. Whatever would pass the rim stays on the
 // last cell before it. The row's own contents are used up.
 pub inline fn shift(edit row: [F32], scale: F32, dx: Int, edit shifted: [F32]) {
   require shifted.size == row.size, -row.size < dx < row.size
+  claim is_shifted(shifted, old row, scale, dx)
   claim none_negative(shifted)
   claim if none_negative(old row) { none_negative(row) }
 
@@ -81,6 +89,11 @@ pub inline fn spread(
 ) -> F64 {
   require before.size == row.size + 2, middle.size == row.size + 2, after.size == row.size + 2
   proved require none_negative(before), none_negative(middle), none_negative(after)
+  claim every x in 0..row.size {
+    neighbors = (middle[x] + middle[x + 2]) + (before[x + 1] + after[x + 1])
+    identical(row[x], keep * middle[x + 1] + leak * neighbors)
+  }
+
   claim none_negative(row) and keeps_signs(result)
 
   rewrite(edit row, (x, _) => {

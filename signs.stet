@@ -31,3 +31,10 @@ pub proof fn floor_hides_zero(weight: F32, floor: F32) {
 }
 
 pub proof fn one_changes_nothing(weight: F32) { claim identical(weight * 1.0, weight) }
+
+// Adds two opposite neighbors, whose order doesn't matter.
+pub spec fn both(a: F32, b: F32) -> F32 {
+  claim identical(result, b + a)
+
+  a + b
+}

@@ -23,12 +23,39 @@ pub fn Window.new(width: Size) -> Window {
   Window { width, stride, cells: List.filled(3 * stride, F32(0)), pile: List.filled(width, 0.0) }
 }
 
+pub spec fn Window.cell(self, x: Int, y: Size) -> F32 {
+  require 0 <= x < @width
+
+  @cells[@start_of(y) + x]
+}
+
+// Whether the two rows before row y are as they were.
+pub spec fn Window.keeps_rows_before(self, y: Size, before: Window) -> Bool {
+  @width == before.width and every row in max(y - 2, 0)..y {
+    every x in 0..@width { identical(@cell(x, row), before.cell(x, row)) }
+  }
+}
+
 // Returns row y with one more cell at each end. That's a copy of the cell beside it, so that an
 // edge cell gets back what it leaks toward the rim.
-pub inline fn Window.padded_row(self, y: Int) -> [F32] { @cells[@start_of(y) - 1..][..@width + 2] }
+pub inline fn Window.padded_row(self, y: Size) -> [F32] {
+  claim result.size == @width + 2 and none_negative(result)
+  claim every i in 1..@width + 1 { identical(result[i], @cell(i - 1, y)) }
+
+  @cells[@start_of(y) - 1..][..@width + 2]
+}
 
 // Makes row y a shifted copy of `source`, whose contents are used up.
-pub inline fn Window.load(edit self, y: Int, edit source: [F32], scale: F32, dx: Int) {
+pub inline fn Window.load(edit self, y: Size, edit source: [F32], scale: F32, dx: Int) {
+  require source.size == @width
+  claim @keeps_rows_before(y, old self)
+  claim every x in 1..@width - 1 {
+    identical(
+      @cell(x, y),
+      if 0 <= x - dx < @width { rows.prior((old source)[x - dx], scale) } else { 0.0 },
+    )
+  }
+
   claim if none_negative(old source) { none_negative(source) }
 
   start = @start_of(y)
@@ -37,7 +64,10 @@ pub inline fn Window.load(edit self, y: Int, edit source: [F32], scale: F32, dx:
 }
 
 // Fills row y with zeros, for a row that the robot has left behind.
-pub inline fn Window.clear(edit self, y: Int) {
+pub inline fn Window.clear(edit self, y: Size) {
+  claim @keeps_rows_before(y, old self)
+  claim every x in 0..@width { identical(@cell(x, y), 0.0) }
+
   start = @start_of(y)
   @cells[start - 1..][..@width + 2].fill(0.0)
 }
@@ -65,10 +95,10 @@ pub inline fn Window.load_pile(edit self, edit source: [F32], count: Size, scale
   @pad(0)
 }
 
-inline fn Window.pad(edit self, y: Int) {
+inline fn Window.pad(edit self, y: Size) {
   start = @start_of(y)
   @cells[start - 1] = @cells[start]
   @cells[start + @width] = @cells[start + @width - 1]
 }
 
-inline fn Window.start_of(self, y: Int) -> Int { y % 3 * @stride + margin }
+inline fn Window.start_of(self, y: Size) -> Int { y % 3 * @stride + margin }

@@ -50,6 +50,29 @@ pub spec fn Strips.is_spare(self, lane: Lane, at: Int) -> Bool {
   at == @length - 1 and has(@overlaps, lane)
 }
 
+// Whether this place is at one of the mat's edges, or beyond it.
+pub spec fn Strips.is_at_rim(self, lane: Lane, at: Int) -> Bool {
+  (lane == 0 and at <= 0) or (lane == lanes - 1 and at >= @length - 1)
+}
+
+// Finds the column of a place that may be past an end of its strip, in that strip or the one beside
+// it. It's none if the column is off the mat.
+pub spec fn Strips.find_near(self, lane: Lane, at: Int) -> (Lane, Int)? {
+  require 1 - @length <= at <= 2 * @length - 2
+  claim (result is not none) == (0 <= @starts[lane] + at < @width)
+  claim if result is some((strip, place)) {
+    0 <= place < @length and @starts[strip] + place == @starts[lane] + at
+  }
+
+  if 0 <= at < @length { return (lane, at) }
+  if at < 0 and lane > 0 {
+    return (lane - 1, at + @length - Int(has(@overlaps, lane - 1)))
+  }
+
+  if at > 0 and lane < lanes - 1 { return (lane + 1, at - @length + Int(has(@overlaps, lane))) }
+  none
+}
+
 // Leaving out the spare copies, each strip's cells are to the left of every later strip's.
 pub proof fn Strips.are_in_order(self) {
   claim every later in 0..lanes {

@@ -2,10 +2,15 @@
 // shifts them sideways, and leaks each cell into its neighbors. It works in place, and each cell is
 // loaded once and stored once.
 
-import ./strips { Mask, Strips, lanes }
+part sweep_rule, proofs/sweep
+
+import ./signs { both }
+import ./strips { Lane, Mask, Strips, lanes }
 import ./vectors { Vector, add, at_least, choose, shuffle, times, times_plus, zero }
 
 pub const band_height = 8
+
+type Row = Int where 0 <= it < band_height
 
 // The vectors that a band's rows have at one place along their strips. A band is a list of these.
 pub type Stack = [Vector; band_height]
@@ -37,16 +42,24 @@ type Course {
 }
 
 fn Course.new(layout: Strips, is_leftward: Bool) -> Course {
-  claim result.step == if is_leftward { 1 } else { -1 }
-  claim result.first == if is_leftward { 0 } else { layout.length - 1 }
+  claim result.fits(layout, is_leftward)
 
   step = if is_leftward { 1 } else { -1 }
 
   // These are the strips whose last cell, going this way, is also the next one's first.
   repeats = if is_leftward { layout.overlaps } else { layout.overlaps << 1 }
+  prove every lane in 0..lanes - 1 {
+    strips.has(repeats, lane + Int(not is_leftward)) == strips.has(layout.overlaps, lane)
+  }
 
   var from_next = [u32(0); lanes], from_previous = [u32(0); lanes]
   for lane in 0..lanes {
+    invariant every done in 0..lane {
+      if 0 <= done + step < lanes {
+        are_linked(from_next, from_previous, layout, done, done + step)
+      }
+    }
+
     next = lane + step
     if not 0 <= next < lanes { continue }
 
@@ -68,18 +81,19 @@ fn Course.new(layout: Strips, is_leftward: Bool) -> Course {
 }
 
 pub type Sweeper {
+  pub readonly layout: ProofOnly<Strips>,
   // How many stacks a band has.
   pub readonly length: Size,
   // The longest shift that it can make on these strips.
   pub readonly reach: Size,
   // What a cell gets from each neighbor, for each part of its own that it keeps.
-  leak: F32,
+  pub readonly leak: F32,
   // The distance from one stack's masks to the next's.
   pub readonly stride: Size,
   leftward: Course,
   rightward: Course,
   // The last two rows of the band before, already shifted, with an extra vector at each end.
-  carried: List<[Vector; 2]>,
+  pub readonly carried: List<[Vector; 2]>,
   // The first few stacks of this band, which the shift takes round to the ends of other strips.
   front: List<Stack>,
 }
@@ -87,14 +101,15 @@ pub type Sweeper {
     and reach + 2 <= length
     and carried.size == length + 2
     and front.size == reach + 2
-  claim @leftward.first == 0 and @leftward.step == 1
-  claim @rightward.first == @length - 1 and @rightward.step == -1
+  claim @length == @layout.length
+  claim @leftward.fits(@layout, true) and @rightward.fits(@layout, false)
 
 pub fn Sweeper.new(layout: Strips, stride: Size, leak: F32) -> Sweeper {
-  claim result.length == layout.length and result.stride == stride
+  claim result.length == layout.length and result.stride == stride and result.layout == layout
 
   reach = min(layout.length - 2, longest_shift)
   Sweeper {
+    layout: proof_only(layout),
     length: layout.length,
     reach,
     leak,
@@ -103,6 +118,30 @@ pub fn Sweeper.new(layout: Strips, stride: Size, leak: F32) -> Sweeper {
     rightward: Course(layout, is_leftward: false),
     carried: List.filled(layout.length + 2, [zero; 2]),
     front: List.filled(reach + 2, [zero; band_height]),
+  }
+}
+
+pub spec fn Sweeper.pass(
+  self,
+  band: [Stack],
+  misses: [Mask],
+  prior: Prior,
+  dx: Int,
+  is_downward: Bool,
+) -> Pass {
+  require -@reach <= dx <= @reach, band.size == @length
+  require misses.size >= (@length - 1) * @stride + band_height
+
+  Pass {
+    layout: @layout,
+    band,
+    carried: @carried,
+    misses,
+    stride: @stride,
+    prior,
+    leak: @leak,
+    dx,
+    is_downward,
   }
 }
 
@@ -121,6 +160,7 @@ pub fn Sweeper.sweep(
 ) {
   require -@reach <= dx <= @reach, band.size == @length
   proved require misses.size >= (@length - 1) * @stride + band_height
+  claim (old self).pass(old band, misses, prior, dx, is_downward).is_done(band, @carried)
 
   if is_downward {
     @sweep_from<0>(edit band, misses, prior, dx)
@@ -142,48 +182,50 @@ simd fn Sweeper.sweep_from<first_row>(
 ) {
   require -@reach <= dx <= @reach, band.size == @length
   proved require misses.size >= (@length - 1) * @stride + band_height
+  claim (old self).pass(old band, misses, prior, dx, first_row == 0).is_done(band, @carried)
+
+  pass: ProofOnly<Pass> = proof_only(@pass(band, misses, prior, dx, first_row == 0))
+  prove every j in 0..band_height { j ^ first_row == pass.row(j) }
 
   course = if dx <= 0 { @leftward } else { @rightward }
-  Course { first, step, front_lane, back_lane, has_overlaps, from_next, from_previous } = course
+  Course { first, step, back_lane, has_overlaps, from_next, .. } = course
   (distance, leak, stride) = (dx.abs(), @leak, @stride)
   edit carried = @carried[..]
   edit front = @front[..distance + 2]
 
   // The last of these is only used by strips that overlap.
   for n in 0..distance + 1 + Int(has_overlaps) {
-    at = first + n * step
-    masks = misses[at * stride..][..band_height]
-    for j in 0..band_height {
-      front[n][j] = prior.of(band[at][j ^ first_row], masks[j ^ first_row])
-    }
+    invariant every done in 0..n { pass.has_priors(front[done], done, band_height) }
+
+    load_priors<first_row>(band, misses, stride, prior, first + n * step, edit front[n], pass)
   }
 
-  // What would pass the rim stays on the last cell before it.
   var here: Column = [zero; band_height + 2], behind: Column = [zero; band_height + 2]
-  for j in 0..band_height { here[j + 2] = front[distance][j] }
-  for n in 0..distance {
-    for j in 0..band_height {
-      here[j + 2] = choose(front_lane, add(here[j + 2], front[n][j]), here[j + 2])
-    }
-  }
+  pile_up(front, distance, course.front_lane, edit here, pass)
 
   // An edge cell stands in for its missing neighbor, and so gets its own leak back.
   if distance > 0 {
     for j in 0..band_height {
-      behind[j + 2] = choose(front_lane, here[j + 2], front[distance - 1][j])
+      invariant pass.has_rows(behind, -1, 2, j + 2)
+
+      proof pass.comes_from_own_strip(j, -1)
+      behind[j + 2] = choose(course.front_lane, here[j + 2], front[distance - 1][j])
     }
   } else {
     last = first + (band.size - 1) * step
     last_masks = misses[last * stride..][..band_height]
     other_masks = misses[(last - step) * stride..][..band_height]
     for j in 0..band_height {
+      invariant pass.has_rows(behind, -1, 2, j + 2)
+
       row = j ^ first_row
-      ends = shuffle(
-        prior.of(band[last][row], last_masks[row]),
-        prior.of(band[last - step][row], other_masks[row]),
-        from_previous,
-      )
-      behind[j + 2] = choose(front_lane, here[j + 2], ends)
+      ends = prior.of(band[last][row], last_masks[row])
+      next_to_ends = prior.of(band[last - step][row], other_masks[row])
+      prove identical(ends, pass.priors(j, pass.place(band.size - 1)))
+      prove identical(next_to_ends, pass.priors(j, pass.place(band.size - 2)))
+      proof pass.comes_from_previous_strip(course, j, here[j + 2])
+      behind[j + 2] =
+        choose(course.front_lane, here[j + 2], shuffle(ends, next_to_ends, course.from_previous))
     }
   }
 
@@ -194,87 +236,243 @@ simd fn Sweeper.sweep_from<first_row>(
   straight = band.size - distance - 1
   var to = first, from = first + (distance + 1) * step, masks_at = from * stride
   for n in 0..straight {
-    invariant to == first + n * step and from == to + (distance + 1) * step
+    invariant to == pass.place(n) and from == pass.place(n + distance + 1)
     invariant masks_at == from * stride
+    invariant pass.has_reached(n, band, carried, behind, here)
 
-    masks = misses[masks_at..][..band_height]
+    masks = masks_from(misses, masks_at)
+    prove every j in 0..band_height {
+      pass.is_row(prior.of(band[from][j ^ first_row], masks[j ^ first_row]), j + 2, n + 1)
+    } by {
+      pass.comes_from_own_strip(j, n + 1)
+      unfold pass.priors(j, from)
+    }
+
     spread<first_row>(
       edit band,
-      to,
+      edit carried,
       edit behind,
       edit here,
-      edit carried[n + 2],
+      n,
+      to,
+      from,
       leak,
-      (stacks, j) => { prior.of(stacks[from][j ^ first_row], masks[j ^ first_row]) },
+      pass,
+      (weights, j) => { prior.of(weights, masks[j ^ first_row]) },
     )
     (to, from, masks_at) = (to + step, from + step, masks_at + step * stride)
   }
 
   // The rest come from the start of the next strip, and the last strip gets zeros.
   for n in 0..distance {
-    invariant to == first + (straight + n) * step
+    invariant to == pass.place(straight + n)
+    invariant pass.has_reached(straight + n, band, carried, behind, here)
 
+    near = front[n]
+    far = front[n + 1]
+    proof pass.comes_from_next_strip(course, near, far, n, [zero; band_height + 2])
     spread<first_row>(
       edit band,
-      to,
+      edit carried,
       edit behind,
       edit here,
-      edit carried[straight + n + 2],
+      straight + n,
+      to,
+      first,
       leak,
-      (_, j) => {
-        choose(back_lane, zero, shuffle(front[n][j], front[n + 1][j], from_next))
-      },
+      pass,
+      (_, j) => { choose(back_lane, zero, shuffle(near[j], far[j], from_next)) },
     )
     to += step
   }
 
   // The back edge too stands in for its missing neighbor.
   edge = here
+  near = front[distance]
+  far = front[distance + 1]
+  proof pass.comes_from_next_strip(course, near, far, distance, edge)
   spread<first_row>(
     edit band,
-    to,
+    edit carried,
     edit behind,
     edit here,
-    edit carried[band.size + 1],
+    band.size - 1,
+    to,
+    first,
     leak,
+    pass,
     (_, j) => {
-      choose(back_lane, edge[j + 2], shuffle(front[distance][j], front[distance + 1][j], from_next))
+      choose(back_lane, edge[j + 2], shuffle(near[j], far[j], from_next))
     },
   )
 }
 
+inline fn masks_from(misses: [Mask], start: Int) -> [Mask; band_height] {
+  proved require 0 <= start <= misses.size - band_height
+  claim every j in 0..band_height { result[j] == misses[start + j] }
+
+  var masks = [Mask(0); band_height]
+  for j, mask in misses[start..][..band_height] { masks[j] = mask }
+  masks
+}
+
+inline fn load_priors<first_row>(
+  band: [Stack],
+  misses: [Mask],
+  stride: Size,
+  prior: Prior,
+  at: Int,
+  edit stack: Stack,
+  pass: ProofOnly<Pass>,
+) {
+  proved require identical(band, pass.band),
+    misses == pass.misses,
+    stride == pass.stride,
+    identical(prior, pass.prior)
+  proved require pass.sizes_fit(), 0 <= at < band.size, pass.is_downward == (first_row == 0)
+  claim pass.has_priors(stack, pass.place(at), band_height)
+
+  masks = misses[at * stride..][..band_height]
+  for j in 0..band_height {
+    invariant pass.has_priors(stack, pass.place(at), j)
+
+    prove j ^ first_row == pass.row(j)
+    stack[j] = prior.of(band[at][j ^ first_row], masks[j ^ first_row])
+  }
+}
+
+// Makes the first column. What would pass the rim stays on the last cell before it.
+inline fn pile_up(
+  front: [Stack],
+  distance: Size,
+  front_lane: Mask,
+  edit here: Column,
+  pass: ProofOnly<Pass>,
+) {
+  proved require distance == pass.dx.abs(),
+    distance < front.size,
+    pass.has_priors(front[distance], distance, band_height)
+  proved require every lane in 0..lanes {
+    if strips.has(front_lane, lane) { pass.layout.is_at_rim(lane, pass.place(0)) }
+  }
+
+  claim pass.has_rows(here, 0, 2, band_height + 2)
+
+  for j in 0..band_height {
+    invariant pass.has_rows(here, 0, 2, j + 2)
+
+    proof pass.comes_from_own_strip(j, 0)
+    here[j + 2] = front[distance][j]
+  }
+
+  for n in 0..distance {
+    invariant pass.has_rows(here, 0, 2, band_height + 2)
+
+    for j in 0..band_height {
+      invariant pass.has_rows(here, 0, 2, band_height + 2)
+
+      here[j + 2] = choose(front_lane, add(here[j + 2], front[n][j]), here[j + 2])
+    }
+  }
+}
+
 // Gives a column its first two rows from the band before, and keeps its last two for the next.
 inline fn carry(edit carried: [Vector; 2], edit column: Column) {
+  claim every j in 0..2 { identical(carried[j], column[band_height + j]) }
+  claim every j in 0..band_height + 2 {
+    identical(column[j], if j < 2 { (old carried)[j] } else { (old column)[j] })
+  }
+
   for j in 0..2 {
     column[j] = carried[j]
     carried[j] = column[band_height + j]
   }
 }
 
-// Writes stack `to`, which is the rows of `here`, apart from its first and last, with what each
-// gets from its four neighbors. Then it steps to the column ahead, whose new rows come from
-// `row_ahead`. The columns are changed a row at a time, since without AVX-512 they're in memory,
-// and slow to copy.
+// Writes stack `to`, which is n places from the front. It's the rows of `here`, apart from its
+// first and last, with what each gets from its four neighbors. Then it steps to the column ahead,
+// whose new rows come from `row_ahead`, which is offered those of stack `from`. The columns are
+// changed a row at a time, since without AVX-512 they're in memory, and slow to copy.
 inline fn spread<first_row>(
   edit band: [Stack],
-  to: Int,
+  edit carried: [[Vector; 2]],
   edit behind: Column,
   edit here: Column,
-  edit carried: [Vector; 2],
+  n: Size,
+  to: Int,
+  from: Int,
   leak: F32,
-  row_ahead: fn([Stack], Int) -> Vector,
+  pass: ProofOnly<Pass>,
+  row_ahead: pure fn(Vector, Row) -> Vector,
 ) {
+  proved require pass.has_reached(n, band, carried, behind, here),
+    pass.is_downward == (first_row == 0),
+    identical(leak, pass.leak)
+  proved require n < band.size, to == pass.place(n), 0 <= from < band.size, from != to
+  proved require every j in 0..band_height {
+    pass.is_row(row_ahead(band[from][pass.row(j)], j), j + 2, n + 1)
+  }
+
+  claim pass.has_reached(n + 1, band, carried, behind, here)
+
+  prove every j in 0..band_height { j ^ first_row == pass.row(j) }
+  prove every i in 0..2 { pass.is_row(carried[n + 2][i], i, n + 1) }
   var above = here[0]
   for j in 0..band_height {
-    ahead = if j == 0 { carried[1] } else { row_ahead(band, j - 1) }
-    middle = here[j + 1]
+    invariant every at in 0..band.size { at == to or identical(band[at], (old band)[at]) }
+    invariant identical(above, (old here)[j]) and pass.has_rows(here, n + 1, 1, j + 1)
+    invariant every i in j + 1..band_height + 2 {
+      identical(here[i], (old here)[i]) and identical(behind[i], (old behind)[i])
+    }
 
-    // Adding opposite neighbors first gives mirror images the same rounding, so ties stay ties.
-    neighbors = add(add(behind[j + 1], ahead), add(above, here[j + 2]))
-    band[to][j ^ first_row] = times_plus(neighbors, leak, middle)
+    invariant every i in 1..j + 1 { identical(behind[i], (old here)[i]) }
+    invariant every i in 0..j {
+      identical(
+        band[to][pass.row(i)],
+        leaked(
+          (old behind)[i + 1],
+          here[i + 1],
+          (old here)[i],
+          (old here)[i + 2],
+          (old here)[i + 1],
+          leak,
+        ),
+      )
+    }
+
+    ahead = if j == 0 {
+      carried[n + 2][1]
+    } else {
+      row_ahead(band[from][(j - 1) ^ first_row], j - 1)
+    }
+
+    prove pass.is_row(ahead, j + 1, n + 1)
+    middle = here[j + 1]
+    band[to][j ^ first_row] = leaked(behind[j + 1], ahead, above, here[j + 2], middle, leak)
     (above, behind[j + 1], here[j + 1]) = (middle, middle, ahead)
   }
 
-  here[band_height + 1] = row_ahead(band, band_height - 1)
-  carry(edit carried, edit here)
+  proof pass.columns_make_stack(band[to], n, old behind, old here, here)
+  here[band_height + 1] = row_ahead(band[from][(band_height - 1) ^ first_row], band_height - 1)
+  prove pass.has_rows(here, n + 1, 1, band_height + 2)
+  carry(edit carried[n + 2], edit here)
+}
+
+// Adding opposite neighbors first gives mirror images the same rounding, so ties stay ties.
+inline fn leaked(
+  behind: Vector,
+  ahead: Vector,
+  above: Vector,
+  below: Vector,
+  middle: Vector,
+  leak: F32,
+) -> Vector {
+  claim every k in 0..lanes {
+    identical(
+      result[k],
+      (both(behind[k], ahead[k]) + both(above[k], below[k])).mul_add(leak, middle[k]),
+    )
+  }
+
+  times_plus(add(add(behind, ahead), add(above, below)), leak, middle)
 }

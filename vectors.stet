@@ -37,6 +37,8 @@ pub inline fn times(a: Vector, factor: F32) -> Vector {
 
 // Returns `a * factor + b`, rounded once.
 pub inline fn times_plus(a: Vector, factor: F32, b: Vector) -> Vector {
+  claim every k in 0..lanes { identical(result[k], a[k].mul_add(factor, b[k])) }
+
   by_lane(k => a[k].mul_add(factor, b[k]))
 }
 
@@ -68,6 +70,13 @@ pub inline fn choose(mask: Mask, a: Vector, b: Vector) -> Vector {
 
 // Each lane takes the lane that `picks` names: 0 to 15 are `a`'s, and 16 to 31 are `b`'s.
 pub inline fn shuffle(a: Vector, b: Vector, picks: [u32; lanes]) -> Vector {
+  claim every k in 0..lanes {
+    pick = Int(picks[k])
+    if pick < 2 * lanes {
+      identical(result[k], if pick < lanes { a[pick] } else { b[pick - lanes] })
+    }
+  }
+
   var both = [F32(0); 2 * lanes]
   for k in 0..lanes { both[k] = a[k] }
   for k in 0..lanes { both[lanes + k] = b[k] }

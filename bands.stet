@@ -76,17 +76,17 @@ pub inline fn Bands.holding(self, y: Int) -> Band {
   claim result.slot < @count and result.top <= y < result.top + band_height
   claim @has(result)
 
-  size = @count * band_height
-  unwrapped = @origin + y
-  place = if unwrapped < 0 {
-    unwrapped + size
-  } else if unwrapped >= size {
-    unwrapped - size
-  } else {
-    unwrapped
-  }
-
+  place = @place_of(y)
   Band { slot: place / band_height, top: y - place % band_height }
+}
+
+// Returns where row y is in the ring, counted in rows.
+inline fn Bands.place_of(self, y: Int) -> Size {
+  require -@height <= y <= @height
+
+  size = @count * band_height
+  place = @origin + y
+  if place < 0 { place + size } else if place >= size { place - size } else { place }
 }
 
 // Visits the bands that have any of the rows from `start` up to `end`, from the top.
@@ -187,13 +187,35 @@ pub fn Bands.clear(edit self) {
 
 // Adds `rows` to the number of every row.
 pub inline fn Bands.renumber(edit self, rows: Int) {
-  @origin = (@origin - rows).floor_mod(@count * band_height)
+  require -@height <= rows <= @height
+  claim every y in max(rows, 0)..@height + min(rows, 0) {
+    @holding(y).top == (old self).holding(y - rows).top + rows and every at in 0..@layout.length {
+      identical(@vector(y, at), (old self).vector(y - rows, at))
+    }
+  }
+
+  @origin = @place_of(-rows)
+  prove every y in max(rows, 0)..@height + min(rows, 0) {
+    @place_of(y) == (old self).place_of(y - rows)
+  }
 }
 
 // Shifts the grid down by dy rows. Whatever would pass the rim stays on the last row before it.
 // Then it copies each edge row to just off the mat, so that it gets back what it leaks that way.
 pub inline fn Bands.shift_down(edit self, dy: Int) {
   require -@height < dy < @height
+  claim every y in 1..@height - 1 {
+    every at in 0..@layout.length {
+      identical(
+        @vector(y, at),
+        if @is_on_mat(y - dy) { (old self).vector(y - dy, at) } else { zero },
+      )
+    }
+  }
+
+  claim every y in 0..@height {
+    if @is_on_mat(y - dy) { @holding(y).top == (old self).holding(y - dy).top + dy }
+  }
 
   last = @height - 1
   if dy > 0 { @pile_up(last - dy, @height, onto: last - dy) }
@@ -201,15 +223,20 @@ pub inline fn Bands.shift_down(edit self, dy: Int) {
   @renumber(dy)
 
   first_empty = if dy > 0 { 0 } else { @height + dy }
-  for y in first_empty..first_empty + dy.abs() { @clear_row(y) }
+  @clear_rows(first_empty, first_empty + dy.abs())
   @copy_row(0, -1)
   @copy_row(last, @height)
 }
 
 // The sum is in F64s, since it may be of every row on the mat.
 inline fn Bands.pile_up(edit self, start: Int, end: Int, onto: Int) {
+  require 0 <= start <= onto < end <= @height
+  claim @only_changes_rows(old self, onto, onto + 1)
+
   target = @holding(onto)
   for at in 0..@layout.length {
+    invariant @only_changes_rows(old self, onto, onto + 1)
+
     var pile = [0.0; lanes], rounded = zero
     for y in start..end {
       band = @holding(y)
@@ -218,20 +245,78 @@ inline fn Bands.pile_up(edit self, start: Int, end: Int, onto: Int) {
     }
 
     for k in 0..lanes { rounded[k] = F32(pile[k]) }
-    @stacks_of(target)[at][onto - target.top] = rounded
+    @set(target, onto, at, rounded)
+  }
+}
+
+inline fn Bands.clear_rows(edit self, start: Int, end: Int) {
+  require 0 <= start <= end <= @height
+  claim @only_changes_rows(old self, start, end)
+  claim every y in start..end {
+    every at in 0..@layout.length { identical(@vector(y, at), zero) }
+  }
+
+  for y in start..end {
+    invariant @only_changes_rows(old self, start, end)
+    invariant every row in start..y {
+      every at in 0..@layout.length { identical(@vector(row, at), zero) }
+    }
+
+    @clear_row(y)
   }
 }
 
 inline fn Bands.clear_row(edit self, y: Int) {
+  require 0 <= y < @height
+  claim @only_changes_rows(old self, y, y + 1)
+  claim every at in 0..@layout.length { identical(@vector(y, at), zero) }
+
   band = @holding(y)
-  for edit stack in @stacks_of(band) { stack[y - band.top] = zero }
+  for at in 0..@layout.length {
+    invariant @only_changes_rows(old self, y, y + 1)
+    invariant every done in 0..at { identical(@vector(y, done), zero) }
+
+    @set(band, y, at, zero)
+  }
 }
 
 inline fn Bands.copy_row(edit self, from: Int, to: Int) {
+  require 0 <= from < @height, -1 <= to <= @height
+  claim @only_changes_rows(old self, to, to + 1)
+
   (source, target) = (@holding(from), @holding(to))
   for at in 0..@layout.length {
-    @stacks_of(target)[at][to - target.top] = @stacks_of(source)[at][from - source.top]
+    invariant @only_changes_rows(old self, to, to + 1)
+
+    weights = @stacks_of(source)[at][from - source.top]
+    @set(target, to, at, weights)
   }
+}
+
+// Sets one of row y's vectors. The caller finds the row's band, once for all of them.
+inline fn Bands.set(edit self, band: Band, y: Int, at: Size, weights: Vector) {
+  proved require -1 <= y <= @height, band == @holding(y), at < @layout.length
+  claim every row in 0..@height {
+    every i in 0..@layout.length {
+      identical(
+        @vector(row, i),
+        if row == y and i == at { weights } else { (old self).vector(row, i) },
+      )
+    }
+  }
+
+  @stacks_of(band)[at][y - band.top] = weights
+}
+
+pub spec fn Bands.only_changes_rows(self, before: Bands, start: Int, end: Int) -> Bool {
+  @layout == before.layout
+    and @height == before.height
+    and @origin == before.origin
+    and every y in 0..@height {
+      every at in 0..@layout.length {
+        start <= y < end or identical(@vector(y, at), before.vector(y, at))
+      }
+    }
 }
 
 // Writes what `value` makes of each of row y's vectors to `cells`, in order from the left. It may

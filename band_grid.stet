@@ -4,15 +4,15 @@
 // Until then, whoever reads a weight applies the reading to it. The reading's new total and the
 // likeliest cell come from the few bands that have enough weight to affect them.
 
-part band_search, proofs/band_search
+part band_move, band_move_rule, band_search, proofs/band_move, proofs/band_search
 
 import ./bands { Band, Bands }
 import ./mat { Cell, Color, Mat, most_cells }
 import ./misses { Misses }
 import ./rows { least_probability }
-import ./signs { Factor, beats, raised }
+import ./signs { Factor, beats, both, raised }
 import ./strips { Lane, Mask, Strips, lanes }
-import ./sweep { Prior, Stack, Sweeper, band_height }
+import ./sweep { Pass, Prior, Stack, Sweeper, band_height }
 import ./vectors { Vector, at_least, choose, larger, times, zero }
 
 // No step divides the weights by their total, which saves a multiplication for each cell. So the
@@ -80,8 +80,8 @@ pub type BandGrid {
     and sweeper.stride == misses.planes.stride
     and sweeper.length == bands.layout.length
   claim @width * @height <= most_cells
-  claim @misses.layout == @bands.layout
-  claim @faint.start <= @faint.end <= @bands.layout.length
+  claim @misses.layout == @bands.layout and @sweeper.layout == @bands.layout
+  claim @faint.start <= @faint.end <= @bands.layout.length and @faint.bottom_rows <= @height
   claim if @reading is some(reading) { not reading.floor < 0.0 and not reading.ratio < 0.0 }
 
 pub spec fn BandGrid.is_for(self, mat: Mat) -> Bool { identical(@misses.mat, mat) }
@@ -416,110 +416,4 @@ inline fn BandGrid.settle_band(edit self, band: Band, finish: pure fn(Vector) ->
   @bands.rewrite(band, (at, j, weights) => {
     finish(at_least(reading.of(weights, misses[at * stride + j]), floor))
   })
-}
-
-// Shifts the grid, and then leaks each cell into its four neighbors. What would leave the mat stays
-// at its edge.
-pub simd fn BandGrid.move(edit self, dx: Int, dy: Int) {
-  require -@width < dx < @width, -@height < dy < @height
-
-  height = @height
-  is_long = dx.abs() > @sweeper.reach
-  if is_long or not least_total <= @total <= greatest_total { @settle() }
-
-  // Rows are about to be piled up and emptied at the top and bottom. That has to come after their
-  // reading and their floor, so those bands are settled first, and the sweep only does the rest.
-  var start = max(max(@faint.top_rows, 1 - dy), 1)
-  end = height - max(max(@faint.bottom_rows, 1 + dy), 1)
-  if is_long {
-    @shift_far(dx)
-    start = end
-  } else {
-    for band in @bands.covering(0, height) {
-      invariant @bands.has(_rest.band) and _rest.band.top > -band_height
-
-      if band.top < start or band.top + band_height > end { @settle_band(band, weights => weights) }
-    }
-  }
-
-  @bands.shift_down(dy)
-  @sweep(if is_long { 0 } else { dx }, dy, start, end)
-
-  length = @bands.layout.length
-  stacks = if dx == 0 { 0 } else if is_long { length } else { dx.abs() + 1 }
-  @faint = Faint {
-    start: if dx > 0 { 0 } else { length - stacks },
-    end: if dx > 0 { stacks } else { length },
-    top_rows: if dy > 0 { dy + 1 } else { 0 },
-    bottom_rows: if dy < 0 { 1 - dy } else { 0 },
-  }
-}
-
-// Sweeps every band, once the rows have been shifted down by dy. The only bands that still need the
-// reading and the floor are those that were wholly from row `start` up to `end` before that.
-inline fn BandGrid.sweep(edit self, dx: Int, dy: Int, start: Int, end: Int) {
-  height = @height
-  reading = @reading else no_reading
-  prior = Prior { ratio: reading.ratio, floor: @floor() }
-  (first, last) = (@bands.holding(-1), @bands.holding(height))
-  (step, count) = (if @is_downward { 1 } else { -1 }, (last.top - first.top) / band_height + 1)
-
-  // A band's new weight comes from itself and the band before. It's only added up if those may have
-  // enough to matter, or are at the rim, where rows pile up.
-  (negligible, most_raised) = (@negligible(), @most_raised())
-  var total = 0.0, band = if @is_downward { first } else { last }, bound_before = F64.infinity()
-  for _ in 0..count {
-    old_top = band.top - dy
-    is_settled = old_top < start or old_top + band_height > end
-    edit stacks = @bands.stacks_of(band)
-    if is_settled {
-      @sweeper.sweep(edit stacks, @misses.from_row(0), no_prior, dx, @is_downward)
-    } else {
-      for edit stack in stacks[@faint.start..@faint.end] {
-        for j in 0..band_height { stack[j] = at_least(stack[j], reading.floor) }
-      }
-
-      @sweeper.sweep(edit stacks, @misses.from_row(old_top), prior, dx, @is_downward)
-    }
-
-    old_bound = if is_settled { F64.infinity() } else { @bounds[band.slot] + most_raised }
-    var bound = @growth * (old_bound + bound_before)
-    if bound >= negligible {
-      // The sweep has put each row one place further on.
-      bound = @bands.total_of(Band { ..band, top: band.top - step }, (_, stack) => stack)
-      total += bound
-    }
-
-    (@bounds[band.slot], bound_before) = (bound, old_bound)
-    band = band.beside(step, @bands.count)
-  }
-
-  @bands.renumber(-step)
-  @is_downward = not @is_downward
-  @reading = none
-  @total = total
-}
-
-// Shifts settled weights sideways a row at a time, for a move that's beyond a sweep's reach.
-simd fn BandGrid.shift_far(edit self, dx: Int) {
-  require -@width < dx < @width
-
-  edit line = @line[..]
-  (last, distance) = (@width - 1, dx.abs())
-  for y in 0..@height {
-    @bands.read_row(y, edit line, (_, weights) => weights)
-    if dx > 0 {
-      pile = rows.sum_of(edit line[last - distance..@width])
-      line.copy_items(0, distance, last - distance)
-      line[..distance].fill(0.0)
-      line[last] = F32(pile)
-    } else {
-      pile = rows.sum_of(edit line[..distance + 1])
-      line.copy_items(distance + 1, 1, last - distance)
-      line[@width - distance..@width].fill(0.0)
-      line[0] = F32(pile)
-    }
-
-    @bands.write_row(y, line)
-  }
 }

@@ -113,6 +113,22 @@ pub inline fn Bands.stacks_of(self, band: Band) -> edit [Stack] {
   @stacks[band.slot * length..][..length]
 }
 
+// A band's stacks have its own rows, and no others.
+pub proof fn Bands.stacks_hold_rows(self, band: Band) {
+  require @has(band), -band_height <= band.top <= @height
+  claim every y in 0..@height {
+    (@holding(y).slot == band.slot) == (band.top <= y < band.top + band_height)
+  }
+
+  claim every y in max(band.top, 0)..min(band.top + band_height, @height) {
+    every at in 0..@layout.length {
+      identical(@stacks_of(band)[at][y - band.top], @vector(y, at))
+    }
+  }
+
+  @holds_its_rows(band)
+}
+
 pub inline fn Bands.is_on_mat(self, y: Int) -> Bool { 0 <= y < @height }
 
 // Adds up what `weigh` makes of each stack, given its place along the strips. It leaves out rows
@@ -157,7 +173,7 @@ pub inline fn Bands.rewrite(edit self, band: Band, value: pure fn(Size, Size, Ve
   rewrite_stacks(edit @stacks_of(band), value)
 }
 
-inline fn rewrite_stacks(edit stacks: [Stack], value: pure fn(Size, Size, Vector) -> Vector) {
+pub inline fn rewrite_stacks(edit stacks: [Stack], value: pure fn(Size, Size, Vector) -> Vector) {
   claim every at in 0..stacks.size {
     every j in 0..band_height { identical(stacks[at][j], value(at, j, (old stacks)[at][j])) }
   }
@@ -200,22 +216,28 @@ pub inline fn Bands.renumber(edit self, rows: Int) {
   }
 }
 
+// This leaves out the weights in the rows at the rim, where others pile up.
+pub spec fn Bands.is_shifted_down(self, before: Bands, dy: Int) -> Bool {
+  @layout == before.layout
+    and @height == before.height
+    and (every y in 0..@height {
+      if 0 <= y - dy < @height { @holding(y).top == before.holding(y - dy).top + dy }
+    })
+    and every y in 1..@height - 1 {
+      every at in 0..@layout.length {
+        identical(
+          @vector(y, at),
+          if 0 <= y - dy < @height { before.vector(y - dy, at) } else { zero },
+        )
+      }
+    }
+}
+
 // Shifts the grid down by dy rows. Whatever would pass the rim stays on the last row before it.
 // Then it copies each edge row to just off the mat, so that it gets back what it leaks that way.
 pub inline fn Bands.shift_down(edit self, dy: Int) {
   require -@height < dy < @height
-  claim every y in 1..@height - 1 {
-    every at in 0..@layout.length {
-      identical(
-        @vector(y, at),
-        if @is_on_mat(y - dy) { (old self).vector(y - dy, at) } else { zero },
-      )
-    }
-  }
-
-  claim every y in 0..@height {
-    if @is_on_mat(y - dy) { @holding(y).top == (old self).holding(y - dy).top + dy }
-  }
+  claim @is_shifted_down(old self, dy)
 
   last = @height - 1
   if dy > 0 { @pile_up(last - dy, @height, onto: last - dy) }

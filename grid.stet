@@ -139,7 +139,7 @@ pub spec fn Grid.is_moved(self, before: Grid, dx: Int, dy: Int) -> Bool {
   Factors { keep, leak, .. } = before.factors
   match @cells {
     :rows(grid) => before.cells is :rows(earlier) and grid.is_moved(earlier, dx, dy, keep, leak)
-    :bands(_) => before.cells is :bands(_)
+    :bands(grid) => before.cells is :bands(earlier) and grid.is_moved(earlier, dx, dy)
   }
 }
 

@@ -17,6 +17,9 @@
 5. The spot that's reported is on the mat, and no other cell is likelier.
 6. A robot that's picked up and set down somewhere else is found again.
 7. `move`, `sense` and `likeliest` never allocate memory.
+8. No call panics.
+9. `probability`, `probabilities` and a reported spot all give a cell the same probability.
+10. After `place`, the robot is certain to be on that cell.
 
 ## Other rules
 - A reading of a color that's on the mat is always used, even if the robot was sure to be elsewhere.

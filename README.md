@@ -83,22 +83,48 @@ bench/main.stet times each call by itself, beside the plain version, whose step 
   over eight colors, that's at most 21 bits.
 
 ## What's proved, and what's tested
-Proved, for calls that return:
+Proved, for every mat and any calls:
+- Nothing in the package panics, unless it runs out of memory. `move`, `sense` and `likeliest` never
+  allocate any.
 - A mat is accepted exactly when it has cells and one color for each.
 - A reading is reported as fitting nowhere exactly when no cell has its color, and then nothing changes.
-- `place` fails exactly when the cell is off the mat, and then nothing changes.
-- `move`, `sense` and `likeliest` never allocate memory.
+- `place` fails exactly when the cell is off the mat, and then nothing changes. Otherwise that cell's
+  probability is 1, and every other's is 0.
+- The reported spot is on the mat, and its probability is its cell's. `probability` and `probabilities`
+  give the same number for every cell.
+- No probability is negative. With bands, that's because of how a weight is read. That the weights
+  themselves aren't negative is only tested there.
 
-That the spot which `likeliest` reports is on the mat is checked on every call.
+Proved up to a point:
+- **No cell is likelier than the reported one,** and a tie goes to the top, then the left. That's proved
+  for mats under 49 cells wide or 16 high. For others it's proved provided that no cell outweighs the
+  bound that's kept for its band, which is only tested.
+- **A reading follows the plain rule.** Each cell is raised to the floor, and multiplied by the factor
+  for its color.
+- **A move follows the plain rule,** apart from the two cells nearest each edge. Each cell gets what the
+  shift brings to it, and a share of what it brings to its four neighbors. With bands, that leaves out
+  a long sideways move (see Speed), and the occasional move that first rescales the weights. It also
+  lets a move skip the last reading's floor for cells that aren't marked faint.
 
-The vector code's arithmetic is only tested, on generated steps for both kinds of grid, on the demo's
-size of mat for 3,000 moves, and on mats of up to four million cells:
-- No probability is negative or a NaN, and they add up to one within 2e-6.
+Those two rules are about weights, which are divided by a total to give probabilities. The totals are
+only tested, and so is working out the factors from `Noise`. No proof rules out a NaN.
+
+Tested, on generated steps for both kinds of grid, on the demo's size of mat for 3,000 moves, and on mats
+of up to four million cells:
+- No probability is a NaN, and they add up to one within 2e-6.
 - Each cell matches the plain cell-by-cell version in tests/plain.stet, within 1e-5 of its own size
   (plus 1e-24). For a run of 2,000 moves with no reading, the plain version works in F64s, because in
   F32s its own rounding would add up to 3e-5.
 - No cell is likelier than the reported one.
 
-On smaller mats, it's also tested that a robot that was picked up is found again, and that the reported
-spot is right about as often as its probability says. The range of each chance, and any index that the
-compiler can't show to be safe, are checked at run time.
+Tested on smaller mats:
+- After every step, each band's bound covers its weight, only cells marked faint are under the floor,
+  and the two copies of a cell that's kept twice agree, all within 2e-6.
+- A robot that was picked up is found again, and the reported spot is right about as often as its
+  probability says.
+
+The large comparisons are built both with AVX-512 and without, so a processor that has it runs both.
+test/vectors.sh counts the vector instructions in each step's machine code for AVX-512, AVX2 and SSE.
+The SSE version only runs on a processor without AVX2, and arm64's instructions aren't counted.
+
+That each chance is from 0 to 1 is checked where your program makes a `Noise`, at run time if need be.

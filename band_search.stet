@@ -140,22 +140,31 @@ inline fn BandGrid.heaviest_cells(self, band: Band) -> Stack {
   proved require @bands.has(band)
   claim every j in 0..band_height { @are_heaviest(result[j], band.top + j, @bands.layout.length) }
 
-  last = @bands.layout.length - 1
+  (stacks, misses) = (@bands.stacks_of(band), @misses.from_row(band.top))
+  last = stacks.size - 1
   var peaks: Stack = [zero; band_height]
   for at in 0..last {
     invariant every j in 0..band_height { @are_heaviest(peaks[j], band.top + j, at) }
 
-    @raise_peaks(band, at, 0, edit peaks)
+    @raise_peaks(band, stacks, misses, at, 0, edit peaks)
   }
 
   // The last stack has the spare copies, which don't count.
-  @raise_peaks(band, last, @bands.layout.overlaps, edit peaks)
+  @raise_peaks(band, stacks, misses, last, @bands.layout.overlaps, edit peaks)
   peaks
 }
 
-inline fn BandGrid.raise_peaks(self, band: Band, at: Size, spares: Mask, edit peaks: Stack) {
-  require band.slot < @bands.count, -band_height < band.top < @height, at < @bands.layout.length
-  proved require @bands.has(band)
+inline fn BandGrid.raise_peaks(
+  self,
+  band: Band,
+  stacks: [Stack],
+  misses: [Mask],
+  at: Size,
+  spares: Mask,
+  edit peaks: Stack,
+) {
+  proved require @bands.has(band), -band_height < band.top < @height, at < stacks.size
+  proved require identical(stacks, @bands.stacks_of(band)), misses == @misses.from_row(band.top)
   proved require every lane in 0..lanes {
     strips.has(spares, lane) == @bands.layout.is_spare(lane, at)
   }
@@ -164,8 +173,8 @@ inline fn BandGrid.raise_peaks(self, band: Band, at: Size, spares: Mask, edit pe
   claim every j in 0..band_height { @are_heaviest(peaks[j], band.top + j, at + 1) }
 
   proof @bands.holds_its_rows(band)
-  (reading, stacks) = (@reading else no_reading, @bands.stacks_of(band))
-  masks = @misses.from_row(band.top)[at * @misses.planes.stride..][..band_height]
+  reading = @reading else no_reading
+  masks = misses[at * @misses.planes.stride..][..band_height]
   for j in 0..band_height {
     invariant every i in 0..j { @are_heaviest(peaks[i], band.top + i, at + 1) }
     invariant every i in j..band_height { @are_heaviest(peaks[i], band.top + i, at) }

@@ -31,7 +31,7 @@ pub data Band { slot: Size, top: Int }
 
 // Returns the band below this one if `step` is 1, or above it if it's -1, in a ring of `count`.
 pub inline fn Band.beside(self, step: Int, count: Size) -> Band {
-  require -1 <= step <= 1, @slot < count
+  require -1 <= step <= 1, @slot < count, -2 * band_height <= @top <= 1 << 57
 
   slot = @slot + step
   Band {
@@ -91,11 +91,13 @@ inline fn Bands.place_of(self, y: Int) -> Size {
 
 // Visits the bands that have any of the rows from `start` up to `end`, from the top.
 pub inline fn Bands.covering(self, start: Int, end: Int) -> Run {
+  require -1 <= start <= @height, end <= @height + 1
+
   Run { band: @holding(start), end, count: @count }
 }
 
 pub type Run { pub readonly band: Band, pub readonly end: Int, pub readonly count: Size }
-  where band.slot < count
+  where band.slot < count and band.top >= -band_height and end <= 1 << 57
 
 pub Run is Iterator {
   inline fn next(edit self) -> Band? {

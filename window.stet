@@ -47,7 +47,7 @@ pub inline fn Window.padded_row(self, y: Size) -> [F32] {
 
 // Makes row y a shifted copy of `source`, whose contents are used up.
 pub inline fn Window.load(edit self, y: Size, edit source: [F32], scale: F32, dx: Int) {
-  require source.size == @width
+  require source.size == @width, -@width < dx < @width
   claim @keeps_rows_before(y, old self)
   claim every x in 1..@width - 1 {
     identical(
@@ -75,7 +75,7 @@ pub inline fn Window.clear(edit self, y: Size) {
 // Makes row 0 the sum of the shifted rows of `source`, for the rows that end up against the rim.
 // The sum is in F64s, since it may be of every row on the mat.
 pub inline fn Window.load_pile(edit self, edit source: [F32], count: Size, scale: F32, dx: Int) {
-  require source.size == count * @width
+  require source.size == count * @width, -@width < dx < @width
   claim if none_negative(old source) { none_negative(source) }
 
   width = @width

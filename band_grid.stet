@@ -172,8 +172,6 @@ inline fn BandGrid.probability_at(self, y: Int, lane: Lane, at: Size) -> F32 {
   (band, reading) = (@bands.holding(y), @reading else no_reading)
   weight = @bands.stacks_of(band)[at][y - band.top][lane]
   is_miss = strips.has(@misses.from_row(y)[at * @misses.planes.stride], lane)
-  prove identical(weight, @bands.vector(y, at)[lane])
-  prove is_miss == strips.has(@misses.mask(y, at), lane)
 
   prior = if weight > reading.floor { weight } else { reading.floor }
   [prior, prior * reading.ratio][Int(is_miss)] * @scale()
@@ -291,8 +289,6 @@ pub simd fn BandGrid.reweight(edit self, color: Color) {
         )
       }
     }
-  } by {
-    signs.floor_hides_zero(@bands.vector(y, at)[lane], floor)
   }
 
   @begin_reading(color)
@@ -359,7 +355,6 @@ simd fn BandGrid.settle(edit self) {
 
   (gain, most_raised) = (@gain(), @most_raised())
   for band in @bands.covering(0, @height) {
-    invariant @bands.has(_rest.band) and _rest.band.top > -band_height
     invariant every y in 0..@height {
       every at in 0..@bands.layout.length {
         identical(
@@ -407,11 +402,6 @@ inline fn BandGrid.settle_band(edit self, band: Band, finish: pure fn(Vector) ->
 
   (reading, floor) = (@reading else no_reading, @floor())
   (misses, stride) = (@misses.from_row(band.top), @misses.planes.stride)
-  prove every y in max(band.top, 0)..min(band.top + band_height, @height) {
-    every at in 0..@bands.layout.length {
-      misses[at * stride + y - band.top] == @misses.mask(y, at)
-    }
-  }
 
   @bands.rewrite(band, (at, j, weights) => {
     finish(at_least(reading.of(weights, misses[at * stride + j]), floor))

@@ -53,7 +53,6 @@ inline fn BandGrid.settle_ends(edit self, shift: Shift) {
   claim (old self).has_ends_settled(@bands, shift, @height)
 
   for band in @bands.covering(0, @height) {
-    invariant @bands.has(_rest.band) and _rest.band.top > -band_height
     invariant (old self).has_ends_settled(@bands, shift, _rest.band.top)
 
     proof @bands.holds_its_rows(band)
@@ -77,9 +76,10 @@ inline fn BandGrid.sweep(edit self, shift: Shift) {
   for _done in 0..count {
     invariant band.top
       == if @is_downward { first.top + _done * band_height } else { last.top - _done * band_height }
-    invariant band.slot < @bands.count and (_done == count or @bands.has(band))
+
+    // The bands before this one are finished, and their last two rows have been carried over.
     invariant (old self).has_reached(@bands, shift, band.top)
-    invariant (old self).has_carried(@sweeper.carried, shift, band.top)
+      and (old self).has_carried(@sweeper.carried, shift, band.top)
 
     @sweep_band(band, shift, proof_only(old self))
 
@@ -133,13 +133,11 @@ inline fn BandGrid.sweep_band(edit self, band: Band, shift: Shift, before: Proof
       }
     }
   } by {
-    unfold pass.priors(j, at)
     signs.one_changes_nothing(pass.band[at][pass.row(j)][lane])
   }
 
   @sweeper.sweep(edit @bands.stacks_of(band), misses, prior, shift.dx, @is_downward)
 
-  proof @bands.stacks_hold_rows(band)
   prove @bands.only_changes_rows(old @bands, band.top, band.top + band_height)
   proof before.pass_sweeps_band(shift, band.top, pass, @bands.stacks_of(band), @sweeper.carried)
   prove every y in max(band.top, 0)..min(band.top + band_height, @height) {

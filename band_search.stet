@@ -57,9 +57,6 @@ inline fn BandGrid.highest_peak(self) -> Peak {
 
   var heaviest = @bands.holding(0)
   for band in @bands.covering(0, @height) {
-    invariant @bands.has(_rest.band) and _rest.band.top > -band_height
-    invariant @bands.has(heaviest) and -band_height < heaviest.top < @height
-
     if @bounds[band.slot] > @bounds[heaviest.slot] { heaviest = band }
   }
 
@@ -68,14 +65,11 @@ inline fn BandGrid.highest_peak(self) -> Peak {
   least = least_bound(first.probability, @total)
   var best = first
   for band in @bands.covering(0, @height) {
-    invariant @bands.has(_rest.band) and _rest.band.top > -band_height
     invariant @reaches(best) and best.probability >= first.probability
     invariant best.y < _rest.band.top or best.y == first.y
     invariant @is_unbeaten(best, heaviest.top, heaviest.top + band_height)
     invariant if @bounds_cover_cells() { @is_unbeaten(best, 0, _rest.band.top) }
 
-    proof @bands.holds_its_rows(band)
-    proof @bands.holds_its_rows(heaviest)
     if @bounds[band.slot] < least or band.top == heaviest.top {
       proof @light_band_loses(band, first.probability, best)
       continue
@@ -126,7 +120,6 @@ inline fn BandGrid.peak_of(self, band: Band) -> Peak {
   prove not peaks[max(-band.top, 0)][0] < 0.0
 
   (probability, row, lane) = first_highest(peaks)
-  prove @bands.is_on_mat(band.top + row)
   prove every y in max(band.top, 0)..min(band.top + band_height, @height) {
     every k in 0..lanes { @is_strip_peak(peaks[y - band.top][k], y, k) }
   }
@@ -143,11 +136,7 @@ inline fn BandGrid.heaviest_cells(self, band: Band) -> Stack {
   (stacks, misses) = (@bands.stacks_of(band), @misses.from_row(band.top))
   last = stacks.size - 1
   var peaks: Stack = [zero; band_height]
-  for at in 0..last {
-    invariant every j in 0..band_height { @are_heaviest(peaks[j], band.top + j, at) }
-
-    @raise_peaks(band, stacks, misses, at, 0, edit peaks)
-  }
+  for at in 0..last { @raise_peaks(band, stacks, misses, at, 0, edit peaks) }
 
   // The last stack has the spare copies, which don't count.
   @raise_peaks(band, stacks, misses, last, @bands.layout.overlaps, edit peaks)
@@ -172,13 +161,9 @@ inline fn BandGrid.raise_peaks(
   proved require every j in 0..band_height { @are_heaviest(peaks[j], band.top + j, at) }
   claim every j in 0..band_height { @are_heaviest(peaks[j], band.top + j, at + 1) }
 
-  proof @bands.holds_its_rows(band)
   reading = @reading else no_reading
   masks = misses[at * @misses.planes.stride..][..band_height]
   for j in 0..band_height {
-    invariant every i in 0..j { @are_heaviest(peaks[i], band.top + i, at + 1) }
-    invariant every i in j..band_height { @are_heaviest(peaks[i], band.top + i, at) }
-
     weights = choose(spares, zero, reading.of(stacks[at][j], masks[j]))
     prove if @bands.is_on_mat(band.top + j) {
       identical(stacks[at][j], @bands.vector(band.top + j, at))

@@ -127,8 +127,6 @@ pub proof fn Bands.stacks_hold_rows(self, band: Band) {
       identical(@stacks_of(band)[at][y - band.top], @vector(y, at))
     }
   }
-
-  @holds_its_rows(band)
 }
 
 pub inline fn Bands.is_on_mat(self, y: Int) -> Bool { 0 <= y < @height }
@@ -165,11 +163,6 @@ pub inline fn Bands.rewrite(edit self, band: Band, value: pure fn(Size, Size, Ve
       (j, before) = (y - band.top, (old self).vector(y, at))
       identical(@vector(y, at), if 0 <= j < band_height { value(at, j, before) } else { before })
     }
-  }
-
-  proof @holds_its_rows(band)
-  prove every y in 0..@height {
-    (@holding(y).slot == band.slot) == (band.top <= y < band.top + band_height)
   }
 
   rewrite_stacks(edit @stacks_of(band), value)
@@ -213,9 +206,6 @@ pub inline fn Bands.renumber(edit self, rows: Int) {
   }
 
   @origin = @place_of(-rows)
-  prove every y in max(rows, 0)..@height + min(rows, 0) {
-    @place_of(y) == (old self).place_of(y - rows)
-  }
 }
 
 // This leaves out the weights in the rows at the rim, where others pile up.
@@ -259,8 +249,6 @@ inline fn Bands.pile_up(edit self, start: Int, end: Int, onto: Int) {
 
   target = @holding(onto)
   for at in 0..@layout.length {
-    invariant @only_changes_rows(old self, onto, onto + 1)
-
     var pile = [0.0; lanes], rounded = zero
     for y in start..end {
       band = @holding(y)
@@ -280,14 +268,7 @@ inline fn Bands.clear_rows(edit self, start: Int, end: Int) {
     every at in 0..@layout.length { identical(@vector(y, at), zero) }
   }
 
-  for y in start..end {
-    invariant @only_changes_rows(old self, start, end)
-    invariant every row in start..y {
-      every at in 0..@layout.length { identical(@vector(row, at), zero) }
-    }
-
-    @clear_row(y)
-  }
+  for y in start..end { @clear_row(y) }
 }
 
 inline fn Bands.clear_row(edit self, y: Int) {
@@ -296,12 +277,7 @@ inline fn Bands.clear_row(edit self, y: Int) {
   claim every at in 0..@layout.length { identical(@vector(y, at), zero) }
 
   band = @holding(y)
-  for at in 0..@layout.length {
-    invariant @only_changes_rows(old self, y, y + 1)
-    invariant every done in 0..at { identical(@vector(y, done), zero) }
-
-    @set(band, y, at, zero)
-  }
+  for at in 0..@layout.length { @set(band, y, at, zero) }
 }
 
 inline fn Bands.copy_row(edit self, from: Int, to: Int) {
@@ -310,8 +286,6 @@ inline fn Bands.copy_row(edit self, from: Int, to: Int) {
 
   (source, target) = (@holding(from), @holding(to))
   for at in 0..@layout.length {
-    invariant @only_changes_rows(old self, to, to + 1)
-
     weights = @stacks_of(source)[at][from - source.top]
     @set(target, to, at, weights)
   }
@@ -394,10 +368,7 @@ inline fn put_runs(runs: Square, layout: Strips, first: Size, edit cells: [F32])
   require first < layout.length, cells.size >= layout.width + lanes
   claim has_runs(runs, layout, first, lanes, old cells, cells)
 
-  proof layout.are_in_order()
   for lane in 0..lanes {
-    invariant has_runs(runs, layout, first, lane, old cells, cells)
-
     vectors.store(runs[lane], layout.starts[lane] + first, edit cells)
   }
 }
@@ -446,8 +417,6 @@ inline fn write_into(edit stacks: [Stack], row: Size, layout: Strips, cells: [F3
   claim is_written(old stacks, stacks, row, layout, cells, stacks.size)
 
   for number in 0..stacks.size.ceil_div(lanes) {
-    invariant is_written(old stacks, stacks, row, layout, cells, number * lanes)
-
     first = number * lanes
     var square: Square = [zero; lanes]
     for lane in 0..lanes {

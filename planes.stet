@@ -42,7 +42,6 @@ pub fn Planes.new(count: u8, height: Size, length: Size) -> Planes {
 
   stride = height + 2 * margin
   plane_size = length * stride
-  prove plane_size <= 3 * most_cells
   masks = List.filled(Int(count) * plane_size, Mask.max_value())
   Planes { count, height, length, stride, plane_size, masks }
 }
@@ -62,24 +61,8 @@ pub inline fn Planes.clear_bit(edit self, plane: Size, y: Size, at: Size, lane: 
 
   index = plane * @plane_size + at * @stride + margin + y
   prove every i in 0..@length { i * @stride + @stride <= @plane_size }
-  prove every p in 0..@count {
-    every row in 0..@height {
-      every i in 0..@length {
-        if p * @plane_size + i * @stride + margin + row == index {
-          p == plane and i == at and row == y
-        }
-      }
-    }
-  }
 
-  proof clearing_leaves_other_lanes(@masks[index], lane)
   @masks[index] &= ~(Mask(1) << lane)
-}
-
-proof fn clearing_leaves_other_lanes(mask: Mask, lane: Lane) {
-  claim every k in 0..lanes {
-    has(mask & ~(Mask(1) <<% lane), k) == (has(mask, k) and k != lane)
-  }
 }
 
 // Sets each bit of the last plane exactly if one of these three planes has it.
@@ -94,8 +77,6 @@ pub inline fn Planes.combine(edit self, a: Size, b: Size, c: Size) {
 
   size = @plane_size
   last = @masks.size - size
-  prove every at in 0..@length { at * @stride + @stride <= size }
-  prove every plane in 0..@count - 1 { plane * size + size <= last }
   unite(@masks[..last], a * size, b * size, c * size, edit @masks[last..])
 }
 

@@ -108,18 +108,12 @@ pub inline fn peak(row: [F32]) -> F32 {
 
   var peaks = [F32(0); 32], at: Size = 0
   while at + 32 <= row.size {
-    invariant at <= row.size and are_peaks(peaks, row[..at])
-
     raise(edit peaks, row, at)
     at += 32
   }
 
   var folded = [F32(0); 8], best = F32(0)
-  for part in 0..4 {
-    invariant are_peaks(folded, peaks[..8 * part])
-
-    raise(edit folded, peaks, 8 * part)
-  }
+  for part in 0..4 { raise(edit folded, peaks, 8 * part) }
 
   for k in 0..8 {
     invariant are_peaks([best], folded[..k])
@@ -127,8 +121,6 @@ pub inline fn peak(row: [F32]) -> F32 {
     best = larger(folded[k], best)
   }
 
-  proof peaks_of_peaks([best], folded, peaks)
-  proof peaks_of_peaks([best], peaks, row[..at])
   for x in at..row.size {
     invariant are_peaks([best], row[..x])
 
@@ -148,26 +140,12 @@ pub spec fn are_peaks(peaks: [F32], weights: [F32]) -> Bool {
     }
 }
 
-proof fn peaks_of_peaks(highest: [F32], peaks: [F32], weights: [F32]) {
-  require are_peaks(highest, peaks), are_peaks(peaks, weights)
-  claim are_peaks(highest, weights)
-}
-
 inline fn raise<n>(edit peaks: [F32; n], row: [F32], at: Size) {
   require at + n <= row.size
   proved require are_peaks(peaks, row[..at])
   claim are_peaks(peaks, row[..at + n])
 
-  for k in 0..n {
-    invariant every i in 0..n {
-      identical(peaks[i], if i < k { larger(row[at + i], (old peaks)[i]) } else { (old peaks)[i] })
-    }
-
-    peaks[k] = larger(row[at + k], peaks[k])
-  }
-
-  prove every k in 0..n { peaks[k] >= (old peaks)[k] }
-  prove every x in at..at + n { not row[x] > peaks[x - at] }
+  for k in 0..n { peaks[k] = larger(row[at + k], peaks[k]) }
 }
 
 // This is one instruction, where `max` takes several to handle NaNs, which a grid never has.

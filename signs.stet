@@ -25,11 +25,6 @@ pub proof fn scaling_keeps_order(weight: F32, peak: F32, scale: F32) {
   claim not weight * scale > if peak * scale >= 0.0 { peak * scale } else { 0.0 }
 }
 
-pub proof fn floor_hides_zero(weight: F32, floor: F32) {
-  require not floor < 0.0
-  claim identical(raised(raised(weight, 0.0), floor), raised(weight, floor))
-}
-
 pub proof fn one_changes_nothing(weight: F32) { claim identical(weight * 1.0, weight) }
 
 // Adds two opposite neighbors, whose order doesn't matter.

@@ -48,9 +48,6 @@ fn Course.new(layout: Strips, is_leftward: Bool) -> Course {
 
   // These are the strips whose last cell, going this way, is also the next one's first.
   repeats = if is_leftward { layout.overlaps } else { layout.overlaps << 1 }
-  prove every lane in 0..lanes - 1 {
-    strips.has(repeats, lane + Int(not is_leftward)) == strips.has(layout.overlaps, lane)
-  }
 
   var from_next = [u32(0); lanes], from_previous = [u32(0); lanes]
   for lane in 0..lanes {
@@ -195,8 +192,6 @@ simd fn Sweeper.sweep_from<first_row>(
 
   // The last of these is only used by strips that overlap.
   for n in 0..distance + 1 + Int(has_overlaps) {
-    invariant every done in 0..n { pass.has_priors(front[done], done, band_height) }
-
     load_priors<first_row>(band, misses, stride, prior, first + n * step, edit front[n], pass)
   }
 
@@ -208,7 +203,6 @@ simd fn Sweeper.sweep_from<first_row>(
     for j in 0..band_height {
       invariant pass.has_rows(behind, -1, 2, j + 2)
 
-      proof pass.comes_from_own_strip(j, -1)
       behind[j + 2] = choose(course.front_lane, here[j + 2], front[distance - 1][j])
     }
   } else {
@@ -245,7 +239,6 @@ simd fn Sweeper.sweep_from<first_row>(
       pass.is_row(prior.of(band[from][j ^ first_row], masks[j ^ first_row]), j + 2, n + 1)
     } by {
       pass.comes_from_own_strip(j, n + 1)
-      unfold pass.priors(j, from)
     }
 
     spread<first_row>(
@@ -265,9 +258,6 @@ simd fn Sweeper.sweep_from<first_row>(
 
   // The rest come from the start of the next strip, and the last strip gets zeros.
   for n in 0..distance {
-    invariant to == pass.place(straight + n)
-    invariant pass.has_reached(straight + n, band, carried, behind, here)
-
     near = front[n]
     far = front[n + 1]
     proof pass.comes_from_next_strip(course, near, far, n, [zero; band_height + 2])
@@ -361,7 +351,6 @@ inline fn pile_up(
   for j in 0..band_height {
     invariant pass.has_rows(here, 0, 2, j + 2)
 
-    proof pass.comes_from_own_strip(j, 0)
     here[j + 2] = front[distance][j]
   }
 
@@ -369,8 +358,6 @@ inline fn pile_up(
     invariant pass.has_rows(here, 0, 2, band_height + 2)
 
     for j in 0..band_height {
-      invariant pass.has_rows(here, 0, 2, band_height + 2)
-
       here[j + 2] = choose(front_lane, add(here[j + 2], front[n][j]), here[j + 2])
     }
   }
@@ -416,29 +403,12 @@ inline fn spread<first_row>(
   claim pass.has_reached(n + 1, band, carried, behind, here)
 
   prove every j in 0..band_height { j ^ first_row == pass.row(j) }
-  prove every i in 0..2 { pass.is_row(carried[n + 2][i], i, n + 1) }
   var above = here[0]
   for j in 0..band_height {
     invariant every at in 0..band.size { at == to or identical(band[at], (old band)[at]) }
     invariant identical(above, (old here)[j]) and pass.has_rows(here, n + 1, 1, j + 1)
-    invariant every i in j + 1..band_height + 2 {
-      identical(here[i], (old here)[i]) and identical(behind[i], (old behind)[i])
-    }
 
     invariant every i in 1..j + 1 { identical(behind[i], (old here)[i]) }
-    invariant every i in 0..j {
-      identical(
-        band[to][pass.row(i)],
-        leaked(
-          (old behind)[i + 1],
-          here[i + 1],
-          (old here)[i],
-          (old here)[i + 2],
-          (old here)[i + 1],
-          leak,
-        ),
-      )
-    }
 
     ahead = if j == 0 {
       carried[n + 2][1]
@@ -446,7 +416,6 @@ inline fn spread<first_row>(
       row_ahead(band[from][(j - 1) ^ first_row], j - 1)
     }
 
-    prove pass.is_row(ahead, j + 1, n + 1)
     middle = here[j + 1]
     band[to][j ^ first_row] = leaked(behind[j + 1], ahead, above, here[j + 2], middle, leak)
     (above, behind[j + 1], here[j + 1]) = (middle, middle, ahead)

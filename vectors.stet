@@ -131,8 +131,6 @@ pub inline fn first_not_less(a: Vector, value: F32) -> Lane? {
 
   var mask: Mask = 0
   for k in 0..lanes {
-    invariant every i in 0..lanes { has(mask, i) == (i < k and not a[i] < value) }
-
     mask |= if a[k] < value { 0 } else { Mask(1) << k }
   }
 

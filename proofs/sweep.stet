@@ -138,7 +138,5 @@ proof fn Pass.comes_from_next_strip(
       j + 2,
       @layout.length - @dx.abs() + n,
     )
-  } by {
-    cases @dx <= 0
   }
 }

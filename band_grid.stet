@@ -10,7 +10,7 @@ import ./bands { Band, Bands }
 import ./mat { Cell, Color, Mat, most_cells }
 import ./misses { Misses }
 import ./rows { least_probability }
-import ./signs { Factor, beats, both, raised }
+import ./floats { Factor, beats, both, raised }
 import ./strips { Lane, Mask, Strips, lanes }
 import ./sweep { Pass, Prior, Stack, Sweeper, band_height }
 import ./vectors { Vector, at_least, choose, larger, times, zero }
@@ -151,7 +151,7 @@ spec fn BandGrid.weight(self, y: Int, lane: Lane, at: Int) -> F32 {
   require 0 <= y < @height, 0 <= at < @bands.layout.length
   claim not result < 0.0
   claim if @reading is none { identical(result, raised(@bands.vector(y, at)[lane], 0.0)) } by {
-    signs.one_changes_nothing(raised(@bands.vector(y, at)[lane], 0.0))
+    floats.one_changes_nothing(raised(@bands.vector(y, at)[lane], 0.0))
   }
 
   is_miss = strips.has(@misses.mask(y, at), lane)

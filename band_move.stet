@@ -133,7 +133,7 @@ inline fn BandGrid.sweep_band(edit self, band: Band, shift: Shift, before: Proof
       }
     }
   } by {
-    signs.one_changes_nothing(pass.band[at][pass.row(j)][lane])
+    floats.one_changes_nothing(pass.band[at][pass.row(j)][lane])
   }
 
   @sweeper.sweep(edit @bands.stacks_of(band), misses, prior, shift.dx, @is_downward)

@@ -3,7 +3,7 @@
 import ./band_grid { BandGrid }
 import ./mat { Cell, Color, Mat }
 import ./row_grid { RowGrid }
-import ./signs { Factor, beats }
+import ./floats { Factor, beats }
 
 // In a move, a cell keeps the share `keep` and gives `leak` to each of its four neighbors. A
 // reading multiplies it by `hit` if it has that color, or else by `miss`.

@@ -3,7 +3,7 @@
 import cpu/simd512
 import ./mat { most_cells }
 import ./rows
-import ./signs { Factor, beats, both, keeps_signs, none_negative }
+import ./floats { Factor, beats, both, keeps_signs, none_negative }
 import ./window { Window }
 
 // The search for the likeliest cell finds the best run of this many cells, and then looks inside
@@ -64,7 +64,7 @@ pub simd fn RowGrid.likeliest(self) -> Size {
     prove every i in at..end {
       not @weights[i] * @scale > if peak * @scale >= 0.0 { peak * @scale } else { 0.0 }
     } by {
-      signs.scaling_keeps_order(@weights[i], peak, @scale)
+      floats.scaling_keeps_order(@weights[i], peak, @scale)
     }
 
     if peak * @scale > best { (best, best_run) = (peak * @scale, at) }

@@ -1,7 +1,7 @@
 // The vector loops, each of which runs along a row of cells. They're all inline, so that they get
 // the vector instructions of the `simd fn` that calls them.
 
-import ./signs { Factor, keeps_signs, none_negative }
+import ./floats { Factor, keeps_signs, none_negative }
 
 // Each step first raises every cell to this probability. So no cell is ruled out for good, a
 // reading can't bring the total to 0, and unlikely cells don't fade into subnormal floats, on which

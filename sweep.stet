@@ -4,7 +4,7 @@
 
 part sweep_rule, proofs/sweep
 
-import ./signs { both }
+import ./floats { both }
 import ./strips { Lane, Mask, Strips, lanes }
 import ./vectors { Vector, add, at_least, choose, shuffle, times, times_plus, zero }
 

@@ -3,7 +3,7 @@
 
 import ./mat { most_cells }
 import ./rows
-import ./signs { none_negative }
+import ./floats { none_negative }
 
 // Each row has this many spare cells on either side. Only the nearest is used, and the rest keep
 // the rows aligned with each other for vector loads.

@@ -85,7 +85,7 @@ proof fn BandGrid.scaling_keeps_peak(self, peak: F32, y: Int, lane: Lane) {
       not @scaled(y, lane, at) > if peak * @scale() >= 0.0 { peak * @scale() } else { 0.0 }
     }
   } by {
-    signs.scaling_keeps_order(@weight(y, lane, at), peak, @scale())
+    floats.scaling_keeps_order(@weight(y, lane, at), peak, @scale())
   }
 }
 

@@ -1,6 +1,6 @@
-// Words for claims about the sign and order of floats. A NaN passes these tests, so they hold
-// however far a number overflows.
+// Words and lemmas for claims about floats.
 
+// A NaN passes this test and the next, so they hold however far a number overflows.
 pub spec fn none_negative(numbers: [F32]) -> Bool {
   every number in numbers { not number < 0.0 }
 }

@@ -101,10 +101,11 @@ Proved up to a point:
   bound that's kept for its band, which is only tested.
 - **A reading follows the plain rule.** Each cell is raised to the floor, and multiplied by the factor
   for its color.
-- **A move follows the plain rule,** apart from the two cells nearest each edge. Each cell gets what the
-  shift brings to it, and a share of what it brings to its four neighbors. With bands, that leaves out
-  a long sideways move (see Speed), and the occasional move that first rescales the weights. It also
-  lets a move skip the last reading's floor for cells that aren't marked faint.
+- **A move follows the plain rule,** apart from the two cells nearest each edge, if it's shorter than
+  the mat. Each cell keeps a share of what the shift brings to it, and gets one from each of its four
+  neighbors. With bands, that leaves out a long sideways move (see Speed), and the occasional move that
+  first rescales the weights. It also lets a move skip the last reading's floor for cells that aren't
+  marked faint.
 
 Those two rules are about weights, which are divided by a total to give probabilities. The totals are
 only tested, and so is working out the factors from `Noise`. No proof rules out a NaN.

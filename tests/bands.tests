@@ -79,6 +79,28 @@ test "the extremes of noise" {
   expect_agreement(Pair(49, 25, noise, seed: 3), steps + random_steps(10, 5))
 }
 
+// Colors 1 and 2 have a cell each, so a perfect sensor that reports one of them where the robot
+// can't be leaves only the floor of that cell. Color 0 has just enough cells to bring the total of
+// the weights close to the least that isn't rescaled, so the next reading takes it to its lowest.
+test "a perfect sensor keeps contradicting itself, with colors that only one cell has" {
+  var colors = List.filled(49 * 29, u8(0))
+  (colors[5 * 49 + 5], colors[20 * 49 + 40]) = (1, 2)
+
+  var steps: List<Step> = [:place(5, 5)]
+  for color in [each(u8(0), 2), 1, 2, 0, 1] { steps.extend([:sense(color), :move(0, 0)]) }
+  noise = Noise { slip: 0.0, misread: each(0.0, 1e-30) }
+  expect_agreement(Pair.on(Mat(49, 29, colors), noise, color_count: 3), steps)
+}
+
+// In bands, a move would multiply the total of the weights by 1 / (1 - slip). The reading changes
+// the total that those moves start from, most of all if no cell near the robot has its color.
+test "wheels that nearly always slip don't make the weights overflow" {
+  noise = Noise { slip: 1.0 - each(0.0625, 1e-3, 1e-6, 1e-9, 1e-11, 1e-15), misread: 0.0 }
+  var steps: List<Step> = [:place(9, 12), :move(0, 0), :sense(u8(each(0..6)))]
+  steps.grow_by(8, :move(0, 0))
+  expect_agreement(Pair(49, 16, noise, seed: 3, color_count: 6), steps)
+}
+
 test "cells that mirror each other tie, and the tie goes to the top left" {
   // The cells of color 1 are at the corners of a rectangle, and in different bands.
   mat = Mat(50, 30, List.filled_by(50 * 30, i => if i % 50 is 11 | 38 and i / 50 is 6 | 23 {

@@ -19,9 +19,14 @@ pub fn Pair.new(
 ) -> Pair {
   var rng = random.new(seed)
   colors = List.filled_by(width * height, _ => u8(rng.below(color_count)))
+  Pair.on(Mat(width, height, colors), noise, color_count, precision)
+}
+
+// The mat's colors have to be under `color_count`.
+pub fn Pair.on(mat: Mat, noise: Noise, color_count: Int, precision: Precision = :single) -> Pair {
   Pair {
-    robot: Locator(Mat(width, height, colors), noise),
-    plain: PlainLocator(width, height, colors, noise.slip, noise.misread, precision),
+    robot: Locator(mat, noise),
+    plain: PlainLocator(mat.width, mat.height, mat.colors, noise.slip, noise.misread, precision),
     color_count,
   }
 }

@@ -78,9 +78,12 @@ bench/main.stet times each call by itself, beside the plain version, whose step 
 - A sideways move of over 14 cells takes two more passes, and its step takes 40 µs there. On a mat
   under 241 cells wide, that starts sooner: at about a sixteenth of the width.
 - Smaller mats, and a `slip` of over 15/16, get a pass for each step (row_grid.stet).
+- A `slip` or `misread` that's above 0 but under 1e-15 can make a step up to 45 times slower, because
+  of subnormal floats. For a perfect robot, use 0.
 - Bands use fused multiply-adds, which are emulated, slowly, on x86 processors without AVX2.
 - A locator needs about 4 bytes for each cell, and one bit more for each color, besides its mat. With
-  over eight colors, that's at most 21 bits.
+  over eight colors, that's at most 21 bits. A mat with few rows needs more for each cell: about 10
+  bytes with 16 rows, and 24 with one.
 
 ## What's proved, and what's tested
 Proved, for every mat and any calls:
@@ -108,14 +111,17 @@ Proved up to a point:
   marked faint.
 
 Those two rules are about weights, which are divided by a total to give probabilities. The totals are
-only tested, and so is working out the factors from `Noise`. No proof rules out a NaN.
+only tested, and so is working out the factors from `Noise`. Bands keep some cells twice if the width
+isn't a multiple of 16. A move reads both copies, and it's only tested that they agree. No proof rules
+out a NaN.
 
 Tested, on generated steps for both kinds of grid, on the demo's size of mat for 3,000 moves, and on mats
 of up to four million cells:
 - No probability is a NaN, and they add up to one within 2e-6.
 - Each cell matches the plain cell-by-cell version in tests/plain.stet, within 1e-5 of its own size
   (plus 1e-24). For a run of 2,000 moves with no reading, the plain version works in F64s, because in
-  F32s its own rounding would add up to 3e-5.
+  F32s its own rounding would add up to 3e-5. Longer runs with no reading, or with hardly any slip, can
+  go past that limit (see NOTES.md).
 - No cell is likelier than the reported one.
 
 Tested on smaller mats:

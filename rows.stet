@@ -5,7 +5,7 @@ import ./floats { Factor, keeps_signs, none_negative }
 
 // Each step first raises every cell to this probability. So no cell is ruled out for good, a
 // reading can't bring the total to 0, and unlikely cells don't fade into subnormal floats, on which
-// many processors are tens of times slower.
+// many processors are tens of times slower. A chance of under 1e-15 can still take them there.
 pub const least_probability: F32 = 1e-20
 
 // A total is kept in F32 lanes for this many cells, and then carried into an F64. That keeps its

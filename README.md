@@ -42,14 +42,20 @@ This prints `(2, 2), with probability 0.95`.
 | `place(cell)` | Says that the robot is known to be there. It fails if the cell is off the mat. |
 
 ## The model
+- **Moves are whole cells.** If the wheels report fractions, carry the remainder over to the next move.
 - **Edges.** The mat has a rim. A robot that reaches it stops, and slides along it.
 - **Slip.** With the chance `slip`, a move ends one cell left, right, above or below where the wheels
   say. That's once for each call of `move`, however long the move is, and even for `move(0, 0)`.
 - **The sensor.** With the chance `misread`, it ignores the cell and reports any of the mat's colors.
   Both chances are from 0 to 1, and are 0.1 unless you set them.
 - **A color that's not on the mat** says nothing about where the robot is, so it changes nothing.
+- **A color that's on the mat** is always used, even if the robot was sure to be elsewhere. So with a
+  `misread` of 0, one wrong reading makes it forget where it was, and `sense` still returns `:used`.
 - **No cell is ruled out for good.** Each step first raises every cell to at least 1e-20. So a robot
   that's picked up and set down elsewhere is found again, typically within a few dozen readings.
+- **Rounding builds up while there are no readings.** After 100,000 such moves, the worst cell differed
+  from a plain version in F64s by 0.06% of its size on a small mat, and 0.0007% with bands (see Speed).
+  With a `slip` of 1e-8 it was 0.6% and 0.3%. The sum stayed at one.
 
 ## The demo
 It makes up a mat of 256 by 256 cells, follows a robot for 5,000 moves, and reports the likeliest spot
@@ -78,8 +84,9 @@ bench/main.stet times each call by itself, beside the plain version, whose step 
 - A sideways move of over 14 cells takes two more passes, and its step takes 40 µs there. On a mat
   under 241 cells wide, that starts sooner: at about a sixteenth of the width.
 - Smaller mats, and a `slip` of over 15/16, get a pass for each step (row_grid.stet).
-- A `slip` or `misread` that's above 0 but under 1e-15 can make a step up to 45 times slower, because
-  of subnormal floats. For a perfect robot, use 0.
+- Steps never allocate, and they run on one core, since a toy has one small core.
+- A `slip` or `misread` that's above 0 but under 1e-15 is used as given. It can make a step up to 45
+  times slower, because of subnormal floats. For a perfect robot, use 0.
 - Bands use fused multiply-adds, which are emulated, slowly, on x86 processors without AVX2.
 - A locator needs about 4 bytes for each cell, and one bit more for each color, besides its mat. With
   over eight colors, that's at most 21 bits. A mat with few rows needs more for each cell: about 10
@@ -121,7 +128,7 @@ of up to four million cells:
 - Each cell matches the plain cell-by-cell version in tests/plain.stet, within 1e-5 of its own size
   (plus 1e-24). For a run of 2,000 moves with no reading, the plain version works in F64s, because in
   F32s its own rounding would add up to 3e-5. Longer runs with no reading, or with hardly any slip, can
-  go past that limit (see NOTES.md).
+  go past that limit (see The model).
 - No cell is likelier than the reported one.
 
 Tested on smaller mats:

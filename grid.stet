@@ -129,7 +129,7 @@ pub fn Grid.reweight(edit self, mat: Mat, color: Color) {
 
   Factors { hit, miss, .. } = @factors
   match edit @cells {
-    :rows(grid) => grid.reweight(mat.colors, color, hit, miss)
+    :rows(grid) => { _ = grid.reweight(mat.colors, color, hit, miss) }
     :bands(grid) => grid.reweight(color)
   }
 }

@@ -4,8 +4,12 @@ pub module
 
 must not panic
 
+part heading_locator
+
 import ./grid { Factors, Grid }
+import ./guesses { Guesses, most_guesses }
 import ./mat as mats
+import ./pair_grid { PairGrid }
 
 pub type Cell = mats.Cell
 pub type Color = mats.Color
@@ -38,15 +42,17 @@ OffMat is Shown {
 
 // The robot starts out equally likely to be on any cell.
 pub fn Locator.new(take mat: Mat, noise: Noise = Noise {}) -> Locator {
+  Locator { grid: Grid(mat, factors_of(noise, mat)), mat, noise }
+}
+
+fn factors_of(noise: Noise, mat: Mat) -> Factors {
   miss = noise.misread / F64(mat.color_count())
-  factors = Factors {
+  Factors {
     keep: F32(1.0 - noise.slip),
     leak: F32(noise.slip / 4.0),
     hit: F32(1.0 - noise.misread + miss),
     miss: F32(miss),
   }
-
-  Locator { grid: Grid(mat, factors), mat, noise }
 }
 
 // Says that the robot is known to be on this cell, as when it's set down on a starting square.

@@ -15,8 +15,8 @@ const cells_per_run = 512
 pub type RowGrid {
   pub readonly width: Size,
   pub readonly height: Size,
-  weights: List<F32>,
-  scale: F32,
+  pub readonly weights: List<F32>,
+  pub readonly scale: F32,
   window: Window,
 } where width > 0 and height > 0 and weights.size == width * height and window.width == width
   claim none_negative(@weights) and not @scale < 0.0
@@ -88,6 +88,16 @@ pub fn RowGrid.concentrate(edit self, index: Size) {
   @scale = 1.0
 }
 
+// Leaves every cell with no probability, for a grid that's one layer of several.
+pub fn RowGrid.clear(edit self) { @weights.fill(0.0) }
+
+// Makes the probabilities shares of a total that covers other layers too.
+pub fn RowGrid.share_total(edit self, total: F64) {
+  proved require keeps_signs(total)
+
+  @scale = F32(1.0 / total)
+}
+
 // The probability that a step starts from.
 spec fn RowGrid.prior(self, index: Int) -> F32 {
   require 0 <= index < @width * @height
@@ -112,13 +122,15 @@ pub spec fn RowGrid.is_reweighted(
 }
 
 // Multiplies each cell by `hit` if it has this color, or else by `miss`. Some cell has to have the
-// color. No cell depends on its neighbors, so the whole grid is treated as one long row.
-pub simd fn RowGrid.reweight(edit self, colors: [u8], color: u8, hit: Factor, miss: Factor) {
+// color. No cell depends on its neighbors, so the whole grid is treated as one long row. Returns
+// the total of the new weights.
+pub simd fn RowGrid.reweight(edit self, colors: [u8], color: u8, hit: Factor, miss: Factor) -> F64 {
   require colors.size == @weights.size
   claim @is_reweighted(old self, colors, color, hit, miss)
 
   total = rows.reweight(edit @weights, @scale, colors, color, hit, miss)
   @scale = F32(1.0 / total)
+  total
 }
 
 // What a shift brings to a cell that isn't at the rim.

@@ -1,0 +1,133 @@
+// A locator for a robot that knows how far it rolled and turned, but not which way it was set down.
+// Headings are degrees clockwise, so 0 is right and 90 is down.
+
+part of locator
+
+pub type HeadingLocator {
+  pub readonly mat: Mat,
+  pub readonly noise: Noise,
+  guesses: Guesses,
+  grid: PairGrid,
+}
+  claim @grid.width == @mat.width and @grid.height == @mat.height
+  claim @grid.guess_count == @guesses.count
+
+// The probability is the cell's, over all the guesses. The heading is the likeliest on that cell.
+pub data Pose { cell: Cell, probability: F32, heading: F64 }
+
+pub type HeadingError = wrong_guess_count | not_finite
+
+HeadingError is Shown {
+  fn text(self) -> Text {
+    match self {
+      :wrong_guess_count => "a locator needs from 1 to {most_guesses} heading guesses"
+      :not_finite => "a distance or an angle can't be infinite, and has to be a number"
+    }
+  }
+}
+
+// The guesses start evenly spaced from 0, and every pair of a cell and a guess is equally likely.
+pub fn HeadingLocator.new(
+  take mat: Mat,
+  noise: Noise = Noise {},
+  guesses: Int = 36,
+) -> HeadingLocator fails HeadingError {
+  claim succeeds == (1 <= guesses <= 360)
+
+  if not 1 <= guesses <= most_guesses { fail :wrong_guess_count }
+
+  grid = PairGrid(mat, guesses, factors_of(noise, mat))
+  HeadingLocator { mat, noise, guesses: Guesses(guesses), grid }
+}
+
+// Says that the robot is known to be on this cell. With a heading, the guesses are spaced from it,
+// and guess 0 is certain. Without one, they're spaced from 0, and are equally likely.
+pub fn HeadingLocator.place(edit self, cell: Cell, heading: F64? = none)
+    fails OffMat | HeadingError {
+  claim succeeds
+    == (0 <= cell.x < @mat.width
+      and 0 <= cell.y < @mat.height
+      and if heading is some(degrees) { degrees.is_finite() })
+  claim if fails { identical(self, old self) }
+
+  index = @mat.index_of(cell) else fail OffMat { cell }
+  if heading is some(degrees) and not degrees.is_finite() { fail HeadingError.not_finite }
+
+  @guesses.restart(heading else 0.0)
+  @grid.concentrate(index, sharers: if heading is none { @guesses.count } else { 1 })
+}
+
+// Says that the robot turned clockwise by this angle, which may be negative.
+pub fn HeadingLocator.turn(edit self, degrees: F64) fails HeadingError {
+  claim succeeds == degrees.is_finite()
+  claim if fails { identical(self, old self) }
+  claim identical(@grid, old @grid)
+  claim never allocates
+
+  if not degrees.is_finite() { fail :not_finite }
+  @guesses.turn(degrees)
+}
+
+// Reweights each pair by how likely the sensor is to report this color on its cell. A color that
+// the mat doesn't have changes nothing.
+pub fn HeadingLocator.sense(edit self, color: Color) -> Reading {
+  claim (result == :used) == @mat.colors.has(color)
+  claim if result == :fits_nowhere { identical(self, old self) }
+  claim never allocates
+
+  if not @mat.has_color(color) { return :fits_nowhere }
+
+  @grid.reweight(@mat.colors, color)
+  :used
+}
+
+// Returns the likeliest cell, and the likeliest heading on it. A tie between cells goes to the top
+// row, and then to the left. One between headings goes to the smallest.
+pub fn HeadingLocator.likeliest(self) -> Pose {
+  claim never allocates
+
+  index = @grid.likeliest()
+  Pose {
+    cell: Cell { x: index % @mat.width, y: index / @mat.width },
+    probability: @grid.probability(index),
+    heading: @guesses.heading(@likeliest_guess(index)),
+  }
+}
+
+fn HeadingLocator.likeliest_guess(self, index: Size) -> Size {
+  require index < @mat.width * @mat.height
+
+  var best: Size = 0
+  for guess in 1..@guesses.count {
+    probability = @grid.pair_probability(index, guess)
+    highest = @grid.pair_probability(index, best)
+    is_smaller = @guesses.heading(guess) < @guesses.heading(best)
+    if probability > highest or (probability == highest and is_smaller) { best = guess }
+  }
+
+  best
+}
+
+// Returns the probability that the robot is on this cell, facing any way, or none if the cell is
+// off the mat.
+pub fn HeadingLocator.probability(self, cell: Cell) -> F32? {
+  @grid.probability(try @mat.index_of(cell))
+}
+
+// Returns a copy of every cell's probability, in the same order as the mat's colors.
+pub fn HeadingLocator.probabilities(self) -> List<F32> { @grid.probabilities() }
+
+// The guesses are numbered clockwise from 0. Each keeps its number as the robot turns.
+pub fn HeadingLocator.guess_count(self) -> Size { @guesses.count }
+
+// Returns a guess's heading, which is at least 0 and under 360, or none if there's no such guess.
+pub fn HeadingLocator.heading(self, guess: Int) -> F64? {
+  if 0 <= guess < @guesses.count { @guesses.heading(guess) } else { none }
+}
+
+// Returns the probability that the robot is on this cell and faces as this guess does, or none if
+// there's no such cell or guess.
+pub fn HeadingLocator.pair_probability(self, cell: Cell, guess: Int) -> F32? {
+  index = try @mat.index_of(cell)
+  if 0 <= guess < @guesses.count { @grid.pair_probability(index, guess) } else { none }
+}

@@ -150,7 +150,7 @@ pub fn Grid.move(edit self, dx: Int, dy: Int) {
 
   Factors { keep, leak, .. } = @factors
   match edit @cells {
-    :rows(grid) => grid.move(dx, dy, keep, leak)
+    :rows(grid) => { _ = grid.move(dx, dy, keep, leak) }
     :bands(grid) => grid.move(dx, dy)
   }
 }

@@ -3,6 +3,8 @@
 
 part of locator
 
+const longest_drive = 1000.0
+
 pub type HeadingLocator {
   pub readonly mat: Mat,
   pub readonly noise: Noise,
@@ -15,13 +17,14 @@ pub type HeadingLocator {
 // The probability is the cell's, over all the guesses. The heading is the likeliest on that cell.
 pub data Pose { cell: Cell, probability: F32, heading: F64 }
 
-pub type HeadingError = wrong_guess_count | not_finite
+pub type HeadingError = wrong_guess_count | not_finite | too_far
 
 HeadingError is Shown {
   fn text(self) -> Text {
     match self {
       :wrong_guess_count => "a locator needs from 1 to {most_guesses} heading guesses"
       :not_finite => "a distance or an angle can't be infinite, and has to be a number"
+      :too_far => "a drive can't be of more than {longest_drive} cells"
     }
   }
 }
@@ -66,6 +69,32 @@ pub fn HeadingLocator.turn(edit self, degrees: F64) fails HeadingError {
 
   if not degrees.is_finite() { fail :not_finite }
   @guesses.turn(degrees)
+}
+
+// Says that the wheels rolled this many cells, or backward if it's negative. It's rounded to the
+// nearest thousandth. The probabilities take a step each time that another whole cell has been
+// rolled, so it doesn't matter how often the wheels report.
+pub fn HeadingLocator.drive(edit self, distance: F64) fails HeadingError {
+  claim succeeds == (-1000.0 <= distance <= 1000.0)
+  claim if fails { identical(self, old self) }
+  claim never allocates
+
+  thousandths = thousandths_of(distance)
+  var left = thousandths.abs()
+  while left >= @guesses.until_step() {
+    left -= @guesses.until_step()
+    @guesses.roll(thousandths.sign() * @guesses.until_step())
+    @grid.step(@guesses)
+    @guesses.end_step()
+  }
+
+  @guesses.roll(thousandths.sign() * left)
+}
+
+fn thousandths_of(distance: F64) -> Int fails HeadingError {
+  if not distance.is_finite() { fail :not_finite }
+  if distance.abs() > longest_drive { fail :too_far }
+  (distance * F64(thousandths_per_cell)).round().to_int() else never
 }
 
 // Reweights each pair by how likely the sensor is to report this color on its cell. A color that

@@ -7,7 +7,7 @@ must not panic
 part heading_locator
 
 import ./grid { Factors, Grid }
-import ./guesses { Guesses, most_guesses }
+import ./guesses { Guesses, most_guesses, thousandths_per_cell }
 import ./mat as mats
 import ./pair_grid { PairGrid }
 

@@ -1,6 +1,7 @@
 // A probability for each pair of a cell and a heading guess, and the steps that change it.
 
 import ./grid { Factors }
+import ./guesses { Guesses }
 import ./mat { Color, Mat }
 import ./row_grid { RowGrid }
 
@@ -119,5 +120,22 @@ pub fn PairGrid.reweight(edit self, colors: [Color], color: Color) {
   Factors { hit, miss, .. } = @factors
   var total = 0.0
   for edit layer in @layers { total += layer.reweight(colors, color, hit, miss) }
+  @set_total(total)
+}
+
+// Shifts each layer as its guess says, and leaks each cell into its neighbors.
+pub fn PairGrid.step(edit self, guesses: Guesses) {
+  require guesses.count == @guess_count
+
+  Factors { keep, leak, .. } = @factors
+  var total = 0.0
+  for guess in 0..@guess_count {
+    // On a mat that's one cell across, the rim stops every shift.
+    (dx, dy) = guesses.shift(guess)
+    across = if @width > 1 { dx } else { 0 }
+    down = if @height > 1 { dy } else { 0 }
+    total += @layers[guess].move(across, down, keep, leak)
+  }
+
   @set_total(total)
 }

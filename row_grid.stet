@@ -163,11 +163,11 @@ pub spec fn RowGrid.is_moved(
 }
 
 // Shifts the grid, and then has each cell keep the share `keep` and give `leak` to each of its four
-// neighbors. What would leave the mat stays at its edge.
+// neighbors. What would leave the mat stays at its edge. Returns the total of the new weights.
 //
 // It does both in place, in one pass. Rows are counted from the edge that the robot is heading for,
 // so row n comes from row n + |dy|, which hasn't been overwritten yet.
-pub simd fn RowGrid.move(edit self, dx: Int, dy: Int, keep: Factor, leak: Factor) {
+pub simd fn RowGrid.move(edit self, dx: Int, dy: Int, keep: Factor, leak: Factor) -> F64 {
   require -@width < dx < @width, -@height < dy < @height
   claim @is_moved(old self, dx, dy, keep, leak)
 
@@ -228,6 +228,7 @@ pub simd fn RowGrid.move(edit self, dx: Int, dy: Int, keep: Factor, leak: Factor
   }
 
   @scale = F32(1.0 / total)
+  total
 }
 
 // Turns a row's number into its count from the edge that the robot is heading for, or back.

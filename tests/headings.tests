@@ -92,3 +92,99 @@ test "the likeliest cell is found at either end of a run" {
   expect_report(robot, at(index % 50, index / 50), heading: 0.0)
   expect robot.probabilities().find(1.0) == index
 }
+
+test "with no heading, a drive goes every way at once, as far as the rim" {
+  var robot = perfect_robot()
+  robot.place(at(4, 4))
+  robot.drive(2.0)
+  expect [at(6, 4), at(4, 6), at(2, 4), at(4, 2)].all(
+    cell => is_near(robot.probability(cell), 0.25)
+  )
+  expect_report(robot, at(4, 2), heading: 270.0, probability: 0.25)
+
+  robot.place(at(8, 8))
+  robot.drive(1.0)
+  expect is_near(robot.probability(at(7, 8)), 0.25) and is_near(robot.probability(at(8, 7)), 0.25)
+  expect_report(robot, at(8, 8), heading: 0.0, probability: 0.5)
+}
+
+test "travel is carried across turns, and a step can come partway through a drive" {
+  var robot = perfect_robot()
+  robot.place(at(4, 4), heading: 0.0)
+  robot.drive(0.6)
+  expect_report(robot, at(4, 4), heading: 0.0)
+  robot.turn(90.0)
+  robot.drive(0.6)
+  expect_report(robot, at(5, 4), heading: 90.0)
+  robot.drive(0.8)
+  expect_report(robot, at(5, 5), heading: 90.0)
+  robot.turn(-450.0)
+  robot.drive(-3.0)
+  expect_report(robot, at(2, 5), heading: 0.0)
+}
+
+test "a slanting drive ends on the same cell whole or in tenths, and slides along the rim" {
+  var robot = perfect_robot()
+  robot.place(at(1, 1), heading: 20.0)
+  (calls, distance) = each((1, 5.0), (50, 0.1))
+  for _ in 0..calls { robot.drive(distance) }
+  expect_report(robot, at(6, 3), heading: 20.0)
+  robot.drive(10.0)
+  expect_report(robot, at(8, 6), heading: 20.0)
+}
+
+test "readings on either side of a drive tell which way the robot faces" {
+  var robot = perfect_robot(Mat(3, 1, [0, 1, 2]))
+  _ = robot.sense(1)
+  robot.drive(1.0)
+  _ = robot.sense(0)
+  expect_report(robot, at(0, 0), heading: 180.0)
+
+  before = robot
+  expect robot.sense(7) == :fits_nowhere
+  expect robot.probabilities() == before.probabilities() and robot.likeliest() == before.likeliest()
+}
+
+test "calls that are refused change nothing" {
+  var robot = perfect_robot()
+  robot.place(at(4, 4), heading: 0.0)
+  robot.drive(0.6)
+
+  not_finite = each(F64.nan(), F64.infinity(), -F64.infinity())
+  expect robot.drive(each(1000.5, -1000.5, 1000.0004, 1e300)) fails :too_far
+  expect robot.drive(not_finite) fails :not_finite
+  expect robot.turn(not_finite) fails :not_finite
+  expect robot.place(at(9, 0)) fails OffMat { .. }
+  expect robot.place(at(9, 0), heading: not_finite) fails OffMat { .. }
+  expect robot.place(at(0, 0), heading: not_finite) fails HeadingError.not_finite
+
+  robot.drive(0.4)
+  expect_report(robot, at(5, 4), heading: 0.0)
+}
+
+test "the longest drives are accepted, and take a step for every cell" {
+  var robot = perfect_robot(Mat(1003, 1, List.filled(1003, u8(0))), guesses: 1)
+  (start, distance, end) = each((1, 1000.0, 1001), (1001, -1000.0, 1))
+  robot.place(at(start, 0), heading: 0.0)
+  robot.drive(distance)
+  expect_report(robot, at(end, 0), heading: 0.0)
+}
+
+test "a distance is rounded to the nearest thousandth" {
+  var robot = perfect_robot()
+  robot.place(at(4, 4), heading: 0.0)
+  (distance, x) = each((0.9994, 4), (0.9996, 5), (-0.9994, 4), (-0.9996, 3))
+  robot.drive(distance)
+  expect_report(robot, at(x, 4), heading: 0.0)
+}
+
+test "placing clears the carried travel and the distance rolled" {
+  var robot = perfect_robot()
+  robot.turn(90.0)
+  robot.drive(0.9)
+  robot.place(at(4, 4), heading: each(some(0.0), none))
+  robot.drive(0.9)
+  expect robot.probability(at(4, 4)) == 1.0
+  robot.drive(0.1)
+  expect robot.pair_probability(at(5, 4), 0) == robot.likeliest().probability
+}

@@ -8,6 +8,8 @@ const longest_drive = 1000.0
 pub type HeadingLocator {
   pub readonly mat: Mat,
   pub readonly noise: Noise,
+  // The chance that a step leaves the robot facing as a neighboring guess does, half to each side.
+  pub readonly drift: Chance,
   guesses: Guesses,
   grid: PairGrid,
 }
@@ -34,13 +36,15 @@ pub fn HeadingLocator.new(
   take mat: Mat,
   noise: Noise = Noise {},
   guesses: Int = 36,
+  drift: Chance = 0.02,
 ) -> HeadingLocator fails HeadingError {
   claim succeeds == (1 <= guesses <= 360)
 
   if not 1 <= guesses <= most_guesses { fail :wrong_guess_count }
 
-  grid = PairGrid(mat, guesses, factors_of(noise, mat))
-  HeadingLocator { mat, noise, guesses: Guesses(guesses), grid }
+  shares = Drift { stay: F32(1.0 - drift), side: F32(drift / 2.0) }
+  grid = PairGrid(mat, guesses, factors_of(noise, mat), shares)
+  HeadingLocator { mat, noise, drift, guesses: Guesses(guesses), grid }
 }
 
 // Says that the robot is known to be on this cell. With a heading, the guesses are spaced from it,

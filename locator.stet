@@ -9,7 +9,7 @@ part heading_locator
 import ./grid { Factors, Grid }
 import ./guesses { Guesses, most_guesses, thousandths_per_cell }
 import ./mat as mats
-import ./pair_grid { PairGrid }
+import ./pair_grid { Drift, PairGrid }
 
 pub type Cell = mats.Cell
 pub type Color = mats.Color

@@ -1,5 +1,6 @@
 // A probability for each pair of a cell and a heading guess, and the steps that change it.
 
+import ./floats { Factor }
 import ./grid { Factors }
 import ./guesses { Guesses }
 import ./mat { Color, Mat }
@@ -9,19 +10,23 @@ import ./row_grid { RowGrid }
 // stack and stays in the cache. No cell depends on its neighbors then, so a run may span rows.
 const cells_per_run = 1024
 
+// In a step, a pair keeps the share `stay` and gives `side` to each of its two neighboring guesses.
+pub data Drift { stay: Factor, side: Factor }
+
 // There's a layer for each guess. Cells are numbered a row at a time, from the top left.
 pub type PairGrid {
   pub readonly width: Size,
   pub readonly height: Size,
   pub readonly guess_count: Size,
   factors: Factors,
+  drift: Drift,
   layers: List<RowGrid>,
   // The total of every layer's weights.
   total: F64,
 } where width > 0 and height > 0 and guess_count > 0 and layers.size == guess_count
 
 // Every pair starts out equally likely.
-pub fn PairGrid.new(mat: Mat, guess_count: Size, factors: Factors) -> PairGrid {
+pub fn PairGrid.new(mat: Mat, guess_count: Size, factors: Factors, drift: Drift) -> PairGrid {
   require guess_count > 0
 
   var grid = PairGrid {
@@ -29,6 +34,7 @@ pub fn PairGrid.new(mat: Mat, guess_count: Size, factors: Factors) -> PairGrid {
     height: mat.height,
     guess_count,
     factors,
+    drift,
     layers: List.filled(guess_count, RowGrid(mat.width, mat.height)),
     total: 1.0,
   }
@@ -123,8 +129,15 @@ pub fn PairGrid.reweight(edit self, colors: [Color], color: Color) {
   @set_total(total)
 }
 
-// Shifts each layer as its guess says, and leaks each cell into its neighbors.
 pub fn PairGrid.step(edit self, guesses: Guesses) {
+  require guesses.count == @guess_count
+
+  @move(guesses)
+  @spread_drift()
+}
+
+// Shifts each layer as its guess says, and leaks each cell into its neighbors.
+fn PairGrid.move(edit self, guesses: Guesses) {
   require guesses.count == @guess_count
 
   Factors { keep, leak, .. } = @factors
@@ -138,4 +151,39 @@ pub fn PairGrid.step(edit self, guesses: Guesses) {
   }
 
   @set_total(total)
+}
+
+// Blends each layer with its two neighbors around the circle, which leaves the total as it was.
+fn PairGrid.spread_drift(edit self) {
+  var start: Size = 0
+  while start < @width * @height {
+    count = min(cells_per_run, @width * @height - start)
+    drift_run(edit @layers, start, count, @drift)
+    start += count
+  }
+}
+
+// This works in place, so it keeps copies of the two runs that it needs after it has changed them.
+fn drift_run(edit layers: [RowGrid], start: Size, count: Size, drift: Drift) {
+  require layers.size > 0, count <= cells_per_run
+
+  last = layers.size - 1
+  var first = [F32(0); cells_per_run], before = [F32(0); cells_per_run]
+  for i in 0..count {
+    first[i] = layers[0].weights[start + i]
+    before[i] = layers[last].weights[start + i]
+  }
+
+  Drift { stay, side } = drift
+  for guess in 0..last {
+    layers[guess].blend(
+      start,
+      edit before[..count],
+      layers[guess + 1].weights[start..][..count],
+      stay,
+      side,
+    )
+  }
+
+  layers[last].blend(start, edit before[..count], first[..count], stay, side)
 }

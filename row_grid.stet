@@ -133,6 +133,20 @@ pub simd fn RowGrid.reweight(edit self, colors: [u8], color: u8, hit: Factor, mi
   total
 }
 
+// Blends a run of cells with the same run of the layers on either side, as `rows.blend` does.
+pub simd fn RowGrid.blend(
+  edit self,
+  start: Size,
+  edit before: [F32],
+  after: [F32],
+  stay: Factor,
+  side: Factor,
+) {
+  require after.size == before.size, start + before.size <= @weights.size
+
+  rows.blend(edit before, edit @weights[start..][..after.size], after, stay, side)
+}
+
 // What a shift brings to a cell that isn't at the rim.
 spec fn RowGrid.shifted(self, x: Int, y: Int, dx: Int, dy: Int) -> F32 {
   is_from_mat = 0 <= x - dx < @width and 0 <= y - dy < @height

@@ -102,6 +102,18 @@ pub inline fn spread(
   })
 }
 
+// Has each cell keep the share `stay` of its own, and get the share `side` of the same cell in each
+// of two other rows. It leaves what the row had in `before`, for the next row to use.
+pub inline fn blend(edit before: [F32], edit row: [F32], after: [F32], stay: Factor, side: Factor) {
+  require before.size == row.size, after.size == row.size
+
+  for x in 0..row.size {
+    own = row[x]
+    row[x] = stay * own + side * (before[x] + after[x])
+    before[x] = own
+  }
+}
+
 // Returns the largest weight in the row.
 pub inline fn peak(row: [F32]) -> F32 {
   claim are_peaks([result], row)

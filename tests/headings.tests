@@ -7,7 +7,7 @@ fn at(x: Int, y: Int) -> Cell { Cell { x, y } }
 fn blank_mat() -> Mat { Mat(9, 9, List.filled(81, u8(0))) }
 
 fn perfect_robot(take mat: Mat = blank_mat(), guesses: Int = 4) -> HeadingLocator {
-  HeadingLocator(mat, perfect, guesses)
+  HeadingLocator(mat, perfect, guesses, drift: 0.0)
 }
 
 fn is_near(actual: F32?, expected: F64) -> Bool {
@@ -22,7 +22,7 @@ fn expect_report(robot: HeadingLocator, cell: Cell, heading: F64, probability: F
 
 test "at first there are 36 guesses from 0, and every pair is equally likely" {
   robot = HeadingLocator(Mat(2, 2, [1, 2, 3, 4]))
-  expect robot.guess_count() == 36
+  expect robot.guess_count() == 36 and robot.drift == 0.02
   for guess in 0..36 {
     expect robot.heading(guess) == F64(10 * guess)
     expect is_near(robot.pair_probability(at(1, 0), guess), 1.0 / 144.0)
@@ -187,4 +187,51 @@ test "placing clears the carried travel and the distance rolled" {
   expect robot.probability(at(4, 4)) == 1.0
   robot.drive(0.1)
   expect robot.pair_probability(at(5, 4), 0) == robot.likeliest().probability
+}
+
+test "a step slips into the neighboring cells, and then drifts into the neighboring guesses" {
+  var robot = HeadingLocator(blank_mat(), Noise { slip: 0.2, misread: 0.0 }, guesses: 4, drift: 0.1)
+  robot.place(at(4, 4), heading: 0.0)
+  robot.drive(1.0)
+  expect is_near(robot.probability(at(5, 4)), 0.8)
+  expect [at(4, 4), at(6, 4), at(5, 3), at(5, 5)].all(
+    cell => is_near(robot.probability(cell), 0.05)
+  )
+  for guess, expected in [0.72, 0.04, 0.0, 0.04] {
+    expect is_near(robot.pair_probability(at(5, 4), guess), expected)
+  }
+
+  before = robot
+  robot.drive(0.0)
+  expect robot.probabilities() == before.probabilities()
+}
+
+test "what drifts to another guess goes that guess's way at the next step" {
+  var robot = HeadingLocator(blank_mat(), perfect, guesses: 4, drift: 0.1)
+  robot.place(at(4, 4), heading: 0.0)
+  robot.drive(2.0)
+  expect is_near(robot.probability(at(6, 4)), 0.9)
+  expect is_near(robot.probability(at(5, 3)), 0.05) and is_near(robot.probability(at(5, 5)), 0.05)
+}
+
+test "one guess is its own neighbor, and each of two is both of the other's" {
+  (guesses, kept) = each((1, 1.0), (2, 0.7))
+  var robot = HeadingLocator(blank_mat(), perfect, guesses, drift: 0.3)
+  robot.place(at(4, 4), heading: 0.0)
+  robot.drive(1.0)
+  expect is_near(robot.pair_probability(at(5, 4), 0), kept)
+  expect_report(robot, at(5, 4), heading: 0.0)
+}
+
+test "cells that mirror each other tie, though their guesses are added up in another order" {
+  var robot = HeadingLocator(Mat(21, 21, List.filled(441, u8(0))), guesses: each(4, 8, 36))
+  robot.place(at(10, 10))
+  for _ in 0..8 {
+    robot.drive(1.0)
+    Pose { cell, probability, .. } = robot.likeliest()
+    for mirrored in [at(20 - cell.x, cell.y), at(cell.x, 20 - cell.y), at(cell.y, cell.x)] {
+      expect robot.probability(mirrored) == probability
+      expect (cell.y, cell.x) <= (mirrored.y, mirrored.x)
+    }
+  }
 }

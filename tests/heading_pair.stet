@@ -1,0 +1,136 @@
+// Runs the locator that works out heading and its plain version side by side.
+
+import locator { Cell, HeadingLocator, Mat, Noise, Pose }
+import random
+import ./plain_headings { PlainHeadings }
+
+// Distances are in thousandths of a cell, and angles in tenths of a degree.
+pub type Call = drive(i16) | turn(i16) | sense(u8) | place(u16, u16, i16?)
+
+// The mat's colors are random, and count from 0. This one is never on it.
+const missing_color = 4
+
+pub data HeadingPair { robot: HeadingLocator, plain: PlainHeadings }
+
+pub fn HeadingPair.new(
+  width: Int,
+  height: Int,
+  guesses: Int,
+  noise: Noise = Noise {},
+  drift: F64 = 0.02,
+  seed: Int = 1,
+) -> HeadingPair {
+  var rng = random.new(seed)
+  mat = Mat(width, height, List.filled_by(width * height, _ => u8(rng.below(missing_color))))
+  HeadingPair {
+    robot: HeadingLocator(mat, noise, guesses, drift),
+    plain: PlainHeadings(mat, noise, guesses, drift),
+  }
+}
+
+// Most are readings and short drives.
+pub fn random_calls(count: Size, seed: Int) -> List<Call> {
+  var rng = random.new(seed)
+  List.filled_by(count, _ => match rng.below(30) {
+    0 => Call.place(u16(rng.below(1000)), u16(rng.below(1000)), none)
+    1 => Call.place(u16(rng.below(1000)), u16(rng.below(1000)), i16(rng.below(3600)))
+    2..=6 => Call.turn(i16(rng.between(-5000, 5000)))
+    7..=18 => Call.drive(i16(rng.between(-1500, 2500)))
+    else => Call.sense(u8(rng.below(256)))
+  })
+}
+
+pub fn HeadingPair.apply(edit self, call: Call) {
+  match call {
+    :drive(thousandths) => {
+      @robot.drive(F64(thousandths) / 1000.0)
+      @plain.drive(thousandths)
+    }
+    :turn(tenths) => {
+      @robot.turn(F64(tenths) / 10.0)
+      @plain.turn(F64(tenths) / 10.0)
+    }
+    :sense(number) => {
+      color = number % (missing_color + 1)
+      _ = @robot.sense(color)
+      @plain.sense(color)
+    }
+    :place(column, row, tenths) => {
+      cell = Cell { x: Int(column) % @robot.mat.width, y: Int(row) % @robot.mat.height }
+      heading = tenths.map(number => F64(number) / 10.0)
+      @robot.place(cell, heading)
+      @plain.place(cell.x, cell.y, heading)
+    }
+  }
+}
+
+// Says which rule is broken, if any. The tests are written so that a NaN fails them.
+pub fn HeadingPair.broken_rule(self) -> Text? {
+  @wrong_heading() else @wrong_probability() else @wrong_report()
+}
+
+fn HeadingPair.wrong_heading(self) -> Text? {
+  if @robot.guess_count() != @plain.guesses.size { return "{@robot.guess_count()} guesses" }
+
+  for i, guess in @plain.guesses {
+    heading = @heading(i)
+    error = (heading - guess.heading + 180.0).floor_mod(360.0) - 180.0
+    if not (0.0 <= heading < 360.0 and error.abs() <= 1e-9) {
+      return "guess {i} faces {heading}, and the plain version has {guess.heading}"
+    }
+  }
+
+  none
+}
+
+fn HeadingPair.wrong_probability(self) -> Text? {
+  grid = @robot.probabilities()
+  if grid.size != @robot.mat.colors.size { return "there are {grid.size} cells" }
+
+  var total = 0.0
+  for i, probability in grid {
+    cell = @cell(i)
+    if @robot.probability(cell) != probability { return "{cell} differs when it's asked for alone" }
+
+    var sum = 0.0
+    for number, guess in @plain.guesses {
+      (actual, expected) = (F64(@pair_probability(cell, number)), guess.cells[i])
+      if not (actual >= 0.0 and (actual - expected).abs() <= 1e-5 * expected + 1e-24) {
+        return "guess {number} on {cell} has {actual}, and the plain version has {expected}"
+      }
+
+      sum += actual
+    }
+
+    if not (probability >= 0.0 and (F64(probability) - sum).abs() <= 2e-7 * sum + 1e-40) {
+      return "{cell} has {probability}, and its guesses add up to {sum}"
+    }
+
+    total += F64(probability)
+  }
+
+  if (total - 1.0).abs() <= 2e-6 { none } else { "the total is {total}" }
+}
+
+fn HeadingPair.wrong_report(self) -> Text? {
+  grid = @robot.probabilities()
+  index = grid.find_min_by(probability => -probability) else panic("a mat has cells")
+  cell = @cell(index)
+  ranked = List.filled_by(@robot.guess_count(), i => (-@pair_probability(cell, i), @heading(i)))
+  (_, heading) = ranked.min_by(rank => rank) else panic("a locator has guesses")
+
+  (actual, expected) = (@robot.likeliest(), Pose { cell, probability: grid[index], heading })
+  if actual == expected { none } else { "{actual} was reported, and not {expected}" }
+}
+
+fn HeadingPair.cell(self, index: Int) -> Cell {
+  Cell { x: index % @robot.mat.width, y: index / @robot.mat.width }
+}
+
+fn HeadingPair.heading(self, guess: Int) -> F64 {
+  @robot.heading(guess) else panic("there's no guess {guess}")
+}
+
+fn HeadingPair.pair_probability(self, cell: Cell, guess: Int) -> F32 {
+  @robot.pair_probability(cell, guess) else panic("there's no guess {guess} on {cell}")
+}

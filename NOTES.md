@@ -4,6 +4,9 @@
 - How many guesses does "facing any way, is found again" call for? Any number from 1 is accepted, but
   a locator can only follow a robot that faces close to one of its guesses. So the rule is taken to be
   about the default of 36, or more.
+- Must nine tenths of the reports be close on every run, in the ticket's case 8? They were in 298 of
+  300 runs, and the other two had 80% and 88%. The plain version has the same probabilities there, so
+  it comes from the model: for a while it favors a guess that's just over 15 degrees off.
 - Is a drive of 1,000.0004 "beyond 1,000", though it rounds to 1,000? Here it is, and it's refused.
 
 ## What must always hold

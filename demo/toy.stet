@@ -3,12 +3,11 @@
 import locator { Cell, Color, Mat, Noise }
 import random
 
-const color_count = 6
-const patch_size = 2
+pub const color_count = 6
 const chance_of_turning = 0.05
 
 // Returns a patchwork of random colors.
-pub fn patchwork(width: Size, height: Size, edit rng: random.Rng) -> Mat {
+pub fn patchwork(width: Size, height: Size, edit rng: random.Rng, patch_size: Size = 2) -> Mat {
   across = width.ceil_div(patch_size)
   patches = List.filled_by(across * height.ceil_div(patch_size), _ => u8(rng.below(color_count)))
   colors = List.filled_by(

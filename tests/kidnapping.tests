@@ -1,4 +1,4 @@
-import locator { Cell, Locator, Mat, Noise }
+import locator { Cell, HeadingLocator, Locator, Mat, Noise }
 import random
 
 // Drives from `start` to the right, with no slips or misreads, and returns where it stopped.
@@ -24,4 +24,23 @@ test "a robot that's picked up and set down elsewhere is found again" {
 
   stopped = drive(edit robot, Cell { x: 5, y: height - 3 }, moves: 40)
   expect robot.likeliest().cell == stopped
+}
+
+test "a robot that was sure of its heading is found again facing any way, even with no noise" {
+  var rng = random.new(1)
+  mat = Mat(48, 48, List.filled_by(48 * 48, _ => u8(rng.below(6))))
+  (noise, drift) = each((Noise {}, 0.02), (Noise { slip: 0.0, misread: 0.0 }, 0.0))
+  var robot = HeadingLocator(mat, noise, guesses: 4, drift: drift)
+  robot.place(Cell { x: 20, y: 30 }, heading: 0.0)
+
+  (x, y, dx, dy, heading) =
+    each((2, 9, 1, 0, 0.0), (9, 2, 0, 1, 90.0), (45, 9, -1, 0, 180.0), (9, 45, 0, -1, 270.0))
+  var cell = Cell { x, y }
+  for _ in 0..40 {
+    cell = Cell { x: cell.x + dx, y: cell.y + dy }
+    robot.drive(1.0)
+    _ = robot.sense(mat.color_at(cell) else panic("the drive stays on the mat"))
+  }
+
+  expect robot.likeliest().cell == cell and robot.likeliest().heading == heading
 }

@@ -13,3 +13,11 @@ test "the locator finds the toy on a small mat, and keeps up with it" {
   // 200 seeds, the gap had a mean near 0 and a standard deviation of 186, and this allows four.
   expect (F64(score.exact) - score.predicted).abs() <= 750.0
 }
+
+test "the locator finds a toy whose heading is unknown, and keeps up with it" {
+  set_time_limit(120s)
+
+  var stdout = FakeStdout.new()
+  close = with Console = edit stdout { follow_heading(size: 32, drives: 200, seed: each(1..=3)) }
+  expect close >= 150
+}

@@ -10,13 +10,13 @@ fi
 
 folder=$(mktemp -d)
 trap 'rm -r "$folder"' EXIT
-stet build bench/follow.stet -o "$folder/follow"
-objdump -d --no-show-raw-insn "$folder/follow" > "$folder/code"
+stet build demo/main.stet -o "$folder/demo"
+objdump -d --no-show-raw-insn "$folder/demo" > "$folder/code"
 
 # Each line has a function, its version, the registers that it should use, the fewest F32 operations
 # that it may have on those, and the most that it may have on single F32s. Those are for the ends of
 # rows and totals. The limits are about a tenth from today's counts, so if one fails, look at
-# `stet asm FUNCTION bench/follow.stet` before you move it.
+# `stet asm FUNCTION demo/main.stet` before you move it.
 cat > "$folder/limits" << END
 Sweeper.sweep_from  v4 zmm  300   0
 Sweeper.sweep_from  v3 ymm  600   0
@@ -39,6 +39,8 @@ RowGrid.move        v3 ymm  180 145
 RowGrid.move        v2 xmm  245  92
 RowGrid.reweight    v3 ymm   21  11
 RowGrid.reweight    v2 xmm   43  11
+RowGrid.blend       v3 ymm   18   5
+RowGrid.blend       v2 xmm   18   5
 RowGrid.likeliest   v4 zmm    9  20
 RowGrid.likeliest   v3 ymm    6  20
 RowGrid.likeliest   v2 xmm   12  20

@@ -4,6 +4,7 @@
 import locator { Noise }
 import random
 import ../demo/toy { Toy }
+import ./heading_pair { HeadingPair, random_calls }
 import ./pair { Pair, Step }
 
 type Broken { report: Text }
@@ -25,6 +26,11 @@ fn main() {
   follow(1000, 750, Noise {}, moves: 150)
   follow(100, 90, Noise { misread: 0.0 }, moves: 3000)
   follow(100, 90, Noise { slip: 0.9, misread: 0.5 }, moves: 3000)
+  steer(256, 256, guesses: 36, calls: 20)
+  steer(67, 45, guesses: 7, calls: 2000)
+  steer(40, 30, guesses: 360, calls: 40)
+  steer(100_003, 1, guesses: 4, calls: 20)
+  steer(1, 100_003, guesses: 4, calls: 20)
 }
 
 // The readings are random, so they keep contradicting the grid and bringing unlikely cells to the
@@ -65,6 +71,19 @@ fn follow(width: Int, height: Int, noise: Noise, moves: Int) {
   }
 
   Console.print("{width} by {height}: the two agree while they follow a toy for {moves} moves")
+}
+
+// Makes random calls of the locator that works out heading.
+fn steer(width: Int, height: Int, guesses: Int, calls: Int) {
+  var pair = HeadingPair(width, height, guesses)
+  for i, call in random_calls(calls, seed: width) {
+    pair.apply(call)
+    if pair.broken_rule() is some(rule) {
+      fail Broken { report: "{width} by {height} with {guesses} guesses, call {i}: {rule}" }
+    }
+  }
+
+  Console.print("{width} by {height} with {guesses} guesses: the two agree for {calls} calls")
 }
 
 fn compare(edit pair: Pair, steps: [Step], move: Int) {

@@ -33,3 +33,9 @@ pub spec fn both(a: F32, b: F32) -> F32 {
 
   a + b
 }
+
+pub proof fn small_counts_are_exact(count: Int) {
+  require 1 <= count <= 360
+  claim F64(count - 1) + 1.0 == F64(count)
+  claim F32(F64(count) / F64(count)) == 1.0
+}

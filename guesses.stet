@@ -28,10 +28,19 @@ pub type Guesses {
   pub readonly rolled: Size,
   all: List<Guess>,
 } where 1 <= count <= most_guesses and all.size == count and rolled <= thousandths_per_cell
+  claim every guess in @all {
+    guess.right.is_within(@rolled) and guess.down.is_within(@rolled)
+  }
+
+// Whether the travel is at most half a cell, plus what these thousandths could have added.
+spec fn Axis.is_within(self, rolled: Int) -> Bool {
+  @travel.abs() <= units_per_cell / 2 + rolled * units_per_thousandth
+}
 
 // The guesses start evenly spaced from 0.
 pub fn Guesses.new(count: Size) -> Guesses {
   require 1 <= count <= most_guesses
+  claim result.count == count and result.rolled == 0
 
   var guesses = Guesses { count, first: 0.0, rolled: 0, all: List.filled(count, Guess {}) }
   guesses.aim()
@@ -47,6 +56,8 @@ pub fn Guesses.heading(self, guess: Size) -> F64 {
 
 // Spaces the guesses from this heading, and forgets how far the robot has gone.
 pub fn Guesses.restart(edit self, heading: F64) {
+  claim @rolled == 0 and every guess in @all { guess.right.travel == 0 and guess.down.travel == 0 }
+
   @all.fill(Guess {})
   @rolled = 0
   @first = 0.0
@@ -54,6 +65,8 @@ pub fn Guesses.restart(edit self, heading: F64) {
 }
 
 pub fn Guesses.turn(edit self, degrees: F64) {
+  claim @has_travel_of(old self)
+
   // Whole circles are dropped first, or a huge angle would swamp the heading that it's added to.
   @first = without_circles(@first + without_circles(degrees))
   @aim()
@@ -61,7 +74,16 @@ pub fn Guesses.turn(edit self, degrees: F64) {
 
 fn without_circles(degrees: F64) -> F64 { degrees.abs().floor_mod(360.0).copysign(degrees) }
 
+spec fn Guesses.has_travel_of(self, other: Guesses) -> Bool {
+  @count == other.count and @rolled == other.rolled and every i, guess in @all {
+    guess.right.travel == other.all[i].right.travel
+      and guess.down.travel == other.all[i].down.travel
+  }
+}
+
 fn Guesses.aim(edit self) {
+  claim @has_travel_of(old self)
+
   for guess in 0..@count {
     radians = @heading(guess).to_radians()
     @all[guess].right.rate = rate_of(radians.cos())
@@ -78,9 +100,19 @@ fn rate_of(sine: F64) -> Rate {
 // Returns how many more thousandths can be rolled before the next step.
 pub fn Guesses.until_step(self) -> Size { thousandths_per_cell - @rolled }
 
+spec fn Axis.is_rolled(self, before: Axis, thousandths: Int) -> Bool {
+  @rate == before.rate and @travel == before.travel + thousandths * before.rate
+}
+
 // Carries each guess along its heading, or backward if the distance is negative.
 pub fn Guesses.roll(edit self, thousandths: Int) {
   require -@until_step() <= thousandths <= @until_step()
+  claim @rolled == old @rolled + thousandths.abs()
+  claim every i, guess in @all {
+    before = (old @all)[i]
+    guess.right.is_rolled(before.right, thousandths)
+      and guess.down.is_rolled(before.down, thousandths)
+  }
 
   for edit guess in @all {
     guess.right.travel += thousandths * guess.right.rate
@@ -88,6 +120,18 @@ pub fn Guesses.roll(edit self, thousandths: Int) {
   }
 
   @rolled += thousandths.abs()
+}
+
+// Between steps, rolling in two parts gives exactly what rolling once does.
+pub fn Guesses.parts_add_up(self, first: Int, second: Int) -> ProofOnly<Bool> {
+  proved require first * second >= 0, -@until_step() <= first + second <= @until_step()
+  claim result
+
+  var whole = copy self, split = copy self
+  whole.roll(first + second)
+  split.roll(first)
+  split.roll(second)
+  proof_only(identical(split, whole))
 }
 
 // Returns a guess's travel right and down, to the nearest whole cell.
@@ -103,8 +147,20 @@ fn Axis.shift(self) -> Shift {
   if @travel > units_per_cell / 2 { 1 } else if @travel < -units_per_cell / 2 { -1 } else { 0 }
 }
 
+// Whether the shift was the nearest whole cell, and no travel was lost.
+spec fn Axis.is_remainder(self, before: Axis) -> Bool {
+  @rate == before.rate
+    and @is_within(0)
+    and @travel + before.shift() * units_per_cell == before.travel
+}
+
 // Takes each guess's shift out of its travel, and starts counting toward the next step.
 pub fn Guesses.end_step(edit self) {
+  claim @rolled == 0 and every i, guess in @all {
+    before = (old @all)[i]
+    guess.right.is_remainder(before.right) and guess.down.is_remainder(before.down)
+  }
+
   for edit guess in @all {
     guess.right.travel -= guess.right.shift() * units_per_cell
     guess.down.travel -= guess.down.shift() * units_per_cell

@@ -14,7 +14,7 @@ pub type HeadingLocator {
   grid: PairGrid,
 }
   claim @grid.width == @mat.width and @grid.height == @mat.height
-  claim @grid.guess_count == @guesses.count
+  claim @grid.guess_count == @guesses.count and @guesses.rolled < thousandths_per_cell
 
 // The probability is the cell's, over all the guesses. The heading is the likeliest on that cell.
 pub data Pose { cell: Cell, probability: F32, heading: F64 }
@@ -24,9 +24,9 @@ pub type HeadingError = wrong_guess_count | not_finite | too_far
 HeadingError is Shown {
   fn text(self) -> Text {
     match self {
-      :wrong_guess_count => "a locator needs from 1 to {most_guesses} heading guesses"
+      :wrong_guess_count => "a locator needs from 1 to 360 heading guesses"
       :not_finite => "a distance or an angle can't be infinite, and has to be a number"
-      :too_far => "a drive can't be of more than {longest_drive} cells"
+      :too_far => "a drive can't be of more than 1,000 cells"
     }
   }
 }
@@ -56,6 +56,15 @@ pub fn HeadingLocator.place(edit self, cell: Cell, heading: F64? = none)
       and 0 <= cell.y < @mat.height
       and if heading is some(degrees) { degrees.is_finite() })
   claim if fails { identical(self, old self) }
+  claim if succeeds {
+    every y in 0..@mat.height {
+      every x in 0..@mat.width {
+        @probability(Cell { x, y }) == if x == cell.x and y == cell.y { F32(1) } else { F32(0) }
+      }
+    }
+  }
+
+  claim if succeeds and heading is not none { @pair_probability(cell, 0) == F32(1) }
 
   index = @mat.index_of(cell) else fail OffMat { cell }
   if heading is some(degrees) and not degrees.is_finite() { fail HeadingError.not_finite }
@@ -81,11 +90,20 @@ pub fn HeadingLocator.turn(edit self, degrees: F64) fails HeadingError {
 pub fn HeadingLocator.drive(edit self, distance: F64) fails HeadingError {
   claim succeeds == (-1000.0 <= distance <= 1000.0)
   claim if fails { identical(self, old self) }
+  claim if succeeds {
+    rolled = old @guesses.rolled + thousandths_of(distance).abs()
+    @guesses.rolled == rolled % 1000 and if rolled < 1000 { identical(@grid, old @grid) }
+  }
+
   claim never allocates
 
   thousandths = thousandths_of(distance)
   var left = thousandths.abs()
   while left >= @guesses.until_step() {
+    invariant left >= 0 and @guesses.rolled < thousandths_per_cell
+    invariant (@guesses.rolled + left) % 1000 == (old @guesses.rolled + thousandths.abs()) % 1000
+    decreases left
+
     left -= @guesses.until_step()
     @guesses.roll(thousandths.sign() * @guesses.until_step())
     @grid.step(@guesses)
@@ -98,13 +116,17 @@ pub fn HeadingLocator.drive(edit self, distance: F64) fails HeadingError {
 fn thousandths_of(distance: F64) -> Int fails HeadingError {
   if not distance.is_finite() { fail :not_finite }
   if distance.abs() > longest_drive { fail :too_far }
-  (distance * F64(thousandths_per_cell)).round().to_int() else never
+
+  thousandths = (distance * F64(thousandths_per_cell)).round()
+  prove -1e7 <= thousandths <= 1e7
+  thousandths.to_int() else never
 }
 
 // Reweights each pair by how likely the sensor is to report this color on its cell. A color that
 // the mat doesn't have changes nothing.
 pub fn HeadingLocator.sense(edit self, color: Color) -> Reading {
   claim (result == :used) == @mat.colors.has(color)
+  claim if result == :used { @grid.is_reweighted(old @grid, @mat.colors, color) }
   claim if result == :fits_nowhere { identical(self, old self) }
   claim never allocates
 
@@ -117,6 +139,22 @@ pub fn HeadingLocator.sense(edit self, color: Color) -> Reading {
 // Returns the likeliest cell, and the likeliest heading on it. A tie between cells goes to the top
 // row, and then to the left. One between headings goes to the smallest.
 pub fn HeadingLocator.likeliest(self) -> Pose {
+  claim 0 <= result.cell.x < @mat.width and 0 <= result.cell.y < @mat.height
+  claim @probability(result.cell) is some(p) and identical(result.probability, p)
+  claim every y in 0..@mat.height {
+    every x in 0..@mat.width {
+      is_earlier = y < result.cell.y or (y == result.cell.y and x < result.cell.x)
+      @probability(Cell { x, y }) is some(other)
+        and not other > result.probability
+        and not (other == result.probability and is_earlier)
+    }
+  }
+
+  claim any guess in 0..@guess_count() {
+    identical(result.heading, @guesses.heading(guess))
+      and @is_unbeaten(result.cell.y * @mat.width + result.cell.x, guess, @guess_count())
+  }
+
   claim never allocates
 
   index = @grid.likeliest()
@@ -127,11 +165,29 @@ pub fn HeadingLocator.likeliest(self) -> Pose {
   }
 }
 
+// Whether none of the first few guesses is likelier on this cell, or as likely with a smaller
+// heading.
+spec fn HeadingLocator.is_unbeaten(self, index: Int, best: Int, count: Int) -> Bool {
+  require 0 <= index < @mat.width * @mat.height, count <= @guesses.count
+
+  0 <= best < count and every guess in 0..count {
+    is_smaller = @guesses.heading(guess) < @guesses.heading(best)
+    not floats.beats(
+      @grid.pair_probability(index, guess),
+      @grid.pair_probability(index, best),
+      is_smaller,
+    )
+  }
+}
+
 fn HeadingLocator.likeliest_guess(self, index: Size) -> Size {
   require index < @mat.width * @mat.height
+  claim @is_unbeaten(index, result, @guesses.count)
 
   var best: Size = 0
   for guess in 1..@guesses.count {
+    invariant @is_unbeaten(index, best, guess)
+
     probability = @grid.pair_probability(index, guess)
     highest = @grid.pair_probability(index, best)
     is_smaller = @guesses.heading(guess) < @guesses.heading(best)
@@ -144,11 +200,23 @@ fn HeadingLocator.likeliest_guess(self, index: Size) -> Size {
 // Returns the probability that the robot is on this cell, facing any way, or none if the cell is
 // off the mat.
 pub fn HeadingLocator.probability(self, cell: Cell) -> F32? {
+  claim (result is not none) == (0 <= cell.x < @mat.width and 0 <= cell.y < @mat.height)
+  claim if result is some(probability) { not probability < 0.0 }
+
   @grid.probability(try @mat.index_of(cell))
 }
 
 // Returns a copy of every cell's probability, in the same order as the mat's colors.
-pub fn HeadingLocator.probabilities(self) -> List<F32> { @grid.probabilities() }
+pub fn HeadingLocator.probabilities(self) -> List<F32> {
+  claim result.size == @mat.width * @mat.height
+  claim every y in 0..@mat.height {
+    every x in 0..@mat.width {
+      @probability(Cell { x, y }) is some(p) and identical(result[y * @mat.width + x], p)
+    }
+  }
+
+  @grid.probabilities()
+}
 
 // The guesses are numbered clockwise from 0. Each keeps its number as the robot turns.
 pub fn HeadingLocator.guess_count(self) -> Size { @guesses.count }
@@ -161,6 +229,9 @@ pub fn HeadingLocator.heading(self, guess: Int) -> F64? {
 // Returns the probability that the robot is on this cell and faces as this guess does, or none if
 // there's no such cell or guess.
 pub fn HeadingLocator.pair_probability(self, cell: Cell, guess: Int) -> F32? {
+  claim (result is not none) == (@probability(cell) is not none and 0 <= guess < @guess_count())
+  claim if result is some(probability) { not probability < 0.0 }
+
   index = try @mat.index_of(cell)
   if 0 <= guess < @guesses.count { @grid.pair_probability(index, guess) } else { none }
 }

@@ -6,6 +6,7 @@ must not panic
 
 part heading_locator
 
+import ./floats
 import ./grid { Factors, Grid }
 import ./guesses { Guesses, most_guesses, thousandths_per_cell }
 import ./mat as mats
@@ -45,7 +46,7 @@ pub fn Locator.new(take mat: Mat, noise: Noise = Noise {}) -> Locator {
   Locator { grid: Grid(mat, factors_of(noise, mat)), mat, noise }
 }
 
-fn factors_of(noise: Noise, mat: Mat) -> Factors {
+inline fn factors_of(noise: Noise, mat: Mat) -> Factors {
   miss = noise.misread / F64(mat.color_count())
   Factors {
     keep: F32(1.0 - noise.slip),

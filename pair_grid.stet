@@ -1,10 +1,11 @@
 // A probability for each pair of a cell and a heading guess, and the steps that change it.
 
-import ./floats { Factor }
+import ./floats { Factor, beats, keeps_signs, none_negative }
 import ./grid { Factors }
-import ./guesses { Guesses }
-import ./mat { Color, Mat }
+import ./guesses { Guesses, most_guesses }
+import ./mat { Color, Mat, most_cells }
 import ./row_grid { RowGrid }
+import ./rows
 
 // Work that crosses the layers takes this many cells at a time, so its scratch space fits on the
 // stack and stays in the cache. No cell depends on its neighbors then, so a run may span rows.
@@ -23,36 +24,60 @@ pub type PairGrid {
   layers: List<RowGrid>,
   // The total of every layer's weights.
   total: F64,
-} where width > 0 and height > 0 and guess_count > 0 and layers.size == guess_count
+} where width > 0 and height > 0 and 1 <= guess_count <= most_guesses and layers.size == guess_count
+  claim @width * @height <= most_cells and keeps_signs(@total)
+  claim every layer in @layers {
+    layer.width == @width and layer.height == @height and identical(layer.scale, F32(1.0 / @total))
+  }
 
 // Every pair starts out equally likely.
 pub fn PairGrid.new(mat: Mat, guess_count: Size, factors: Factors, drift: Drift) -> PairGrid {
-  require guess_count > 0
+  require 0 < guess_count <= most_guesses
+  claim result.width == mat.width
+    and result.height == mat.height
+    and result.guess_count == guess_count
 
-  var grid = PairGrid {
-    width: mat.width,
-    height: mat.height,
-    guess_count,
-    factors,
-    drift,
-    layers: List.filled(guess_count, RowGrid(mat.width, mat.height)),
-    total: 1.0,
-  }
-
-  grid.set_total(F64(mat.colors.size) * F64(guess_count))
-  grid
+  total = F64(mat.colors.size) * F64(guess_count)
+  var layers = List.filled(guess_count, RowGrid(mat.width, mat.height))
+  share_total(edit layers, total)
+  PairGrid { width: mat.width, height: mat.height, guess_count, factors, drift, layers, total }
 }
 
-fn PairGrid.set_total(edit self, total: F64) {
-  @total = total
-  for edit layer in @layers { layer.share_total(total) }
+fn share_total(edit layers: [RowGrid], total: F64) {
+  proved require keeps_signs(total)
+  claim every guess, layer in layers {
+    before = (old layers)[guess]
+    layer.width == before.width
+      and layer.height == before.height
+      and identical(layer.weights, before.weights)
+      and identical(layer.scale, F32(1.0 / total))
+  }
+
+  for edit layer in layers { layer.share_total(total) }
+}
+
+// The sum of a cell's weights in the first few layers.
+spec fn PairGrid.sum(self, index: Int, count: Int) -> F64 {
+  require 0 <= index < @width * @height, 0 <= count <= @guess_count
+  claim not result < 0.0
+
+  if count == 0 {
+    0.0
+  } else {
+    @sum(index, count - 1) + F64(@layers[count - 1].weights[index])
+  }
 }
 
 // This divides, since multiplying by a reciprocal could leave a certain cell just short of 1.
-inline fn PairGrid.share(self, weight: F64) -> F32 { F32(weight / @total) }
+inline fn PairGrid.share(self, weight: F64) -> F32 {
+  claim if not weight < 0.0 { not result < 0.0 }
+
+  F32(weight / @total)
+}
 
 pub fn PairGrid.pair_probability(self, index: Size, guess: Size) -> F32 {
   require index < @width * @height, guess < @guess_count
+  claim not result < 0.0
 
   @share(F64(@layers[guess].weights[index]))
 }
@@ -60,9 +85,15 @@ pub fn PairGrid.pair_probability(self, index: Size, guess: Size) -> F32 {
 // Returns a cell's probability, over all the guesses.
 pub fn PairGrid.probability(self, index: Size) -> F32 {
   require index < @width * @height
+  claim identical(result, @share(@sum(index, @guess_count))) and not result < 0.0
 
   var sum = 0.0
-  for layer in @layers { sum += F64(layer.weights[index]) }
+  for guess, layer in @layers {
+    invariant identical(sum, @sum(index, guess))
+
+    sum += F64(layer.weights[index])
+  }
+
   @share(sum)
 }
 
@@ -70,9 +101,12 @@ pub fn PairGrid.probability(self, index: Size) -> F32 {
 // have the same weights in another order still tie.
 simd fn PairGrid.read_run(self, start: Size, edit run: [F32]) {
   require run.size <= cells_per_run, start + run.size <= @width * @height
+  claim every i in 0..run.size { identical(run[i], @probability(start + i)) }
 
   var sums = [0.0; cells_per_run]
-  for layer in @layers {
+  for guess, layer in @layers {
+    invariant every i in 0..run.size { identical(sums[i], @sum(start + i, guess)) }
+
     weights = layer.weights[start..][..run.size]
     for i in 0..run.size { sums[i] += F64(weights[i]) }
   }
@@ -81,8 +115,13 @@ simd fn PairGrid.read_run(self, start: Size, edit run: [F32]) {
 }
 
 pub fn PairGrid.probabilities(self) -> List<F32> {
+  claim result.size == @width * @height
+  claim every i, probability in result { identical(probability, @probability(i)) }
+
   var all = List.filled(@width * @height, F32(0)), start: Size = 0
   while start < all.size {
+    invariant start <= all.size and every i in 0..start { identical(all[i], @probability(i)) }
+
     end = min(start + cells_per_run, all.size)
     @read_run(start, edit all[start..end])
     start = end
@@ -91,14 +130,33 @@ pub fn PairGrid.probabilities(self) -> List<F32> {
   all
 }
 
+// Whether this is the first cell before `end` that has the highest probability.
+spec fn PairGrid.is_best(self, best: Size, highest: F32, end: Int) -> Bool {
+  require 0 <= end <= @width * @height
+
+  best <= end
+    and best < @width * @height
+    and identical(highest, @probability(best))
+    and every i in 0..end { not beats(@probability(i), highest, i < best) }
+}
+
 // Returns the index of the first cell that has the highest probability.
 pub fn PairGrid.likeliest(self) -> Size {
+  claim result < @width * @height
+  claim every i in 0..@width * @height {
+    not beats(@probability(i), @probability(result), i < result)
+  }
+
   var run = [F32(0); cells_per_run], start: Size = 0
   var best: Size = 0, highest = @probability(0)
   while start < @width * @height {
+    invariant start <= @width * @height and @is_best(best, highest, start)
+
     count = min(cells_per_run, @width * @height - start)
     @read_run(start, edit run[..count])
     for i in 0..count {
+      invariant @is_best(best, highest, start + i)
+
       if run[i] > highest { (best, highest) = (start + i, run[i]) }
     }
 
@@ -111,38 +169,110 @@ pub fn PairGrid.likeliest(self) -> Size {
 // Gives all of the probability to one cell, shared equally among the first few guesses.
 pub fn PairGrid.concentrate(edit self, index: Size, sharers: Size) {
   require index < @width * @height, 1 <= sharers <= @guess_count
+  claim every i in 0..@width * @height {
+    @probability(i) == if i == index { 1.0 } else { 0.0 }
+  }
+
+  claim if sharers == 1 { @pair_probability(index, 0) == 1.0 }
 
   for guess in 0..@guess_count {
+    invariant every layer in @layers { layer.width == @width and layer.height == @height }
+    invariant every done in 0..guess { is_concentrated(@layers[done], index, done < sharers) }
+
     if guess < sharers { @layers[guess].concentrate(index) } else { @layers[guess].clear() }
   }
 
-  @set_total(F64(sharers))
+  @total = F64(sharers)
+  share_total(edit @layers, @total)
+  proof floats.small_counts_are_exact(sharers)
+  prove every i in 0..@width * @height {
+    @sum(i, @guess_count) == if i == index { F64(sharers) } else { 0.0 }
+  } by {
+    @ones_add_up(index, sharers, i, @guess_count)
+  }
+}
+
+spec fn is_concentrated(layer: RowGrid, index: Int, has_share: Bool) -> Bool {
+  every i, weight in layer.weights {
+    weight == if has_share and i == index { 1.0 } else { 0.0 }
+  }
+}
+
+proof fn PairGrid.ones_add_up(self, index: Int, sharers: Size, i: Int, count: Size) {
+  require 0 <= i < @width * @height, count <= @guess_count
+  require every guess, layer in @layers { is_concentrated(layer, index, guess < sharers) }
+  claim @sum(i, count) == if i == index { F64(min(count, sharers)) } else { 0.0 }
+
+  if count > 0 {
+    @ones_add_up(index, sharers, i, count - 1)
+    floats.small_counts_are_exact(count)
+  }
+}
+
+// Whether each layer's weights are what a reading should make of those that it had before.
+pub spec fn PairGrid.is_reweighted(self, before: PairGrid, colors: [Color], color: Color) -> Bool {
+  Factors { hit, miss, .. } = before.factors
+  @guess_count == before.guess_count and every guess, layer in @layers {
+    layer.is_reweighted(before.layers[guess], colors, color, hit, miss)
+  }
 }
 
 // Reweights every pair by a reading. Some cell has to have the color.
 pub fn PairGrid.reweight(edit self, colors: [Color], color: Color) {
   require colors.size == @width * @height
+  claim @is_reweighted(old self, colors, color)
 
   Factors { hit, miss, .. } = @factors
   var total = 0.0
   for edit layer in @layers { total += layer.reweight(colors, color, hit, miss) }
-  @set_total(total)
+  @total = total
+  share_total(edit @layers, total)
 }
 
 pub fn PairGrid.step(edit self, guesses: Guesses) {
   require guesses.count == @guess_count
+  claim any moved: PairGrid { moved.is_moved(old self, guesses) and @is_drifted(moved) }
 
   @move(guesses)
   @spread_drift()
 }
 
+// Whether each layer's weights are what a move by its guess's shift should make of them.
+spec fn PairGrid.is_moved(self, before: PairGrid, guesses: Guesses) -> Bool {
+  Factors { keep, leak, .. } = before.factors
+  @is_like(before) and guesses.count == @guess_count and every guess, layer in @layers {
+    (dx, dy) = guesses.shift(guess)
+    layer.is_moved(before.layers[guess], dx, dy, keep, leak)
+  }
+}
+
+spec fn PairGrid.is_like(self, other: PairGrid) -> Bool {
+  @width == other.width
+    and @height == other.height
+    and @guess_count == other.guess_count
+    and identical(@drift, other.drift)
+}
+
 // Shifts each layer as its guess says, and leaks each cell into its neighbors.
 fn PairGrid.move(edit self, guesses: Guesses) {
   require guesses.count == @guess_count
+  claim @is_moved(old self, guesses)
 
   Factors { keep, leak, .. } = @factors
   var total = 0.0
   for guess in 0..@guess_count {
+    invariant keeps_signs(total) and every i, layer in @layers {
+      before = (old @layers)[i]
+      (dx, dy) = guesses.shift(i)
+      layer.width == @width
+        and layer.height == @height
+        and if i < guess {
+          layer.is_moved(before, dx, dy, keep, leak)
+        } else {
+          identical(layer, before)
+        }
+    }
+
     // On a mat that's one cell across, the rim stops every shift.
     (dx, dy) = guesses.shift(guess)
     across = if @width > 1 { dx } else { 0 }
@@ -150,13 +280,50 @@ fn PairGrid.move(edit self, guesses: Guesses) {
     total += @layers[guess].move(across, down, keep, leak)
   }
 
-  @set_total(total)
+  @total = total
+  share_total(edit @layers, total)
+}
+
+spec fn PairGrid.is_drifted(self, before: PairGrid) -> Bool {
+  @is_like(before) and identical(@total, before.total) and every guess, layer in @layers {
+    has_drifted(layer, before.layers, guess, 0, @width * @height, @drift)
+  }
+}
+
+// The rule for drift, a cell at a time. Only the cells from `start` up to `end` have changed.
+spec fn has_drifted(
+  layer: RowGrid,
+  before: [RowGrid],
+  guess: Int,
+  start: Int,
+  end: Int,
+  drift: Drift,
+) -> Bool {
+  require 0 <= guess < before.size
+
+  own = before[guess]
+  left = before[if guess == 0 { before.size - 1 } else { guess - 1 }].weights
+  right = before[if guess == before.size - 1 { 0 } else { guess + 1 }].weights
+  layer.width == own.width
+    and layer.height == own.height
+    and identical(layer.scale, own.scale)
+    and left.size == own.weights.size
+    and right.size == own.weights.size
+    and every i, weight in own.weights {
+      blended = rows.blended(left[i], weight, right[i], drift.stay, drift.side)
+      identical(layer.weights[i], if start <= i < end { blended } else { weight })
+    }
 }
 
 // Blends each layer with its two neighbors around the circle, which leaves the total as it was.
 fn PairGrid.spread_drift(edit self) {
+  claim @is_drifted(old self)
+
   var start: Size = 0
   while start < @width * @height {
+    invariant start <= @width * @height
+      and every guess, layer in @layers { has_drifted(layer, old @layers, guess, 0, start, @drift) }
+
     count = min(cells_per_run, @width * @height - start)
     drift_run(edit @layers, start, count, @drift)
     start += count
@@ -166,6 +333,11 @@ fn PairGrid.spread_drift(edit self) {
 // This works in place, so it keeps copies of the two runs that it needs after it has changed them.
 fn drift_run(edit layers: [RowGrid], start: Size, count: Size, drift: Drift) {
   require layers.size > 0, count <= cells_per_run
+  proved require start + count <= layers[0].weights.size
+  proved require every layer in layers { layer.weights.size == layers[0].weights.size }
+  claim every guess, layer in layers {
+    has_drifted(layer, old layers, guess, start, start + count, drift)
+  }
 
   last = layers.size - 1
   var first = [F32(0); cells_per_run], before = [F32(0); cells_per_run]
@@ -176,6 +348,18 @@ fn drift_run(edit layers: [RowGrid], start: Size, count: Size, drift: Drift) {
 
   Drift { stay, side } = drift
   for guess in 0..last {
+    invariant every i in 0..guess {
+      has_drifted(layers[i], old layers, i, start, start + count, drift)
+    }
+
+    invariant every i in guess..layers.size { identical(layers[i], (old layers)[i]) }
+    invariant every i in 0..count {
+      identical(
+        before[i],
+        (old layers)[if guess == 0 { last } else { guess - 1 }].weights[start + i],
+      )
+    }
+
     layers[guess].blend(
       start,
       edit before[..count],

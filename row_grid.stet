@@ -126,7 +126,7 @@ pub spec fn RowGrid.is_reweighted(
 // the total of the new weights.
 pub simd fn RowGrid.reweight(edit self, colors: [u8], color: u8, hit: Factor, miss: Factor) -> F64 {
   require colors.size == @weights.size
-  claim @is_reweighted(old self, colors, color, hit, miss)
+  claim @is_reweighted(old self, colors, color, hit, miss) and keeps_signs(result)
 
   total = rows.reweight(edit @weights, @scale, colors, color, hit, miss)
   @scale = F32(1.0 / total)
@@ -143,6 +143,18 @@ pub simd fn RowGrid.blend(
   side: Factor,
 ) {
   require after.size == before.size, start + before.size <= @weights.size
+  proved require none_negative(before), none_negative(after)
+  claim every i in 0..before.size { identical(before[i], (old @weights)[start + i]) }
+  claim every i, own in old @weights {
+    identical(
+      @weights[i],
+      if start <= i < start + after.size {
+        rows.blended((old before)[i - start], own, after[i - start], stay, side)
+      } else {
+        own
+      },
+    )
+  }
 
   rows.blend(edit before, edit @weights[start..][..after.size], after, stay, side)
 }
@@ -183,7 +195,7 @@ pub spec fn RowGrid.is_moved(
 // so row n comes from row n + |dy|, which hasn't been overwritten yet.
 pub simd fn RowGrid.move(edit self, dx: Int, dy: Int, keep: Factor, leak: Factor) -> F64 {
   require -@width < dx < @width, -@height < dy < @height
-  claim @is_moved(old self, dx, dy, keep, leak)
+  claim @is_moved(old self, dx, dy, keep, leak) and keeps_signs(result)
 
   width = @width
   last = @height - 1

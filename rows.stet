@@ -102,10 +102,18 @@ pub inline fn spread(
   })
 }
 
+pub spec fn blended(before: F32, own: F32, after: F32, stay: F32, side: F32) -> F32 {
+  stay * own + side * (before + after)
+}
+
 // Has each cell keep the share `stay` of its own, and get the share `side` of the same cell in each
 // of two other rows. It leaves what the row had in `before`, for the next row to use.
 pub inline fn blend(edit before: [F32], edit row: [F32], after: [F32], stay: Factor, side: Factor) {
   require before.size == row.size, after.size == row.size
+  claim every x in 0..row.size {
+    identical(row[x], blended((old before)[x], (old row)[x], after[x], stay, side))
+      and identical(before[x], (old row)[x])
+  }
 
   for x in 0..row.size {
     own = row[x]

@@ -62,3 +62,13 @@ test "half a cell of travel doesn't swing a guess from side to side" {
   guesses.turn(90.0)
   expect List.filled_by(4, _ => guesses.next_shift()) == [(0, 0), (0, 1), (0, 1), (0, 1)]
 }
+
+type Count = Int where 1 <= it <= most_guesses
+
+test "every heading is at least 0 and under 360, after any turns" (count: Count, turns: [F64; 4]) {
+  var guesses = Guesses(count)
+  for degrees in turns {
+    if degrees.is_finite() { guesses.turn(degrees) }
+    expect guesses.headings().all(heading => 0.0 <= heading < 360.0)
+  }
+}

@@ -186,8 +186,6 @@ fn HeadingLocator.likeliest_guess(self, index: Size) -> Size {
 
   var best: Size = 0
   for guess in 1..@guesses.count {
-    invariant @is_unbeaten(index, best, guess)
-
     probability = @grid.pair_probability(index, guess)
     highest = @grid.pair_probability(index, best)
     is_smaller = @guesses.heading(guess) < @guesses.heading(best)

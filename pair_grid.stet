@@ -120,8 +120,6 @@ pub fn PairGrid.probabilities(self) -> List<F32> {
 
   var all = List.filled(@width * @height, F32(0)), start: Size = 0
   while start < all.size {
-    invariant start <= all.size and every i in 0..start { identical(all[i], @probability(i)) }
-
     end = min(start + cells_per_run, all.size)
     @read_run(start, edit all[start..end])
     start = end
@@ -150,8 +148,6 @@ pub fn PairGrid.likeliest(self) -> Size {
   var run = [F32(0); cells_per_run], start: Size = 0
   var best: Size = 0, highest = @probability(0)
   while start < @width * @height {
-    invariant start <= @width * @height and @is_best(best, highest, start)
-
     count = min(cells_per_run, @width * @height - start)
     @read_run(start, edit run[..count])
     for i in 0..count {

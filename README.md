@@ -5,6 +5,9 @@ the colors that its sensor sees. It keeps a probability for every cell. Each mov
 leaks a little into neighboring cells for wheel slip, and each reading reweights it. All three steps
 use vector instructions along whole rows.
 
+There are two kinds. A `Locator` is for a robot that knows how far it moved right and down. A
+`HeadingLocator` is for one that only knows how far it rolled and turned (see Working out the heading).
+
 ## Using it
 Add it to your program with `stet add PATH/TO/THIS/FOLDER toys/locator`.
 
@@ -57,9 +60,66 @@ This prints `(2, 2), with probability 0.95`.
   from a plain version in F64s by 0.06% of its size on a small mat, and 0.0007% with bands (see Speed).
   With a `slip` of 1e-8 it was 0.6% and 0.3%. The sum stayed at one.
 
+## Working out the heading
+A `HeadingLocator` keeps several guesses at which way the robot faces, and a probability for each pair
+of a cell and a guess. Headings are degrees clockwise, so 0 is right and 90 is down.
+
+```stet
+import toys/locator { Cell, HeadingLocator, Mat, Noise }
+
+fn main() {
+  mat = Mat(4, 3, [0, 1, 0, 2,
+                   1, 2, 2, 0,
+                   0, 0, 1, 1])
+  var robot = HeadingLocator(mat, Noise { slip: 0.1, misread: 0.1 }, guesses: 36, drift: 0.02)
+  robot.place(Cell { x: 0, y: 1 })  // It's on the starting square, and could be facing any way.
+
+  for (degrees, distance, color) in [(0.0, 1.0, 2), (0.0, 1.0, 2), (90.0, 1.0, 1), (-90.0, 1.0, 1)] {
+    robot.turn(degrees)
+    robot.drive(distance)
+    _ = robot.sense(u8(color))
+  }
+
+  pose = robot.likeliest()
+  chance = pose.probability.to_fixed(2)
+  Console.print("({pose.cell.x}, {pose.cell.y}) facing {pose.heading}, with probability {chance}")
+}
+```
+
+This prints `(3, 2) facing 0, with probability 0.92`.
+
+| Call | What it does |
+|-|-|
+| `HeadingLocator(mat, noise, guesses, drift)` | Spaces from 1 to 360 guesses evenly from 0, with every pair equally likely. All but `mat` may be left out, and the example has the defaults. |
+| `turn(degrees)` | Turns every guess by that angle, and changes no probability. |
+| `drive(distance)` | Rolls up to 1,000 cells, or backward if it's negative. It's rounded to the nearest thousandth. |
+| `sense(color)` | Reweights every pair by a reading, and returns `:used` or `:fits_nowhere`. |
+| `likeliest()` | Returns the likeliest cell, its probability, and the likeliest heading on it. Ties go to the top, then the left, and to the smallest heading. |
+| `probability(cell)`, `probabilities()` | Return one cell's sum over all the guesses, or the whole grid of those. |
+| `pair_probability(cell, guess)` | Returns one pair's probability, or none if there's no such pair. |
+| `guess_count()`, `heading(guess)` | Guesses are numbered clockwise from 0. A heading is at least 0 and under 360, or none if there's no such guess. |
+| `place(cell, heading)` | Spaces the guesses from `heading`, and makes guess 0 certain on that cell. If it's left out, they're spaced from 0, and equally likely there. Both clear the carried travel and the distance rolled. |
+
+A call that's refused changes nothing. It fails with `OffMat`, or with a `HeadingError`, which is
+`:wrong_guess_count`, `:too_far`, or `:not_finite` for a distance or angle that's infinite or a NaN.
+
+Each guess carries its own travel along its heading. There's a step whenever the total distance rolled,
+forward or backward, reaches another whole cell, so it doesn't matter how often the wheels report.
+1. Each guess's probabilities shift by its travel, to the nearest whole cell on each axis. The guess
+   keeps the remainder, even at the rim.
+2. The rim and slip apply, as they do for a move.
+3. With the chance `drift`, the robot changes to a neighboring guess, half to each side. Travel stays
+   with its guess.
+
+The sensor is as in The model, and the floor of 1e-20 is for each pair. Rounding builds up in the same
+way: after 100,000 steps with no reading, the worst pair was off by 0.0005% of its size, and by 0.6%
+with a `slip` and a `drift` of 1e-8. With only a few guesses, it can't follow a robot that faces between
+them.
+
 ## The demo
 It makes up a mat of 256 by 256 cells, follows a robot for 5,000 moves, and reports the likeliest spot
-beside the true one. It takes about 0.05 seconds.
+beside the true one. Then it follows a toy whose heading is unknown for 500 drives. It takes about two
+seconds, nearly all for the second toy.
 
     stet build demo/main.stet -o tmp/demo && tmp/demo
 
@@ -92,7 +152,23 @@ bench/main.stet times each call by itself, beside the plain version, whose step 
   over eight colors, that's at most 21 bits. A mat with few rows needs more for each cell: about 10
   bytes with 16 rows, and 24 with one.
 
+### With headings
+On 256 by 256 cells with 36 guesses, turning, driving one cell, reading and reporting take 3 to 4 ms
+together, and the whole program takes 10 MB.
+
+    stet build bench/headings.stet -o tmp/headings && tmp/headings 256 256 36 1000
+
+| `turn` | `drive`, for each step | `sense` | `likeliest` |
+|-:|-:|-:|-:|
+| 4 µs | 1.6 to 2.4 ms | 0.6 to 0.8 ms | 0.6 to 0.9 ms |
+
+- Time and memory grow with the number of pairs, at 4 bytes each, or up to 24 on a mat with few rows.
+- A drive of 1,000 cells is 1,000 steps. That takes about 2 seconds there, or 33 with 360 guesses.
+- Each guess's grid is kept in rows, whatever the mat's size, and doesn't use AVX-512.
+- A `drift` that's above 0 but under 1e-15 can slow a step, as a `slip` can.
+
 ## What's proved, and what's tested
+### Locator
 Proved, for every mat and any calls:
 - Nothing in the package panics, unless it runs out of memory. `move`, `sense` and `likeliest` never
   allocate any.
@@ -137,8 +213,40 @@ Tested on smaller mats:
 - A robot that was picked up is found again, and the reported spot is right about as often as its
   probability says.
 
+### HeadingLocator
+Proved, for every mat and any calls:
+- Nothing panics, unless it runs out of memory. `turn`, `drive`, `sense` and `likeliest` never allocate.
+- A number of guesses, a cell, a distance or an angle is refused exactly as described above, and a
+  reading fits nowhere exactly when no cell has its color. Then nothing changes.
+- Turning changes no probability. Nor does a drive whose rounded distance stops short of the next step.
+- After `place`, that cell's probability is 1, and every other's is 0. With a heading, guess 0 is
+  certain there.
+- The reported cell is on the mat, its probability is its cell's, no cell is likelier, and a tie goes to
+  the top, then the left. The reported heading is the likeliest on it, and the smallest of any that tie.
+- `probability` and `probabilities` give the same number for every cell. No cell's or pair's is negative.
+
+Proved up to a point:
+- **A reading and a step follow the plain rules,** as they do for a `Locator` on a small mat. So that's
+  about weights, and the shift and slip leave out the two cells nearest each edge. Drift is proved for
+  every cell. The totals and the factors are only tested, and no proof rules out a NaN.
+- **No travel is lost.** Each shift is the nearest whole cell, and the guess keeps the exact remainder.
+  Between steps, rolling in two parts leaves exactly what rolling once does. That `drive` puts those
+  pieces together rightly is only tested, and so are the headings and their sines and cosines.
+
+Tested:
+- Each pair matches the plain version in tests/plain_headings.stet, which works in F64s, within 1e-5 of
+  its own size (plus 1e-24). None is a NaN, and they add up to one within 2e-6. That's on generated
+  calls, with up to 360 guesses, and for 20 calls on 256 by 256 cells with 36.
+- A drive gives exactly the same answers however it's split.
+- Every heading is at least 0 and under 360.
+- A toy that faces any way is found, and found again after it's picked up. On eight patchworks of 128 by
+  128, at least nine tenths of the last 300 of 600 reports are within 3 cells and 15 degrees. A longer
+  trial met that in 298 of 300 runs (see NOTES.md).
+
+### Both
 The large comparisons are built both with AVX-512 and without, so a processor that has it runs both.
 test/vectors.sh counts the vector instructions in each step's machine code for AVX-512, AVX2 and SSE.
 The SSE version only runs on a processor without AVX2, and arm64's instructions aren't counted.
 
-That each chance is from 0 to 1 is checked where your program makes a `Noise`, at run time if need be.
+That each chance is from 0 to 1 is checked where your program makes a `Noise` or passes a
+`drift`, at run time if need be.

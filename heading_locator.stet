@@ -96,6 +96,7 @@ pub fn HeadingLocator.drive(edit self, distance: F64) fails HeadingError {
   }
 
   claim never allocates
+  claim terminates
 
   thousandths = thousandths_of(distance)
   var left = thousandths.abs()

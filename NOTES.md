@@ -1,13 +1,10 @@
 # Notes
 
 ## Open questions
-- How many guesses does "facing any way, is found again" call for? Any number from 1 is accepted, but
-  a locator can only follow a robot that faces close to one of its guesses. So the rule is taken to be
-  about the default of 36, or more.
-- Must nine tenths of the reports be close on every run, in the ticket's case 8? They were in 298 of
-  300 runs, and the other two had 80% and 88%. The plain version has the same probabilities there, so
-  it comes from the model: for a while it favors a guess that's just over 15 degrees off.
-- Is a drive of 1,000.0004 "beyond 1,000", though it rounds to 1,000? Here it is, and it's refused.
+- What should a rectangle do if no cell in it has any probability, as when the robot was just placed
+  somewhere else? The ticket doesn't refuse it, there are no proportions to keep, and rules 1 and 2
+  still hold. Here the rectangle is believed, and its cells share equally. With headings, all of its
+  pairs do, since a robot that was picked up may be facing any way.
 
 ## What must always hold
 These are for both `Locator` and `HeadingLocator`. In the second, a cell's probability is its sum over
@@ -18,9 +15,9 @@ all the guesses, and rules 1 to 4 hold for the pairs of a cell and a guess too.
 3. A reading that fits nowhere on the mat doesn't spoil what the robot knows.
 4. The grid is the one that a plain cell-by-cell version gives, apart from tiny differences in rounding.
 5. The spot that's reported is on the mat, and no other cell is likelier.
-6. A robot that's picked up and set down somewhere else is found again. With a `HeadingLocator`, it
-   may be facing any way.
-7. `move`, `turn`, `drive`, `sense` and `likeliest` never allocate memory.
+6. A robot that's picked up and set down somewhere else is found again. With a `HeadingLocator` of 36
+   guesses or more, it may be facing any way.
+7. `move`, `turn`, `drive`, `sense`, `confine` and `likeliest` never allocate memory.
 8. No call panics.
 9. `probability`, `probabilities` and a reported spot all give a cell the same probability.
 10. After `place`, the robot is certain to be on that cell.
@@ -30,9 +27,15 @@ all the guesses, and rules 1 to 4 hold for the pairs of a cell and a guess too.
 13. Every heading is at least 0 and under 360. The one that's reported is the likeliest on the
     reported cell, and the smallest of any that tie.
 14. Turning changes no probability, and nor does driving, between steps.
+15. Straight after `confine` accepts a rectangle, the reported cell is inside it, and no cell outside
+    has any probability. Those inside keep their proportions, however unlikely they were.
+16. Giving the same rectangle twice in a row is the same as giving it once, within rounding.
+17. A rectangle changes no heading, carried travel or distance rolled, and doesn't hold back later calls.
 
 ## Other rules
 - A distance that's halfway between two thousandths is rounded away from 0.
 - Carried travel of exactly half a cell is rounded toward 0, so it stays with its guess.
 - With one guess, drift changes nothing. With two, all of it goes to the other guess.
 - If `place` is given both a cell that's off the mat and a bad heading, it fails with `OffMat`.
+- A rectangle whose corners are the wrong way round fails with `:corners_swapped`, even if it's also
+  off the mat.

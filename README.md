@@ -92,7 +92,7 @@ This prints `(3, 2) facing 0, with probability 0.92`.
 |-|-|
 | `HeadingLocator(mat, noise, guesses, drift)` | Spaces from 1 to 360 guesses evenly from 0, with every pair equally likely. All but `mat` may be left out, and the example has the defaults. |
 | `turn(degrees)` | Turns every guess by that angle, and changes no probability. |
-| `drive(distance)` | Rolls up to 1,000 cells, or backward if it's negative. It's rounded to the nearest thousandth. |
+| `drive(distance)` | Rolls up to 1,000 cells, or backward if it's negative. It's rounded to the nearest thousandth, but the limit comes first, so 1,000.0004 is refused. |
 | `sense(color)` | Reweights every pair by a reading, and returns `:used` or `:fits_nowhere`. |
 | `likeliest()` | Returns the likeliest cell, its probability, and the likeliest heading on it. Ties go to the top, then the left, and to the smallest heading. |
 | `probability(cell)`, `probabilities()` | Return one cell's sum over all the guesses, or the whole grid of those. |
@@ -113,8 +113,11 @@ forward or backward, reaches another whole cell, so it doesn't matter how often 
 
 The sensor is as in The model, and the floor of 1e-20 is for each pair. Rounding builds up in the same
 way: after 100,000 steps with no reading, the worst pair was off by 0.0005% of its size, and by 0.6%
-with a `slip` and a `drift` of 1e-8. With only a few guesses, it can't follow a robot that faces between
-them.
+with a `slip` and a `drift` of 1e-8.
+
+Being found facing any way is promised for 36 guesses or more. With only a few, it can't follow a robot
+that faces between them. Once a toy is found, it's typical for nine tenths of the reports to be within
+3 cells and 15 degrees, but that isn't promised for every run.
 
 ## The demo
 It makes up a mat of 256 by 256 cells, follows a robot for 5,000 moves, and reports the likeliest spot
@@ -241,7 +244,7 @@ Tested:
 - Every heading is at least 0 and under 360.
 - A toy that faces any way is found, and found again after it's picked up. On eight patchworks of 128 by
   128, at least nine tenths of the last 300 of 600 reports are within 3 cells and 15 degrees. A longer
-  trial met that in 298 of 300 runs (see NOTES.md).
+  trial met that in 298 of 300 runs, and the other two had 80% and 88%.
 
 ### Both
 The large comparisons are built both with AVX-512 and without, so a processor that has it runs both.

@@ -4,11 +4,12 @@
 // Until then, whoever reads a weight applies the reading to it. The reading's new total and the
 // likeliest cell come from the few bands that have enough weight to affect them.
 
-part band_move, band_move_rule, band_search, proofs/band_move, proofs/band_search
+part band_confine, band_move, band_move_rule, band_search, proofs/band_move, proofs/band_search
 
 import ./bands { Band, Bands }
 import ./mat { Cell, Color, Mat, most_cells }
 import ./misses { Misses }
+import ./rectangle { Rectangle, Sharing }
 import ./rows { least_probability }
 import ./floats { Factor, beats, both, raised }
 import ./strips { Lane, Mask, Strips, lanes }

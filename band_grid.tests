@@ -62,14 +62,15 @@ fn BandGrid.expect_overlaps_to_agree(self) {
 }
 
 // Follows a robot, so that most bands fade and are left out of the totals. Now and then it jumps,
-// is placed, misreads, or takes no reading or two.
+// is placed, is confined to a rectangle that it may not be in, misreads, or takes no reading or
+// two.
 fn expect_true_beliefs(width: Size, height: Size, leak: F32, ratio: F32, seed: Int, steps: Size) {
   var rng = random.new(seed)
   mat = Mat(width, height, List.filled_by(width * height, _ => u8(rng.below(6))))
   var grid = BandGrid(mat, leak, ratio), color: Color = 0
   var cell = Cell { x: width / 2, y: height / 2 }
   for _ in 0..steps {
-    choice = rng.below(20)
+    choice = rng.below(22)
     match choice {
       0 => {
         cell = Cell { x: rng.below(width), y: rng.below(height) }
@@ -80,6 +81,11 @@ fn expect_true_beliefs(width: Size, height: Size, leak: F32, ratio: F32, seed: I
         (dx, dy) = (rng.below(2 * reach + 1) - reach, rng.below(2 * reach + 1) - reach)
         cell = Cell { x: (cell.x + dx).clamp(0, width - 1), y: (cell.y + dy).clamp(0, height - 1) }
         grid.move(dx, dy)
+      }
+      20 | 21 => {
+        (left, top) = (rng.below(width), rng.below(height))
+        (right, bottom) = (left + 1 + rng.below(width - left), top + 1 + rng.below(height - top))
+        grid.confine(Rectangle { left, top, right, bottom })
       }
       else => {
         color = mat.colors[if choice == 10 { rng.below(width) } else { cell.y * width + cell.x }]

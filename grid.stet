@@ -2,6 +2,7 @@
 
 import ./band_grid { BandGrid }
 import ./mat { Cell, Color, Mat }
+import ./rectangle { Rectangle, Sharing }
 import ./row_grid { RowGrid }
 import ./floats { Factor, beats }
 
@@ -109,6 +110,16 @@ pub fn Grid.concentrate(edit self, cell: Cell) {
   match edit @cells {
     :rows(grid) => grid.concentrate(cell.y * @width + cell.x)
     :bands(grid) => grid.concentrate(cell)
+  }
+}
+
+// Gives all of the probability to the cells in a rectangle.
+pub fn Grid.confine(edit self, area: Rectangle) {
+  require area.fits(@width, @height)
+
+  match edit @cells {
+    :rows(grid) => grid.confine(area, Sharing(grid.total_in(area), area.cell_count()))
+    :bands(grid) => grid.confine(area)
   }
 }
 

@@ -11,11 +11,13 @@ import ./grid { Factors, Grid }
 import ./guesses { Guesses, most_guesses, thousandths_per_cell }
 import ./mat as mats
 import ./pair_grid { Drift, PairGrid }
+import ./rectangle { Rectangle }
 
 pub type Cell = mats.Cell
 pub type Color = mats.Color
 pub type Mat = mats.Mat
 pub type MatError = mats.MatError
+pub type RectangleError = rectangle.RectangleError
 
 pub type Chance = F64 where 0.0 <= it <= 1.0
 
@@ -70,6 +72,16 @@ pub fn Locator.place(edit self, cell: Cell) fails OffMat {
 
   if not @mat.has_cell(cell) { fail OffMat { cell } }
   @grid.concentrate(cell)
+}
+
+// Says that the robot is now in the rectangle between these corners, both included. It may hang
+// over the mat's edge. The cells inside share all of the probability, in the proportions that they
+// had, or equally if they had none.
+pub fn Locator.confine(edit self, top_left: Cell, bottom_right: Cell) fails RectangleError {
+  claim never allocates
+
+  area = Rectangle.on(@mat, top_left, bottom_right)
+  if not area.is_all_of(@mat) { @grid.confine(area) }
 }
 
 // Says that the wheels rolled dx cells to the right and dy cells down. Either may be negative. The

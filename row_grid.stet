@@ -2,6 +2,7 @@
 
 import cpu/simd512
 import ./mat { most_cells }
+import ./rectangle { Rectangle, Sharing }
 import ./rows
 import ./floats { Factor, beats, both, keeps_signs, none_negative }
 import ./window { Window }
@@ -96,6 +97,29 @@ pub fn RowGrid.share_total(edit self, total: F64) {
   proved require keeps_signs(total)
 
   @scale = F32(1.0 / total)
+}
+
+// Adds up the probabilities in a rectangle.
+pub simd fn RowGrid.total_in(self, area: Rectangle) -> F64 {
+  require area.fits(@width, @height)
+
+  var total = 0.0
+  for y in area.top..area.bottom {
+    total += area.total_in(@weights[y * @width..][..@width], @scale)
+  }
+
+  total
+}
+
+// Gives each cell in the rectangle its share, and the others nothing.
+pub simd fn RowGrid.confine(edit self, area: Rectangle, sharing: Sharing) {
+  require area.fits(@width, @height)
+
+  for y in 0..@height {
+    area.confine(y, edit @weights[y * @width..][..@width], @scale, sharing)
+  }
+
+  @scale = 1.0
 }
 
 // The probability that a step starts from.

@@ -73,6 +73,16 @@ pub fn HeadingLocator.place(edit self, cell: Cell, heading: F64? = none)
   @grid.concentrate(index, sharers: if heading is none { @guesses.count } else { 1 })
 }
 
+// Says that the robot is now in the rectangle between these corners, both included. It may hang
+// over the mat's edge. The pairs inside share all of the probability, in the proportions that they
+// had, or equally if they had none.
+pub fn HeadingLocator.confine(edit self, top_left: Cell, bottom_right: Cell) fails RectangleError {
+  claim never allocates
+
+  area = Rectangle.on(@mat, top_left, bottom_right)
+  if not area.is_all_of(@mat) { @grid.confine(area) }
+}
+
 // Says that the robot turned clockwise by this angle, which may be negative.
 pub fn HeadingLocator.turn(edit self, degrees: F64) fails HeadingError {
   claim succeeds == degrees.is_finite()

@@ -4,6 +4,7 @@ import ./floats { Factor, beats, keeps_signs, none_negative }
 import ./grid { Factors }
 import ./guesses { Guesses, most_guesses }
 import ./mat { Color, Mat, most_cells }
+import ./rectangle { Rectangle, Sharing }
 import ./row_grid { RowGrid }
 import ./rows
 
@@ -203,6 +204,16 @@ proof fn PairGrid.ones_add_up(self, index: Int, sharers: Size, i: Int, count: Si
     @ones_add_up(index, sharers, i, count - 1)
     floats.small_counts_are_exact(count)
   }
+}
+
+// Gives all of the probability to the pairs whose cells are in a rectangle.
+pub fn PairGrid.confine(edit self, area: Rectangle) {
+  require area.fits(@width, @height)
+
+  total = @layers.sum(layer => layer.total_in(area))
+  sharing = Sharing(total, area.cell_count() * F64(@guess_count))
+  for edit layer in @layers { layer.confine(area, sharing) }
+  @total = 1.0
 }
 
 // Whether each layer's weights are what a reading should make of those that it had before.

@@ -1,4 +1,4 @@
-import locator { Cell, Locator, Mat, Noise, RectangleError, Spot }
+import locator { Cell, HeadingLocator, Locator, Mat, Noise, RectangleError, Spot }
 
 fn at(x: Int, y: Int) -> Cell { Cell { x, y } }
 
@@ -134,4 +134,55 @@ test "the total inside may be too small for its reciprocal to fit in an F32" {
   expect_grid(robot.mat, robot.probabilities(), (x, y) => {
     if x == 4 and 10 <= y <= 11 { 0.5 } else { 0.0 }
   })
+}
+
+fn perfect_heading_robot() -> HeadingLocator {
+  HeadingLocator(blank_mat(9, 9), Noise { slip: 0.0 }, guesses: 4, drift: 0.0)
+}
+
+test "with headings, the travel that's carried and the distance rolled stay as they were" {
+  var robot = perfect_heading_robot()
+  robot.place(at(4, 4))
+  robot.drive(2.6)
+  robot.confine(at(0, 4), at(4, 8))
+  for cell in [at(2, 4), at(4, 6)] { expect robot.probability(cell) == 0.5 }
+  for cell in [at(6, 4), at(4, 2)] { expect robot.probability(cell) == 0.0 }
+  expect robot.likeliest().cell == at(2, 4) and robot.likeliest().heading == 180.0
+
+  robot.drive(0.4)
+  for cell in [at(1, 4), at(4, 7)] { expect robot.probability(cell) == 0.5 }
+  expect robot.likeliest().cell == at(1, 4) and robot.likeliest().heading == 180.0
+}
+
+test "with headings, a rectangle that's refused or has the whole mat changes nothing" {
+  var robot = HeadingLocator(striped_mat(9, 9), guesses: 5)
+  robot.drive(1.3)
+  _ = robot.sense(1)
+  before = (robot.probabilities(), robot.likeliest())
+  for (top_left, bottom_right, error) in refusals {
+    expect robot.confine(top_left, bottom_right) fails refusal and refusal == error
+    expect (robot.probabilities(), robot.likeliest()) == before
+  }
+
+  robot.confine(at(-far, -far), at(far, far))
+  expect (robot.probabilities(), robot.likeliest()) == before
+}
+
+test "if no pair inside had any probability, the robot may be facing any way" {
+  var robot = perfect_heading_robot()
+  robot.place(at(0, 0), heading: 100.0)
+  robot.confine(at(3, 4), at(4, 4))
+  expect_grid(robot.mat, robot.probabilities(), (x, y) => {
+    if 3 <= x <= 4 and y == 4 { 0.5 } else { 0.0 }
+  })
+
+  for guess in 0..4 { expect robot.pair_probability(at(4, 4), guess) == 0.125 }
+  expect robot.likeliest().cell == at(3, 4) and robot.likeliest().heading == 10.0
+}
+
+test "a guess that had no probability gets none, if another had some inside" {
+  var robot = perfect_heading_robot()
+  robot.place(at(3, 4), heading: 100.0)
+  robot.confine(at(3, 4), at(4, 4))
+  expect robot.pair_probability(at(3, 4), 0) == 1.0 and robot.pair_probability(at(3, 4), 1) == 0.0
 }

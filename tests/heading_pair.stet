@@ -2,10 +2,11 @@
 
 import locator { Cell, HeadingLocator, Mat, Noise, Pose }
 import random
+import ./corners { Corners, may_underflow }
 import ./plain_headings { PlainHeadings }
 
 // Distances are in thousandths of a cell, and angles in tenths of a degree.
-pub type Call = drive(i16) | turn(i16) | sense(u8) | place(u16, u16, i16?)
+pub type Call = drive(i16) | turn(i16) | sense(u8) | place(u16, u16, i16?) | confine(Corners)
 
 // The mat's colors are random, and count from 0. This one is never on it.
 const missing_color = 4
@@ -61,6 +62,22 @@ pub fn HeadingPair.apply(edit self, call: Call) {
       @robot.place(cell, heading)
       @plain.place(cell.x, cell.y, heading)
     }
+    :confine(corners) => {
+      if may_underflow([@plain.noise.slip, @plain.noise.misread, @plain.drift]) { @copy_to_plain() }
+
+      (first, second) = corners.on(@robot.mat)
+      is_accepted = @plain.confine(first.x, first.y, second.x, second.y)
+      @robot.confine(first, second) catch refusal {
+        if is_accepted { fail refusal }
+      }
+    }
+  }
+}
+
+fn HeadingPair.copy_to_plain(edit self) {
+  for guess in 0..@plain.guesses.size {
+    @plain.guesses[guess].cells =
+      List.filled_by(@robot.mat.colors.size, i => F64(@pair_probability(@cell(i), guess)))
   }
 }
 

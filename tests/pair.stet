@@ -2,9 +2,10 @@
 
 import locator { Cell, Locator, Mat, Noise, Spot }
 import random
+import ./corners { Corners, may_underflow }
 import ./plain { PlainLocator, Precision }
 
-pub type Step = move(i16, i16) | sense(u8) | place(u16, u16)
+pub type Step = move(i16, i16) | sense(u8) | place(u16, u16) | confine(Corners)
 
 pub data Pair { robot: Locator, plain: PlainLocator, color_count: Int }
 
@@ -46,6 +47,17 @@ pub fn Pair.apply(edit self, step: Step) {
       cell = Cell { x: Int(column) % @plain.width, y: Int(row) % @plain.height }
       @robot.place(cell)
       @plain.place(cell.x, cell.y)
+    }
+    :confine(corners) => {
+      if may_underflow([@plain.slip, @plain.misread]) {
+        @plain.cells = @robot.probabilities().map(probability => F64(probability))
+      }
+
+      (first, second) = corners.on(@robot.mat)
+      is_accepted = @plain.confine(first.x, first.y, second.x, second.y)
+      @robot.confine(first, second) catch refusal {
+        if is_accepted { fail refusal }
+      }
     }
   }
 }

@@ -41,6 +41,24 @@ pub fn PlainLocator.place(edit self, x: Int, y: Int) {
   @cells = List.filled_by(@cells.size, i => if i == y * @width + x { 1.0 } else { 0.0 })
 }
 
+// Returns false if the rectangle has none of the mat's cells.
+pub fn PlainLocator.confine(edit self, left: Int, top: Int, right: Int, bottom: Int) -> Bool {
+  is_inside = List.filled_by(@cells.size, i => {
+    left <= i % @width <= right and top <= i / @width <= bottom
+  })
+
+  if not is_inside.has(true) { return false }
+
+  var kept = List.filled_by(@cells.size, i => if is_inside[i] { @cells[i] } else { 0.0 })
+  if kept.sum() == 0.0 {
+    kept = is_inside.map(it => if it { 1.0 } else { 0.0 })
+  }
+
+  total = kept.sum()
+  @cells = kept.map(probability => @round(probability / total))
+  true
+}
+
 pub fn PlainLocator.move(edit self, dx: Int, dy: Int) {
   @rule_nothing_out()
 

@@ -34,6 +34,30 @@ pub fn PlainHeadings.place(edit self, x: Int, y: Int, heading: F64?) {
   @normalize()
 }
 
+// Returns false if the rectangle has none of the mat's cells.
+pub fn PlainHeadings.confine(edit self, left: Int, top: Int, right: Int, bottom: Int) -> Bool {
+  is_inside = List.filled_by(@mat.colors.size, i => {
+    left <= i % @mat.width <= right and top <= i / @mat.width <= bottom
+  })
+
+  if not is_inside.has(true) { return false }
+
+  for edit guess in @guesses {
+    for i, inside in is_inside {
+      if not inside { guess.cells[i] = 0.0 }
+    }
+  }
+
+  if @guesses.all(guess => guess.cells.sum() == 0.0) {
+    for edit guess in @guesses {
+      guess.cells = is_inside.map(it => if it { 1.0 } else { 0.0 })
+    }
+  }
+
+  @normalize()
+  true
+}
+
 pub fn PlainHeadings.turn(edit self, degrees: F64) {
   for edit guess in @guesses { guess.heading = (guess.heading + degrees).floor_mod(360.0) }
 }

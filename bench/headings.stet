@@ -1,7 +1,7 @@
 // Times each call of a locator that works out heading, while it follows a toy over a patchwork mat.
 // Its arguments are the mat's width and height, the number of guesses, and the number of steps.
 
-import locator { HeadingLocator }
+import locator { Cell, HeadingLocator }
 import random
 import ../demo/toy { patchwork }
 import ../demo/turning_toy { TurningToy }
@@ -31,6 +31,10 @@ fn main() -> u8 {
   }
 
   Console.print("The report was close after {close} of {steps} steps.")
+
+  // A large rectangle takes the longest, unless it has the whole mat.
+  confining = time(() => robot.confine(Cell { x: width / 100, y: 0 }, Cell { x: width, y: height }))
+  Console.print("confine took {confining.micros()} µs, and left {robot.likeliest()}")
   0
 }
 

@@ -1,6 +1,6 @@
 // Times each step on a mat of 256 by 256 cells, beside the plain version.
 
-import locator { Noise }
+import locator { Cell, Noise }
 import ../tests/pair { Pair }
 
 const calls = 2000
@@ -17,9 +17,13 @@ fn main() {
 
   // Using the answers keeps the compiler from dropping the work.
   Console.print("{spot}, and {pair.broken_rule() else "the two versions agree"}")
+
+  // A large rectangle takes the longest, unless it has the whole mat.
+  time("confine", _ => pair.robot.confine(Cell { x: 1, y: 1 }, Cell { x: 254, y: 254 }))
+  Console.print("{pair.robot.likeliest()}")
 }
 
-fn time(name: Str, step: fn(Int)) {
+fn time<E>(name: Str, step: fn(Int) fails E) fails E {
   start = Clock.monotonic()
   for i in 0..calls { step(i) }
   micros = F64((Clock.monotonic() - start).micros()) / F64(calls)

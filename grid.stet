@@ -113,9 +113,23 @@ pub fn Grid.concentrate(edit self, cell: Cell) {
   }
 }
 
+// Whether each cell's weight is what a rectangle should make of the probability that it had before.
+pub spec fn Grid.is_confined(self, before: Grid, area: Rectangle) -> Bool {
+  any sharing: Sharing {
+    match @cells {
+      :rows(grid) => before.cells is :rows(earlier) and grid.is_confined(earlier, area, sharing)
+      :bands(grid) => before.cells is :bands(earlier) and grid.is_confined(earlier, area, sharing)
+    }
+  }
+}
+
 // Gives all of the probability to the cells in a rectangle.
 pub fn Grid.confine(edit self, area: Rectangle) {
   require area.fits(@width, @height)
+  claim @is_confined(old self, area)
+  claim every y in 0..@height {
+    every x in 0..@width { area.has(x, y) or @probability(Cell { x, y }) == 0.0 }
+  }
 
   match edit @cells {
     :rows(grid) => grid.confine(area, Sharing(grid.total_in(area), area.cell_count()))

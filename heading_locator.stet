@@ -77,6 +77,29 @@ pub fn HeadingLocator.place(edit self, cell: Cell, heading: F64? = none)
 // over the mat's edge. The pairs inside share all of the probability, in the proportions that they
 // had, or equally if they had none.
 pub fn HeadingLocator.confine(edit self, top_left: Cell, bottom_right: Cell) fails RectangleError {
+  claim succeeds == rectangle.are_accepted(@mat, top_left, bottom_right)
+  claim if fails { identical(self, old self) }
+  claim if succeeds {
+    every y in 0..@mat.height {
+      every x in 0..@mat.width {
+        rectangle.is_between(x, y, top_left, bottom_right)
+          or (@probability(Cell { x, y }) == F32(0) and every guess in 0..@guess_count() {
+            @pair_probability(Cell { x, y }, guess) == F32(0)
+          })
+      }
+    }
+  }
+
+  claim if succeeds {
+    area = Rectangle.on(@mat, top_left, bottom_right)
+    if area.is_all_of(@mat) {
+      identical(self, old self)
+    } else {
+      @grid.is_confined(old @grid, area)
+    }
+  }
+
+  claim identical(@guesses, old @guesses)
   claim never allocates
 
   area = Rectangle.on(@mat, top_left, bottom_right)

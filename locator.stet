@@ -78,6 +78,25 @@ pub fn Locator.place(edit self, cell: Cell) fails OffMat {
 // over the mat's edge. The cells inside share all of the probability, in the proportions that they
 // had, or equally if they had none.
 pub fn Locator.confine(edit self, top_left: Cell, bottom_right: Cell) fails RectangleError {
+  claim succeeds == rectangle.are_accepted(@mat, top_left, bottom_right)
+  claim if fails { identical(self, old self) }
+  claim if succeeds {
+    every y in 0..@mat.height {
+      every x in 0..@mat.width {
+        rectangle.is_between(x, y, top_left, bottom_right) or @probability(Cell { x, y }) == F32(0)
+      }
+    }
+  }
+
+  claim if succeeds {
+    area = Rectangle.on(@mat, top_left, bottom_right)
+    if area.is_all_of(@mat) {
+      identical(self, old self)
+    } else {
+      @grid.is_confined(old @grid, area)
+    }
+  }
+
   claim never allocates
 
   area = Rectangle.on(@mat, top_left, bottom_right)

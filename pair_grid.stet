@@ -206,14 +206,65 @@ proof fn PairGrid.ones_add_up(self, index: Int, sharers: Size, i: Int, count: Si
   }
 }
 
+// Whether each layer is what a rectangle should make of it, with one sharing for them all.
+pub spec fn PairGrid.is_confined(self, before: PairGrid, area: Rectangle) -> Bool {
+  @is_like(before) and any sharing: Sharing {
+    every guess, layer in @layers { layer.is_confined(before.layers[guess], area, sharing) }
+  }
+}
+
+pub spec fn PairGrid.is_empty_cell(self, index: Int) -> Bool {
+  require 0 <= index < @width * @height
+
+  @probability(index) == 0.0
+    and every guess in 0..@guess_count { @pair_probability(index, guess) == 0.0 }
+}
+
 // Gives all of the probability to the pairs whose cells are in a rectangle.
 pub fn PairGrid.confine(edit self, area: Rectangle) {
   require area.fits(@width, @height)
+  claim @is_confined(old self, area)
+  claim every y in 0..@height {
+    every x in 0..@width { area.has(x, y) or @is_empty_cell(y * @width + x) }
+  }
 
   total = @layers.sum(layer => layer.total_in(area))
-  sharing = Sharing(total, area.cell_count() * F64(@guess_count))
+  sharing = Sharing(total, area.cell_count() * @guess_count)
   for edit layer in @layers { layer.confine(area, sharing) }
   @total = 1.0
+
+  prove every y in 0..@height {
+    every x in 0..@width {
+      if not area.has(x, y) { @is_empty_cell(y * @width + x) }
+    }
+  } by {
+    @outside_is_empty(old self, area, sharing, x, y)
+  }
+}
+
+proof fn PairGrid.outside_is_empty(
+  self,
+  before: PairGrid,
+  area: Rectangle,
+  sharing: Sharing,
+  x: Int,
+  y: Int,
+) {
+  require 0 <= x < @width, 0 <= y < @height, not area.has(x, y), @total == 1.0, @is_like(before)
+  require every guess, layer in @layers { layer.is_confined(before.layers[guess], area, sharing) }
+  claim @is_empty_cell(y * @width + x)
+
+  prove every layer in @layers { layer.weights[y * @width + x] == 0.0 }
+
+  @zeros_add_up(y * @width + x, @guess_count)
+}
+
+proof fn PairGrid.zeros_add_up(self, index: Int, count: Size) {
+  require 0 <= index < @width * @height, count <= @guess_count
+  require every layer in @layers { layer.weights[index] == 0.0 }
+  claim @sum(index, count) == 0.0
+
+  if count > 0 { @zeros_add_up(index, count - 1) }
 }
 
 // Whether each layer's weights are what a reading should make of those that it had before.

@@ -111,11 +111,26 @@ pub simd fn RowGrid.total_in(self, area: Rectangle) -> F64 {
   total
 }
 
+// Whether each cell's probability is what a rectangle should make of the one that it had before.
+pub spec fn RowGrid.is_confined(self, before: RowGrid, area: Rectangle, sharing: Sharing) -> Bool {
+  @width == before.width
+    and @height == before.height
+    and identical(@scale, 1.0)
+    and every y in 0..@height {
+      every x in 0..@width {
+        identical(@weight(x, y), area.weight(x, y, before.weight(x, y) * before.scale, sharing))
+      }
+    }
+}
+
 // Gives each cell in the rectangle its share, and the others nothing.
 pub simd fn RowGrid.confine(edit self, area: Rectangle, sharing: Sharing) {
   require area.fits(@width, @height)
+  claim @is_confined(old self, area, sharing)
 
   for y in 0..@height {
+    invariant none_negative(@weights)
+
     area.confine(y, edit @weights[y * @width..][..@width], @scale, sharing)
   }
 

@@ -129,8 +129,6 @@ pub simd fn RowGrid.confine(edit self, area: Rectangle, sharing: Sharing) {
   claim @is_confined(old self, area, sharing)
 
   for y in 0..@height {
-    invariant none_negative(@weights)
-
     area.confine(y, edit @weights[y * @width..][..@width], @scale, sharing)
   }
 

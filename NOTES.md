@@ -5,6 +5,10 @@
   somewhere else? The ticket doesn't refuse it, there are no proportions to keep, and rules 1 and 2
   still hold. Here the rectangle is believed, and its cells share equally. With headings, all of its
   pairs do, since a robot that was picked up may be facing any way.
+- Is it still a tiny difference in rounding (rule 4) when a rectangle magnifies it? With a `misread` of
+  1e-30, say, some probabilities are too small for an F32, and a rectangle of only those cells can't
+  recover their true proportions. It keeps the ones that the locator reports. F64 weights would narrow
+  that, with twice the memory.
 
 ## What must always hold
 These are for both `Locator` and `HeadingLocator`. In the second, a cell's probability is its sum over
@@ -28,7 +32,7 @@ all the guesses, and rules 1 to 4 hold for the pairs of a cell and a guess too.
     reported cell, and the smallest of any that tie.
 14. Turning changes no probability, and nor does driving, between steps.
 15. Straight after `confine` accepts a rectangle, the reported cell is inside it, and no cell outside
-    has any probability. Those inside keep their proportions, however unlikely they were.
+    has any probability. Those inside keep their proportions, even if they're under the floor.
 16. Giving the same rectangle twice in a row is the same as giving it once, within rounding.
 17. A rectangle changes no heading, carried travel or distance rolled, and doesn't hold back later calls.
 

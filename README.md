@@ -43,6 +43,7 @@ This prints `(2, 2), with probability 0.95`.
 | `probability(cell)` | Returns one cell's probability, or none if it's off the mat. |
 | `probabilities()` | Returns a copy of the grid, in the same order as the colors. |
 | `place(cell)` | Says that the robot is known to be there. It fails if the cell is off the mat. |
+| `confine(top_left, bottom_right)` | Says that the robot is now in that rectangle (see Saying which part of the mat it's in). |
 
 ## The model
 - **Moves are whole cells.** If the wheels report fractions, carry the remainder over to the next move.
@@ -99,9 +100,11 @@ This prints `(3, 2) facing 0, with probability 0.92`.
 | `pair_probability(cell, guess)` | Returns one pair's probability, or none if there's no such pair. |
 | `guess_count()`, `heading(guess)` | Guesses are numbered clockwise from 0. A heading is at least 0 and under 360, or none if there's no such guess. |
 | `place(cell, heading)` | Spaces the guesses from `heading`, and makes guess 0 certain on that cell. If it's left out, they're spaced from 0, and equally likely there. Both clear the carried travel and the distance rolled. |
+| `confine(top_left, bottom_right)` | Says that the robot is now in that rectangle (see Saying which part of the mat it's in). |
 
-A call that's refused changes nothing. It fails with `OffMat`, or with a `HeadingError`, which is
-`:wrong_guess_count`, `:too_far`, or `:not_finite` for a distance or angle that's infinite or a NaN.
+A call that's refused changes nothing. It fails with `OffMat`, a `RectangleError` or a `HeadingError`,
+which is `:wrong_guess_count`, `:too_far`, or `:not_finite` for a distance or angle that's infinite or
+a NaN.
 
 Each guess carries its own travel along its heading. There's a step whenever the total distance rolled,
 forward or backward, reaches another whole cell, so it doesn't matter how often the wheels report.
@@ -118,6 +121,41 @@ with a `slip` and a `drift` of 1e-8.
 Being found facing any way is promised for 36 guesses or more. With only a few, it can't follow a robot
 that faces between them. Once a toy is found, it's typical for nine tenths of the reports to be within
 3 cells and 15 degrees, but that isn't promised for every run.
+
+## Saying which part of the mat it's in
+If a beacon sees the robot, or a child taps "it's in the park", tell either locator with `confine`. That
+keeps what the readings showed, and settles what they can't where the pattern repeats.
+
+```stet
+import toys/locator { Cell, Locator, Mat, Noise }
+
+fn main() {
+  var robot = Locator(Mat(4, 1, [0, 1, 0, 1]), Noise { misread: 0.5 })
+  _ = robot.sense(0)  // Two cells have that color.
+  robot.confine(Cell { x: 1, y: 0 }, Cell { x: 3, y: 0 })
+
+  spot = robot.likeliest()
+  Console.print("({spot.cell.x}, {spot.cell.y}), with probability {spot.probability.to_fixed(2)}")
+}
+```
+
+This prints `(2, 0), with probability 0.60`.
+
+- The rectangle is given by its top left and bottom right cells, both included. It may hang over the
+  mat's edge by any amount, and only the part on the mat counts. One that has the whole mat changes
+  nothing.
+- Every cell outside gets exactly 0. Those inside keep their proportions, and share what the others
+  lost. They aren't raised to the floor first.
+- **If no cell inside had any probability,** as when the robot was just placed elsewhere, they share
+  equally.
+- With headings, the same goes for each pair of a cell and a guess. The headings, the carried travel and
+  the distance rolled stay as they were.
+- It speaks only of this moment. Later moves, drives and readings may take the robot out of it.
+- It's refused, changing nothing, with a `RectangleError`. That's `:corners_swapped` if the second
+  corner is left of or above the first, or `:off_mat` if none of it is on the mat.
+- The proportions are those of the F32s that `probabilities` returns, which lose digits under 1e-38. So
+  a rectangle of only such cells magnifies their rounding. That takes a chance that's within 1e-7 of 0
+  or 1, but not equal to it.
 
 ## The demo
 It makes up a mat of 256 by 256 cells, follows a robot for 5,000 moves, and reports the likeliest spot
@@ -146,6 +184,7 @@ bench/main.stet times each call by itself, beside the plain version, whose step 
   if `misread` is 0.
 - A sideways move of over 14 cells takes two more passes, and its step takes 40 µs there. On a mat
   under 241 cells wide, that starts sooner: at about a sixteenth of the width.
+- `confine` visits every cell, and takes up to 150 µs on 256 by 256.
 - Smaller mats, and a `slip` of over 15/16, get a pass for each step (row_grid.stet).
 - Steps never allocate, and they run on one core, since a toy has one small core.
 - A `slip` or `misread` that's above 0 but under 1e-15 is used as given. It can make a step up to 45
@@ -166,6 +205,7 @@ together, and the whole program takes 10 MB.
 | 4 µs | 1.6 to 2.4 ms | 0.6 to 0.8 ms | 0.6 to 0.9 ms |
 
 - Time and memory grow with the number of pairs, at 4 bytes each, or up to 24 on a mat with few rows.
+- `confine` takes up to 3 ms there.
 - A drive of 1,000 cells is 1,000 steps. That takes about 2 seconds there, or 33 with 360 guesses.
 - Each guess's grid is kept in rows, whatever the mat's size, and doesn't use AVX-512.
 - A `drift` that's above 0 but under 1e-15 can slow a step, as a `slip` can.
@@ -173,8 +213,8 @@ together, and the whole program takes 10 MB.
 ## What's proved, and what's tested
 ### Locator
 Proved, for every mat and any calls:
-- Nothing in the package panics, unless it runs out of memory. `move`, `sense` and `likeliest` never
-  allocate any.
+- Nothing in the package panics, unless it runs out of memory. `move`, `sense`, `confine` and
+  `likeliest` never allocate any.
 - A mat is accepted exactly when it has cells and one color for each.
 - A reading is reported as fitting nowhere exactly when no cell has its color, and then nothing changes.
 - `place` fails exactly when the cell is off the mat, and then nothing changes. Otherwise that cell's
@@ -218,7 +258,8 @@ Tested on smaller mats:
 
 ### HeadingLocator
 Proved, for every mat and any calls:
-- Nothing panics, unless it runs out of memory. `turn`, `drive`, `sense` and `likeliest` never allocate.
+- Nothing panics, unless it runs out of memory. `turn`, `drive`, `sense`, `confine` and `likeliest` never
+  allocate.
 - A number of guesses, a cell, a distance or an angle is refused exactly as described above, and a
   reading fits nowhere exactly when no cell has its color. Then nothing changes.
 - Turning changes no probability. Nor does a drive whose rounded distance stops short of the next step.
@@ -245,6 +286,22 @@ Tested:
 - A toy that faces any way is found, and found again after it's picked up. On eight patchworks of 128 by
   128, at least nine tenths of the last 300 of 600 reports are within 3 cells and 15 degrees. A longer
   trial met that in 298 of 300 runs, and the other two had 80% and 88%.
+
+### Rectangles
+Proved, for both locators:
+- `confine` is refused exactly when the corners are swapped or none of the rectangle is on the mat, and
+  then nothing changes. Nor does anything if it has the whole mat.
+- Once it's accepted, every cell and pair outside has a probability of exactly 0.
+- The headings, the carried travel and the distance rolled stay as they were.
+- Inside, either every new weight is the old probability divided by one and the same number, or they're
+  all equal. Choosing between those, and working out the number, are only tested.
+
+Tested, with rectangles between generated calls:
+- The reported cell is inside the rectangle, and giving it again changes no cell by more than 1e-6 of
+  its size (plus 1e-44).
+- The grid matches the plain versions and adds up to one, within the limits above. That's also run on
+  mats of up to four million cells. With a chance that's within 1e-7 of 0 or 1 but not equal to it, the
+  plain version starts each rectangle from the package's probabilities, since those may have lost digits.
 
 ### Both
 The large comparisons are built both with AVX-512 and without, so a processor that has it runs both.

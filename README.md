@@ -211,6 +211,16 @@ together, and the whole program takes 10 MB.
 - A `drift` that's above 0 but under 1e-15 can slow a step, as a `slip` can.
 
 ## What's proved, and what's tested
+A locator keeps a weight for each cell or pair, and divides it by a total to give a probability. These
+are only tested, and none of the proofs below covers them:
+- The totals are right, so the probabilities add up to one.
+- No probability is a NaN.
+- The shares and factors that a step uses are the right ones for `slip`, `misread` and `drift`.
+- A call that's refused fails with the right error.
+
+"With bands" means a `Locator` whose mat is at least 49 by 16 cells, as the demo's is, and whose `slip`
+is at most 15/16 (see Speed).
+
 ### Locator
 Proved, for every mat and any calls:
 - Nothing in the package panics, unless it runs out of memory. `move`, `sense`, `confine` and
@@ -221,25 +231,21 @@ Proved, for every mat and any calls:
   probability is 1, and every other's is 0.
 - The reported spot is on the mat, and its probability is its cell's. `probability` and `probabilities`
   give the same number for every cell.
-- No probability is negative. With bands, that's because of how a weight is read. That the weights
-  themselves aren't negative is only tested there.
+- No probability is negative. With bands, a negative weight would be read as 0, and it's only tested
+  that there are none.
 
 Proved up to a point:
 - **No cell is likelier than the reported one,** and a tie goes to the top, then the left. That's proved
-  for mats under 49 cells wide or 16 high. For others it's proved provided that no cell outweighs the
-  bound that's kept for its band, which is only tested.
-- **A reading follows the plain rule.** Each cell is raised to the floor, and multiplied by the factor
-  for its color.
-- **A move follows the plain rule,** apart from the two cells nearest each edge, if it's shorter than
-  the mat. Each cell keeps a share of what the shift brings to it, and gets one from each of its four
-  neighbors. With bands, that leaves out a long sideways move (see Speed), and the occasional move that
-  first rescales the weights. It also lets a move skip the last reading's floor for cells that aren't
-  marked faint.
-
-Those two rules are about weights, which are divided by a total to give probabilities. The totals are
-only tested, and so is working out the factors from `Noise`. Bands keep some cells twice if the width
-isn't a multiple of 16. A move reads both copies, and it's only tested that they agree. No proof rules
-out a NaN.
+  for mats under 49 cells wide or under 16 high. With bands, the search skips rows that it has recorded
+  as too unlikely, and it's only tested that those records are right.
+- **A reading** raises each cell to the floor, and multiplies it by the factor for its color. With bands,
+  it's only tested that the floor is 1e-20, here and in a move.
+- **A move** leaves each cell a share of what the shift brings to it, and gives it a share from each of
+  its four neighbors. What happens at the rim is only tested: the proof leaves out the two rows or columns
+  along each edge, and any move as long as the mat. With bands, these are only tested too:
+  - a long sideways move (see Speed), and the occasional move that first rescales the weights
+  - that the floor from the last reading reaches every cell that needs it
+  - that the two copies of a cell agree. Some are kept twice if the width isn't a multiple of 16.
 
 Tested, on generated steps for both kinds of grid, on the demo's size of mat for 3,000 moves, and on mats
 of up to four million cells:
@@ -251,8 +257,8 @@ of up to four million cells:
 - No cell is likelier than the reported one.
 
 Tested on smaller mats:
-- After every step, each band's bound covers its weight, only cells marked faint are under the floor,
-  and the two copies of a cell that's kept twice agree, all within 2e-6.
+- With bands, after every step, the search's records are right, the floor reaches every cell that needs
+  it, and the two copies of a cell agree, all within 2e-6.
 - A robot that was picked up is found again, and the reported spot is right about as often as its
   probability says.
 
@@ -270,22 +276,26 @@ Proved, for every mat and any calls:
 - `probability` and `probabilities` give the same number for every cell. No cell's or pair's is negative.
 
 Proved up to a point:
-- **A reading and a step follow the plain rules,** as they do for a `Locator` on a small mat. So that's
-  about weights, and the shift and slip leave out the two cells nearest each edge. Drift is proved for
-  every cell. The totals and the factors are only tested, and no proof rules out a NaN.
+- **A reading** raises each pair to the floor, and multiplies it by the factor for its cell's color.
+- **A step** shifts each guess's grid, and then applies slip and drift. Drift is proved for every cell.
+  The shift and slip are proved apart from the two rows or columns along each edge.
 - **No travel is lost.** Each shift is the nearest whole cell, and the guess keeps the exact remainder.
-  Between steps, rolling in two parts leaves exactly what rolling once does. That `drive` puts those
-  pieces together rightly is only tested, and so are the headings and their sines and cosines.
+  Between steps, rolling whole thousandths one way in two parts leaves exactly what rolling once does.
+
+The last two are proved of the pieces that `drive` and `turn` are built from. It's only tested that
+`drive` takes its steps and rolls the right way, and that `turn` keeps the travel. The headings are only
+tested too, including the one given to `place`, and so is the direction that each one travels in.
 
 Tested:
 - Each pair matches the plain version in tests/plain_headings.stet, which works in F64s, within 1e-5 of
   its own size (plus 1e-24). None is a NaN, and they add up to one within 2e-6. That's on generated
   calls, with up to 360 guesses, and for 20 calls on 256 by 256 cells with 36.
-- A drive gives exactly the same answers however it's split.
+- A drive in one direction gives exactly the same answers however it's split into whole thousandths.
+  Other parts are each rounded, and the error adds up: drives of 0.0004 never move the robot.
 - Every heading is at least 0 and under 360.
-- A toy that faces any way is found, and found again after it's picked up. On eight patchworks of 128 by
-  128, at least nine tenths of the last 300 of 600 reports are within 3 cells and 15 degrees. A longer
-  trial met that in 298 of 300 runs, and the other two had 80% and 88%.
+- A toy that faces any way is found, and found again after it's picked up. With the default settings, on
+  eight patchworks of 128 by 128, at least nine tenths of the last 300 of 600 reports are within 3 cells
+  and 15 degrees. A longer trial met that in 298 of 300 runs, and the other two had 80% and 88%.
 
 ### Rectangles
 Proved, for both locators:
@@ -293,8 +303,11 @@ Proved, for both locators:
   then nothing changes. Nor does anything if it has the whole mat.
 - Once it's accepted, every cell and pair outside has a probability of exactly 0.
 - The headings, the carried travel and the distance rolled stay as they were.
-- Inside, either every new weight is the old probability divided by one and the same number, or they're
-  all equal. Choosing between those, and working out the number, are only tested.
+
+Proved up to a point:
+- **Those inside keep their proportions, or share equally if they had no probability.** It's proved that
+  they're either all divided by one number, or all made equal. It's only tested that the right one of
+  those happens, and that they end up with all of the probability.
 
 Tested, with rectangles between generated calls:
 - The reported cell is inside the rectangle, and giving it again changes no cell by more than 1e-6 of
@@ -308,5 +321,5 @@ The large comparisons are built both with AVX-512 and without, so a processor th
 test/vectors.sh counts the vector instructions in each step's machine code for AVX-512, AVX2 and SSE.
 The SSE version only runs on a processor without AVX2, and arm64's instructions aren't counted.
 
-That each chance is from 0 to 1 is checked where your program makes a `Noise` or passes a
-`drift`, at run time if need be.
+Each chance has to be from 0 to 1. That's checked where your program makes a `Noise` or passes a
+`drift`, and one that's out of range at run time panics there.

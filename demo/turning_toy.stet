@@ -11,7 +11,13 @@ const chance_of_misreading = 0.1
 // It turns back when it's this many cells from the rim.
 const clearance = 4.0
 
-pub type TurningToy { mat: Mat, rng: random.Rng, x: F64, y: F64, pub readonly heading: F64 }
+pub type TurningToy {
+  mat: Mat,
+  rng: random.Rng,
+  pub readonly x: F64,
+  pub readonly y: F64,
+  pub readonly heading: F64,
+}
 
 // Sets the toy down on a random cell, facing any way.
 pub fn TurningToy.new(take mat: Mat, take rng: random.Rng) -> TurningToy {
@@ -29,21 +35,21 @@ fn nearest(position: F64) -> Int {
   position.round().to_int() else panic("the toy is on the mat")
 }
 
-// Turns now and then, and drives one cell. Returns the angle that it turned by.
-pub fn TurningToy.roll(edit self) -> F64 {
-  var degrees = if @rng.chance(chance_of_turning) { @any_angle() } else { 0.0 }
-  while not @is_clear(@ahead(degrees)) { degrees = @any_angle() }
+// Turns now and then, and drives this many cells. Returns the angle that it turned by.
+pub fn TurningToy.roll(edit self, distance: F64 = 1.0) -> F64 {
+  var degrees = if @rng.chance(chance_of_turning * distance) { @any_angle() } else { 0.0 }
+  while not @is_clear(@ahead(degrees, distance)) { degrees = @any_angle() }
 
-  (@x, @y) = @ahead(degrees)
+  (@x, @y) = @ahead(degrees, distance)
   @heading = (@heading + degrees).floor_mod(360.0)
   degrees
 }
 
 fn TurningToy.any_angle(edit self) -> F64 { 360.0 * @rng.float() - 180.0 }
 
-fn TurningToy.ahead(self, degrees: F64) -> (F64, F64) {
+fn TurningToy.ahead(self, degrees: F64, distance: F64) -> (F64, F64) {
   radians = (@heading + degrees).to_radians()
-  (@x + radians.cos(), @y + radians.sin())
+  (@x + distance * radians.cos(), @y + distance * radians.sin())
 }
 
 fn TurningToy.is_clear(self, position: (F64, F64)) -> Bool {

@@ -19,8 +19,9 @@ all the guesses, and rules 1 to 4 hold for the pairs of a cell and a guess too.
 3. A reading that fits nowhere on the mat doesn't spoil what the robot knows.
 4. The grid is the one that a plain cell-by-cell version gives, apart from tiny differences in rounding.
 5. The spot that's reported is on the mat, and no other cell is likelier.
-6. A robot that's picked up and set down somewhere else is found again. With a `HeadingLocator` of 36
-   guesses or more, it may be facing any way.
+6. However often a rolling robot reads its sensor, it's followed, and is found again after it's picked
+   up and set down somewhere else. With a `HeadingLocator` of 36 guesses or more, it may be facing any
+   way. Without headings, the program mustn't report a move until there's a whole cell to report.
 7. `move`, `turn`, `drive`, `sense`, `confine` and `likeliest` never allocate memory.
 8. No call panics.
 9. `probability`, `probabilities` and a reported spot all give a cell the same probability.
@@ -35,6 +36,9 @@ all the guesses, and rules 1 to 4 hold for the pairs of a cell and a guess too.
     has any probability. Those inside keep their proportions, even if they're under the floor.
 16. Giving the same rectangle twice in a row is the same as giving it once, within rounding.
 17. A rectangle changes no heading, carried travel or distance rolled, and doesn't hold back later calls.
+18. Only the first three readings of the mat's colors count, from when a locator is made, is placed,
+    makes a move or takes a step. Nothing else starts the count again. Later ones are `:skipped`, and
+    change nothing.
 
 ## Other rules
 - A distance that's halfway between two thousandths is rounded away from 0.

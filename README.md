@@ -38,7 +38,7 @@ This prints `(2, 2), with probability 0.95`.
 | `Mat(width, height, colors)` | Makes a mat. It fails unless there are cells, and one color for each. |
 | `Locator(mat, noise)` | Starts with every cell equally likely. `noise` may be left out. |
 | `move(dx, dy)` | Shifts by whole cells, right and down, and then allows for slip. |
-| `sense(color)` | Reweights by a reading, and returns `:used` or `:fits_nowhere`. |
+| `sense(color)` | Reweights by a reading, and returns `:used`, `:fits_nowhere` or `:skipped` (see The model). |
 | `likeliest()` | Returns the likeliest cell and its probability. A tie goes to the top, then the left. |
 | `probability(cell)` | Returns one cell's probability, or none if it's off the mat. |
 | `probabilities()` | Returns a copy of the grid, in the same order as the colors. |
@@ -47,16 +47,24 @@ This prints `(2, 2), with probability 0.95`.
 
 ## The model
 - **Moves are whole cells.** If the wheels report fractions, carry the remainder over to the next move.
+  Report a move only once there's a whole cell to report. A fast loop that calls `move(0, 0)` in between
+  adds slip and lets three more readings count each time, which can lose the toy.
 - **Edges.** The mat has a rim. A robot that reaches it stops, and slides along it.
 - **Slip.** With the chance `slip`, a move ends one cell left, right, above or below where the wheels
   say. That's once for each call of `move`, however long the move is, and even for `move(0, 0)`.
 - **The sensor.** With the chance `misread`, it ignores the cell and reports any of the mat's colors.
   Both chances are from 0 to 1, and are 0.1 unless you set them.
-- **A color that's not on the mat** says nothing about where the robot is, so it changes nothing.
-- **A color that's on the mat** is always used, even if the robot was sure to be elsewhere. So with a
-  `misread` of 0, one wrong reading makes it forget where it was, and `sense` still returns `:used`.
+- **A color that's not on the mat** says nothing about where the robot is, so it changes nothing. It
+  always gets `:fits_nowhere`, and isn't one of the three below.
+- **Only the first three readings count,** from when a locator is made, is placed, makes a move (even by
+  0 and 0), or takes a step in a drive. Later ones are mostly of the same spot, so they change nothing,
+  and get `:skipped`. Turns, rectangles, refused calls and drives that reach no step don't start the
+  count again.
+- **A reading that counts** is used even if the robot was sure to be elsewhere. So with a `misread` of
+  0, one wrong reading makes it forget where it was, and `sense` still returns `:used`.
 - **No cell is ruled out for good.** Each step first raises every cell to at least 1e-20. So a robot
-  that's picked up and set down elsewhere is found again, typically within a few dozen readings.
+  that's picked up and set down elsewhere is found again once it rolls, typically within a few dozen
+  moves.
 - **Rounding builds up while there are no readings.** After 100,000 such moves, the worst cell differed
   from a plain version in F64s by 0.06% of its size on a small mat, and 0.0007% with bands (see Speed).
   With a `slip` of 1e-8 it was 0.6% and 0.3%. The sum stayed at one.
@@ -94,7 +102,7 @@ This prints `(3, 2) facing 0, with probability 0.92`.
 | `HeadingLocator(mat, noise, guesses, drift)` | Spaces from 1 to 360 guesses evenly from 0, with every pair equally likely. All but `mat` may be left out, and the example has the defaults. |
 | `turn(degrees)` | Turns every guess by that angle, and changes no probability. |
 | `drive(distance)` | Rolls up to 1,000 cells, or backward if it's negative. It's rounded to the nearest thousandth, but the limit comes first, so 1,000.0004 is refused. |
-| `sense(color)` | Reweights every pair by a reading, and returns `:used` or `:fits_nowhere`. |
+| `sense(color)` | Reweights every pair by a reading, and returns `:used`, `:fits_nowhere` or `:skipped`. |
 | `likeliest()` | Returns the likeliest cell, its probability, and the likeliest heading on it. Ties go to the top, then the left, and to the smallest heading. |
 | `probability(cell)`, `probabilities()` | Return one cell's sum over all the guesses, or the whole grid of those. |
 | `pair_probability(cell, guess)` | Returns one pair's probability, or none if there's no such pair. |
@@ -175,8 +183,8 @@ of six colors. The times are for one core of a shared Xeon server, and vary by a
 | 256 by 256 | 10 µs | 28 µs | 0.7 MB |
 | 1,000 by 750 | 130 µs | 280 µs | 5.2 MB |
 
-bench/main.stet times each call by itself, beside the plain version, whose step takes about 300 µs on
-256 by 256 cells.
+bench/main.stet times a move with a reading and without, beside the plain version, whose step takes
+about 300 µs on 256 by 256 cells. It also times `likeliest` and `confine`.
 
 - A mat of at least 49 by 16 cells is kept in bands of eight rows (band_grid.stet). A reading waits for
   the next move, and one pass does both. Totals and the likeliest cell come from the bands that have

@@ -12,6 +12,8 @@ pub type HeadingLocator {
   pub readonly drift: Chance,
   guesses: Guesses,
   grid: PairGrid,
+  // The readings that have been used since the robot was last placed, or took a step.
+  readings: ReadingCount = 0,
 }
   claim @grid.width == @mat.width and @grid.height == @mat.height
   claim @grid.guess_count == @guesses.count and @guesses.rolled < thousandths_per_cell
@@ -39,6 +41,7 @@ pub fn HeadingLocator.new(
   drift: Chance = 0.02,
 ) -> HeadingLocator fails HeadingError {
   claim succeeds == (1 <= guesses <= 360)
+  claim if succeeds { result.readings == 0 }
 
   if not 1 <= guesses <= most_guesses { fail :wrong_guess_count }
 
@@ -65,12 +68,14 @@ pub fn HeadingLocator.place(edit self, cell: Cell, heading: F64? = none)
   }
 
   claim if succeeds and heading is not none { @pair_probability(cell, 0) == F32(1) }
+  claim if succeeds { @readings == 0 }
 
   index = @mat.index_of(cell) else fail OffMat { cell }
   if heading is some(degrees) and not degrees.is_finite() { fail HeadingError.not_finite }
 
   @guesses.restart(heading else 0.0)
   @grid.concentrate(index, sharers: if heading is none { @guesses.count } else { 1 })
+  @readings = 0
 }
 
 // Says that the robot is now in the rectangle between these corners, both included. It may hang
@@ -99,7 +104,7 @@ pub fn HeadingLocator.confine(edit self, top_left: Cell, bottom_right: Cell) fai
     }
   }
 
-  claim identical(@guesses, old @guesses)
+  claim identical(@guesses, old @guesses) and @readings == old @readings
   claim never allocates
 
   area = Rectangle.on(@mat, top_left, bottom_right)
@@ -110,7 +115,7 @@ pub fn HeadingLocator.confine(edit self, top_left: Cell, bottom_right: Cell) fai
 pub fn HeadingLocator.turn(edit self, degrees: F64) fails HeadingError {
   claim succeeds == degrees.is_finite()
   claim if fails { identical(self, old self) }
-  claim identical(@grid, old @grid)
+  claim identical(@grid, old @grid) and @readings == old @readings
   claim never allocates
 
   if not degrees.is_finite() { fail :not_finite }
@@ -125,7 +130,12 @@ pub fn HeadingLocator.drive(edit self, distance: F64) fails HeadingError {
   claim if fails { identical(self, old self) }
   claim if succeeds {
     rolled = old @guesses.rolled + thousandths_of(distance).abs()
-    @guesses.rolled == rolled % 1000 and if rolled < 1000 { identical(@grid, old @grid) }
+    @guesses.rolled == rolled % 1000
+      and if rolled < 1000 {
+        identical(@grid, old @grid) and @readings == old @readings
+      } else {
+        @readings == 0
+      }
   }
 
   claim never allocates
@@ -142,6 +152,7 @@ pub fn HeadingLocator.drive(edit self, distance: F64) fails HeadingError {
     @guesses.roll(thousandths.sign() * @guesses.until_step())
     @grid.step(@guesses)
     @guesses.end_step()
+    @readings = 0
   }
 
   @guesses.roll(thousandths.sign() * left)
@@ -157,15 +168,19 @@ fn thousandths_of(distance: F64) -> Int fails HeadingError {
 }
 
 // Reweights each pair by how likely the sensor is to report this color on its cell. A color that
-// the mat doesn't have changes nothing.
+// the mat doesn't have changes nothing. Of the others, only the first three count after the locator
+// is made, is placed or takes a step, and the rest are skipped.
 pub fn HeadingLocator.sense(edit self, color: Color) -> Reading {
-  claim (result == :used) == @mat.colors.has(color)
+  claim (result == :fits_nowhere) == (not @mat.colors.has(color))
+  claim (result == :used) == (@mat.colors.has(color) and old @readings < 3)
+  claim if result == :used { @readings == old @readings + 1 } else { identical(self, old self) }
   claim if result == :used { @grid.is_reweighted(old @grid, @mat.colors, color) }
-  claim if result == :fits_nowhere { identical(self, old self) }
   claim never allocates
 
   if not @mat.has_color(color) { return :fits_nowhere }
+  if @readings == most_readings { return :skipped }
 
+  @readings += 1
   @grid.reweight(@mat.colors, color)
   :used
 }

@@ -29,11 +29,23 @@ pub data Noise {
   misread: Chance = 0.1,
 }
 
-pub type Locator { pub readonly mat: Mat, pub readonly noise: Noise, grid: Grid }
+// Readings that come with no move between them are mostly of one spot, so they aren't fresh
+// evidence. If they all counted, a toy that's a little ahead of its cell would rule that cell out.
+const most_readings = 3
+
+type ReadingCount = Int where 0 <= it <= most_readings
+
+pub type Locator {
+  pub readonly mat: Mat,
+  pub readonly noise: Noise,
+  grid: Grid,
+  // The readings that have been used since the robot was last placed or moved.
+  readings: ReadingCount = 0,
+}
   claim @grid.is_for(@mat)
 
 // What became of a reading.
-pub type Reading = used | fits_nowhere
+pub type Reading = used | fits_nowhere | skipped
 
 pub data Spot { cell: Cell, probability: F32 }
 
@@ -45,6 +57,8 @@ OffMat is Shown {
 
 // The robot starts out equally likely to be on any cell.
 pub fn Locator.new(take mat: Mat, noise: Noise = Noise {}) -> Locator {
+  claim result.readings == 0
+
   Locator { grid: Grid(mat, factors_of(noise, mat)), mat, noise }
 }
 
@@ -70,8 +84,11 @@ pub fn Locator.place(edit self, cell: Cell) fails OffMat {
     }
   }
 
+  claim if succeeds { @readings == 0 }
+
   if not @mat.has_cell(cell) { fail OffMat { cell } }
   @grid.concentrate(cell)
+  @readings = 0
 }
 
 // Says that the robot is now in the rectangle between these corners, both included. It may hang
@@ -97,6 +114,7 @@ pub fn Locator.confine(edit self, top_left: Cell, bottom_right: Cell) fails Rect
     }
   }
 
+  claim @readings == old @readings
   claim never allocates
 
   area = Rectangle.on(@mat, top_left, bottom_right)
@@ -104,30 +122,37 @@ pub fn Locator.confine(edit self, top_left: Cell, bottom_right: Cell) fails Rect
 }
 
 // Says that the wheels rolled dx cells to the right and dy cells down. Either may be negative. The
-// mat has a rim, so a robot that reaches an edge stops there, and slides along it.
+// mat has a rim, so a robot that reaches an edge stops there, and slides along it. Every move
+// lets three more readings count, so only report one once there's a whole cell to report.
 pub fn Locator.move(edit self, dx: Int, dy: Int) {
   claim if -@mat.width < dx < @mat.width and -@mat.height < dy < @mat.height {
     @grid.is_moved(old @grid, dx, dy)
   }
 
+  claim @readings == 0
   claim never allocates
 
   // Once every cell has reached the rim, rolling farther changes nothing.
   across = dx.clamp(1 - @mat.width, @mat.width - 1)
   down = dy.clamp(1 - @mat.height, @mat.height - 1)
   @grid.move(across, down)
+  @readings = 0
 }
 
 // Reweights each cell by how likely the sensor is to report this color there. A color that the mat
-// doesn't have says nothing about where the robot is, so it changes nothing.
+// doesn't have says nothing about where the robot is, so it changes nothing. Of the others, only
+// the first three count after the locator is made, placed or moved, and the rest are skipped.
 pub fn Locator.sense(edit self, color: Color) -> Reading {
-  claim (result == :used) == @mat.colors.has(color)
+  claim (result == :fits_nowhere) == (not @mat.colors.has(color))
+  claim (result == :used) == (@mat.colors.has(color) and old @readings < 3)
+  claim if result == :used { @readings == old @readings + 1 } else { identical(self, old self) }
   claim if result == :used { @grid.is_reweighted(old @grid, @mat, color) }
-  claim if result == :fits_nowhere { identical(self, old self) }
   claim never allocates
 
   if not @mat.has_color(color) { return :fits_nowhere }
+  if @readings == most_readings { return :skipped }
 
+  @readings += 1
   @grid.reweight(@mat, color)
   :used
 }

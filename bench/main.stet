@@ -9,8 +9,17 @@ fn main() {
   var pair = Pair(256, 256, Noise {}, seed: 1, precision: :double)
   time("move", i => pair.robot.move(i % 5 - 2, i % 3 - 1))
   time("plain move", i => pair.plain.move(i % 5 - 2, i % 3 - 1))
-  time("sense", i => { _ = pair.robot.sense(u8(i % 4)) })
-  time("plain sense", i => pair.plain.sense(u8(i % 4)))
+
+  // With no moves between them, all but three readings would be skipped.
+  time("move and sense", i => {
+    pair.robot.move(i % 5 - 2, i % 3 - 1)
+    _ = pair.robot.sense(u8(i % 4))
+  })
+
+  time("plain move and sense", i => {
+    pair.plain.move(i % 5 - 2, i % 3 - 1)
+    _ = pair.plain.sense(u8(i % 4))
+  })
 
   var spot = pair.robot.likeliest()
   time("likeliest", _ => { spot = pair.robot.likeliest() })
@@ -27,5 +36,5 @@ fn time<E>(name: Str, step: fn(Int) fails E) fails E {
   start = Clock.monotonic()
   for i in 0..calls { step(i) }
   micros = F64((Clock.monotonic() - start).micros()) / F64(calls)
-  Console.print("{name.pad_end(12)}{micros.to_fixed(1).pad_start(8)} µs")
+  Console.print("{name.pad_end(20)}{micros.to_fixed(1).pad_start(8)} µs")
 }

@@ -54,7 +54,10 @@ fn circle(width: Int, height: Int, moves: Int) {
     compare(edit pair, [:move(i16(move % 5 - 2), i16(move % 3 - 1))], move)
   }
 
-  for move in 0..moves { compare(edit pair, [:sense(u8(move % 4))], move) }
+  for move in 0..moves {
+    if move % 3 == 0 { compare(edit pair, [:move(0, 0)], move) }  // So that no reading is skipped.
+    compare(edit pair, [:sense(u8(move % 4))], move)
+  }
 
   Console.print("{width} by {height}: the two agree for {moves} moves, and then as many readings")
 }

@@ -1,6 +1,6 @@
 // Runs the locator that works out heading and its plain version side by side.
 
-import locator { Cell, HeadingLocator, Mat, Noise, Pose }
+import locator { Cell, HeadingLocator, Mat, Noise, Pose, Reading }
 import random
 import ./corners { Corners, may_underflow }
 import ./plain_headings { PlainHeadings }
@@ -11,7 +11,12 @@ pub type Call = drive(i16) | turn(i16) | sense(u8) | place(u16, u16, i16?) | con
 // The mat's colors are random, and count from 0. This one is never on it.
 const missing_color = 4
 
-pub data HeadingPair { robot: HeadingLocator, plain: PlainHeadings }
+pub data HeadingPair {
+  robot: HeadingLocator,
+  plain: PlainHeadings,
+  // What each of the two said of the last reading.
+  answers: (Reading, Reading) = (:used, :used),
+}
 
 pub fn HeadingPair.new(
   width: Int,
@@ -53,8 +58,7 @@ pub fn HeadingPair.apply(edit self, call: Call) {
     }
     :sense(number) => {
       color = number % (missing_color + 1)
-      _ = @robot.sense(color)
-      @plain.sense(color)
+      @answers = (@robot.sense(color), @plain.sense(color))
     }
     :place(column, row, tenths) => {
       cell = Cell { x: Int(column) % @robot.mat.width, y: Int(row) % @robot.mat.height }
@@ -83,6 +87,8 @@ fn HeadingPair.copy_to_plain(edit self) {
 
 // Says which rule is broken, if any. The tests are written so that a NaN fails them.
 pub fn HeadingPair.broken_rule(self) -> Text? {
+  if @answers.0 != @answers.1 { return "a reading got the answers {@answers}" }
+
   @wrong_heading() else @wrong_probability() else @wrong_report()
 }
 

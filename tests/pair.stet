@@ -1,13 +1,19 @@
 // Runs the package and the plain version side by side.
 
-import locator { Cell, Locator, Mat, Noise, Spot }
+import locator { Cell, Locator, Mat, Noise, Reading, Spot }
 import random
 import ./corners { Corners, may_underflow }
 import ./plain { PlainLocator, Precision }
 
 pub type Step = move(i16, i16) | sense(u8) | place(u16, u16) | confine(Corners)
 
-pub data Pair { robot: Locator, plain: PlainLocator, color_count: Int }
+pub data Pair {
+  robot: Locator,
+  plain: PlainLocator,
+  color_count: Int,
+  // What each of the two said of the last reading.
+  answers: (Reading, Reading) = (:used, :used),
+}
 
 // The mat's colors are random, and count from 0.
 pub fn Pair.new(
@@ -40,8 +46,7 @@ pub fn Pair.apply(edit self, step: Step) {
     }
     :sense(number) => {
       color = u8(Int(number) % (@color_count + 1))  // The highest is never on the mat.
-      _ = @robot.sense(color)
-      @plain.sense(color)
+      @answers = (@robot.sense(color), @plain.sense(color))
     }
     :place(column, row) => {
       cell = Cell { x: Int(column) % @plain.width, y: Int(row) % @plain.height }
@@ -65,6 +70,8 @@ pub fn Pair.apply(edit self, step: Step) {
 // Says which rule is broken, if any. Each cell is compared with its own size, so that a mistake in
 // an unlikely cell shows too. The tests are written so that a NaN fails them.
 pub fn Pair.broken_rule(self) -> Text? {
+  if @answers.0 != @answers.1 { return "a reading got the answers {@answers}" }
+
   grid = @robot.probabilities()
   if grid.size != @plain.cells.size { return "there are {grid.size} cells" }
 

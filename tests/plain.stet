@@ -1,5 +1,7 @@
 // The plain version, which works a cell at a time and shares no code with the package.
 
+import locator { Reading }
+
 // In single precision it rounds each result to an F32. A flat stretch of the grid is then rounded
 // the same way at every move, which can add up to 1e-5 of a cell's size in under a thousand moves.
 // Double precision shows what the answer should be.
@@ -13,6 +15,7 @@ pub data PlainLocator {
   misread: F64,
   precision: Precision,
   cells: List<F64>,
+  readings_here: Int = 0,
 }
 
 pub fn PlainLocator.new(
@@ -38,6 +41,7 @@ pub fn PlainLocator.new(
 }
 
 pub fn PlainLocator.place(edit self, x: Int, y: Int) {
+  @readings_here = 0
   @cells = List.filled_by(@cells.size, i => if i == y * @width + x { 1.0 } else { 0.0 })
 }
 
@@ -60,6 +64,7 @@ pub fn PlainLocator.confine(edit self, left: Int, top: Int, right: Int, bottom: 
 }
 
 pub fn PlainLocator.move(edit self, dx: Int, dy: Int) {
+  @readings_here = 0
   @rule_nothing_out()
 
   var arrived = List.filled(@cells.size, 0.0)
@@ -85,8 +90,11 @@ fn PlainLocator.nearest(self, x: Int, y: Int) -> Int {
   y.clamp(0, @height - 1) * @width + x.clamp(0, @width - 1)
 }
 
-pub fn PlainLocator.sense(edit self, color: u8) {
-  if not @colors.has(color) { return }
+pub fn PlainLocator.sense(edit self, color: u8) -> Reading {
+  if not @colors.has(color) { return :fits_nowhere }
+
+  @readings_here += 1
+  if @readings_here > 3 { return :skipped }
 
   var is_on_mat = [false; 256]
   for each_color in @colors { is_on_mat[each_color] = true }
@@ -99,6 +107,7 @@ pub fn PlainLocator.sense(edit self, color: u8) {
   }
 
   @normalize()
+  :used
 }
 
 fn PlainLocator.rule_nothing_out(edit self) {

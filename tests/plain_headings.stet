@@ -1,7 +1,7 @@
 // The plain version of the locator that works out heading. It works a pair at a time in F64s, and
 // shares no code with the package.
 
-import locator { Mat, Noise }
+import locator { Mat, Noise, Reading }
 
 pub data PlainGuess { heading: F64, right: F64 = 0.0, down: F64 = 0.0, cells: List<F64> }
 
@@ -11,6 +11,7 @@ pub data PlainHeadings {
   drift: F64,
   guesses: List<PlainGuess>,
   thousandths_rolled: Int = 0,
+  readings_here: Int = 0,
 }
 
 pub fn PlainHeadings.new(take mat: Mat, noise: Noise, count: Int, drift: F64) -> PlainHeadings {
@@ -27,6 +28,7 @@ fn spaced(count: Int, from: F64, cells: [F64]) -> List<PlainGuess> {
 pub fn PlainHeadings.place(edit self, x: Int, y: Int, heading: F64?) {
   @guesses = spaced(@guesses.size, heading else 0.0, List.filled(@mat.colors.size, 0.0))
   @thousandths_rolled = 0
+  @readings_here = 0
   for i in 0..@guesses.size {
     if i == 0 or heading is none { @guesses[i].cells[y * @mat.width + x] = 1.0 }
   }
@@ -78,6 +80,7 @@ pub fn PlainHeadings.drive(edit self, thousandths: Int) {
 
 // Each pair hands out its probability to every place where it might end up.
 fn PlainHeadings.step(edit self) {
+  @readings_here = 0
   @rule_nothing_out()
 
   (count, slip) = (@guesses.size, @noise.slip / 4.0)
@@ -116,8 +119,11 @@ fn PlainHeadings.stop_at_rim(self, cell: Int, dx: Int, dy: Int) -> Int {
   y * @mat.width + x
 }
 
-pub fn PlainHeadings.sense(edit self, color: u8) {
-  if not @mat.colors.has(color) { return }
+pub fn PlainHeadings.sense(edit self, color: u8) -> Reading {
+  if not @mat.colors.has(color) { return :fits_nowhere }
+
+  @readings_here += 1
+  if @readings_here > 3 { return :skipped }
 
   @rule_nothing_out()
   by_luck = @noise.misread / F64(Set.of(@mat.colors).size)
@@ -128,6 +134,7 @@ pub fn PlainHeadings.sense(edit self, color: u8) {
   }
 
   @normalize()
+  :used
 }
 
 fn PlainHeadings.rule_nothing_out(edit self) {

@@ -1,0 +1,83 @@
+import locator { Cell, HeadingLocator, Locator, Mat, Noise, OffMat }
+import random
+import ./corners { Corners }
+import ./heading_pair { Call, HeadingPair }
+import ./pair { Pair, Step }
+
+const noise = Noise { slip: 0.0, misread: 0.5 }
+
+fn at(x: Int, y: Int) -> Cell { Cell { x, y } }
+
+fn is_near(actual: F32?, expected: F64) -> Bool {
+  actual is some(probability) and (F64(probability) - expected).abs() <= 1e-6
+}
+
+test "a fourth reading is skipped until the next move, and a color off the mat isn't counted" {
+  var robot = Locator(Mat(2, 1, [0, 1]), noise)
+  expect [u8(0), 7, 0, 0].map(color => robot.sense(color)) == [:used, :fits_nowhere, :used, :used]
+  expect is_near(robot.probability(at(0, 0)), 27.0 / 28.0)
+
+  before = robot.probabilities()
+  expect robot.place(at(2, 0)) fails OffMat { .. }
+  expect robot.sense(1) == :skipped
+  expect robot.sense(7) == :fits_nowhere
+  expect robot.probabilities() == before
+
+  robot.move(0, 0)
+  expect robot.sense(1) == :used
+  expect is_near(robot.probability(at(0, 0)), 0.9)
+}
+
+test "with headings, only a step or placing starts the count again" {
+  var robot = HeadingLocator(Mat(1, 2, [0, 1]), noise, guesses: 1, drift: 0.0)
+  for _ in 0..3 { expect robot.sense(0) == :used }
+  expect is_near(robot.probability(at(0, 0)), 27.0 / 28.0)
+
+  robot.drive(0.6)
+  robot.turn(360.0)
+  expect robot.place(at(5, 5)) fails OffMat { .. }
+  expect robot.sense(1) == :skipped
+
+  robot.drive(0.4)
+  expect robot.sense(1) == :used
+  expect is_near(robot.probability(at(0, 0)), 0.9)
+  for _ in 0..2 { expect robot.sense(1) == :used }
+  expect robot.probabilities().all(probability => is_near(probability, 0.5))
+
+  robot.confine(at(0, 1), at(0, 1))
+  expect robot.sense(1) == :skipped
+  robot.place(at(0, 0))
+  expect robot.sense(1) == :used
+}
+
+test "among other calls, the same readings are skipped as in the plain version" (seed: u16) {
+  set_time_limit(120s)
+  (width, height) = each((5, 4), (49, 16))  // One is kept in rows, and the other in bands.
+  var pair = Pair(width, height, Noise {}, seed), rng = random.new(seed)
+  for _ in 0..24 {
+    pair.apply(match rng.below(12) {
+      0 => Step.place(u16(rng.below(100)), u16(rng.below(100)))
+      1 => Step.move(i16(rng.below(2)), i16(rng.below(2)))
+      2 | 3 => Step.confine(Corners.random(edit rng))
+      else => Step.sense(u8(rng.below(256)))
+    })
+
+    expect pair.broken_rule() is none
+  }
+}
+
+test "with headings, the same readings are skipped as in the plain version" (seed: u16) {
+  set_time_limit(120s)
+  var pair = HeadingPair(5, 4, guesses: 3, seed: seed), rng = random.new(seed)
+  for _ in 0..40 {
+    pair.apply(match rng.below(20) {
+      0 => Call.place(u16(rng.below(100)), u16(rng.below(100)), none)
+      1..=3 => Call.drive(i16(rng.between(-600, 600)))
+      4 | 5 => Call.turn(i16(rng.below(3600)))
+      6 | 7 => Call.confine(Corners.random(edit rng))
+      else => Call.sense(u8(rng.below(256)))
+    })
+
+    expect pair.broken_rule() is none
+  }
+}

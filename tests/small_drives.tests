@@ -1,4 +1,5 @@
 import locator { Cell, HeadingLocator, Mat, Noise, Pose }
+import random
 
 fn robot_at(x: Int) -> HeadingLocator {
   var robot = HeadingLocator(Mat(40, 9, List.filled(360, u8(0))), Noise { slip: 0.0 }, drift: 0.0)
@@ -40,4 +41,39 @@ test "placing clears what was rounded off, and other calls keep it" {
 
   robot.drive(0.0004)
   expect robot.likeliest() == certain_at(5)
+}
+
+// Returns the column that's nearest the robot, once it has rolled these whole thousandths too. A
+// drive straight down brings on a step, and adds no travel across.
+fn column_after(robot: HeadingLocator, thousandths: F64) -> Int {
+  var ahead = copy robot
+  ahead.drive(thousandths / 1000.0)
+  ahead.turn(90.0)
+  ahead.drive(1.0)
+  ahead.likeliest().cell.x
+}
+
+// It's under a cell, and is often a whole number of thousandths, or halfway between two.
+fn random_distance(edit rng: random.Rng) -> F64 {
+  if rng.chance(0.5) { return F64(rng.between(-9, 9)) / 2000.0 }
+  (2.0 * rng.float() - 1.0) * F64(0.1).powi(rng.below(7))
+}
+
+test "the distance that counts stays within half a thousandth of any drives' sum" (seed: u16) {
+  set_time_limit(120s)
+  mat = Mat(101, 1, List.filled(101, u8(0)))
+  var robot = HeadingLocator(mat, Noise { slip: 0.0 }, guesses: 1), rng = random.new(seed)
+  robot.place(Cell { x: 50, y: 0 })
+
+  var sum = 0.0
+  for _ in 0..40 {
+    distance = random_distance(edit rng)
+    robot.drive(distance)
+    sum += distance
+
+    // Going back by the sum should leave the robot 500 thousandths from the edge of its first cell.
+    (least, most) = ((1000.0 * sum - 0.500_001).ceil(), (1000.0 * sum + 0.500_001).floor())
+    expect column_after(robot, 501.0 - least) == 51
+    expect column_after(robot, 499.0 - most) == 50
+  }
 }

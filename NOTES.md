@@ -39,9 +39,14 @@ all the guesses, and rules 1 to 4 hold for the pairs of a cell and a guess too.
 18. Only the first three readings of the mat's colors count, from when a locator is made, is placed,
     makes a move or takes a step. Nothing else starts the count again. Later ones are `:skipped`, and
     change nothing.
+19. No distance is lost or invented, however small the drives are. What counts, forward less backward,
+    stays within half a thousandth of their sum, apart from tiny rounding. Whole thousandths count as
+    exactly that, and only placing clears what was rounded off.
 
 ## Other rules
-- A distance that's halfway between two thousandths is rounded away from 0.
+- A drive never counts in the other direction.
+- Steps come from the thousandths that count, forward plus backward. So wheels that rock by under a
+  thousandth add one at each drive if their sum keeps crossing a half, and otherwise add none.
 - Carried travel of exactly half a cell is rounded toward 0, so it stays with its guess.
 - With one guess, drift changes nothing. With two, all of it goes to the other guess.
 - If `place` is given both a cell that's off the mat and a bad heading, it fails with `OffMat`.

@@ -101,18 +101,23 @@ This prints `(3, 2) facing 0, with probability 0.92`.
 |-|-|
 | `HeadingLocator(mat, noise, guesses, drift)` | Spaces from 1 to 360 guesses evenly from 0, with every pair equally likely. All but `mat` may be left out, and the example has the defaults. |
 | `turn(degrees)` | Turns every guess by that angle, and changes no probability. |
-| `drive(distance)` | Rolls up to 1,000 cells, or backward if it's negative. It's rounded to the nearest thousandth, but the limit comes first, so 1,000.0004 is refused. |
+| `drive(distance)` | Rolls up to 1,000 cells, or backward if it's negative. It's counted in thousandths (see below), but the limit applies to the distance as it's given, so 1,000.0004 is refused. |
 | `sense(color)` | Reweights every pair by a reading, and returns `:used`, `:fits_nowhere` or `:skipped`. |
 | `likeliest()` | Returns the likeliest cell, its probability, and the likeliest heading on it. Ties go to the top, then the left, and to the smallest heading. |
 | `probability(cell)`, `probabilities()` | Return one cell's sum over all the guesses, or the whole grid of those. |
 | `pair_probability(cell, guess)` | Returns one pair's probability, or none if there's no such pair. |
 | `guess_count()`, `heading(guess)` | Guesses are numbered clockwise from 0. A heading is at least 0 and under 360, or none if there's no such guess. |
-| `place(cell, heading)` | Spaces the guesses from `heading`, and makes guess 0 certain on that cell. If it's left out, they're spaced from 0, and equally likely there. Both clear the carried travel and the distance rolled. |
+| `place(cell, heading)` | Spaces the guesses from `heading`, and makes guess 0 certain on that cell. If it's left out, they're spaced from 0, and equally likely there. Both clear the carried travel, the distance rolled and what was rounded off it. |
 | `confine(top_left, bottom_right)` | Says that the robot is now in that rectangle (see Saying which part of the mat it's in). |
 
 A call that's refused changes nothing. It fails with `OffMat`, a `RectangleError` or a `HeadingError`,
 which is `:wrong_guess_count`, `:too_far`, or `:not_finite` for a distance or angle that's infinite or
 a NaN.
+
+A drive is rounded to whole thousandths of a cell, and what's rounded off counts toward the next, with
+its sign. So however small the drives are, the distance that counts, forward less backward, stays within
+half a thousandth of their sum, apart from tiny rounding. A half may go either way. A drive of whole
+thousandths, including 0, always counts as exactly that. Only placing clears what was rounded off.
 
 Each guess carries its own travel along its heading. There's a step whenever the total distance rolled,
 forward or backward, reaches another whole cell, so it doesn't matter how often the wheels report.
@@ -299,7 +304,7 @@ Tested:
   its own size (plus 1e-24). None is a NaN, and they add up to one within 2e-6. That's on generated
   calls, with up to 360 guesses, and for 20 calls on 256 by 256 cells with 36.
 - A drive in one direction gives exactly the same answers however it's split into whole thousandths.
-  Other parts are each rounded, and the error adds up: drives of 0.0004 never move the robot.
+- After drives of any size, either way, the robot has gone within half a thousandth of their sum.
 - Every heading is at least 0 and under 360.
 - A toy that faces any way is found, and found again after it's picked up. With the default settings, on
   eight patchworks of 128 by 128, at least nine tenths of the last 300 of 600 reports are within 3 cells

@@ -5,6 +5,9 @@ part of locator
 
 const longest_drive = 1000.0
 
+// What's left over when a distance is rounded to thousandths of a cell, as a share of one.
+type RoundedOff = F64 where -0.5 <= it <= 0.5
+
 pub type HeadingLocator {
   pub readonly mat: Mat,
   pub readonly noise: Noise,
@@ -14,6 +17,8 @@ pub type HeadingLocator {
   grid: PairGrid,
   // The readings that have been used since the robot was last placed, or took a step.
   readings: ReadingCount = 0,
+  // What the drives since the robot was last placed add up to, less what they've counted as.
+  rounded_off: RoundedOff = 0.0,
 }
   claim @grid.width == @mat.width and @grid.height == @mat.height
   claim @grid.guess_count == @guesses.count and @guesses.rolled < thousandths_per_cell
@@ -41,7 +46,7 @@ pub fn HeadingLocator.new(
   drift: Chance = 0.02,
 ) -> HeadingLocator fails HeadingError {
   claim succeeds == (1 <= guesses <= 360)
-  claim if succeeds { result.readings == 0 }
+  claim if succeeds { result.readings == 0 and result.rounded_off == 0.0 }
 
   if not 1 <= guesses <= most_guesses { fail :wrong_guess_count }
 
@@ -68,7 +73,7 @@ pub fn HeadingLocator.place(edit self, cell: Cell, heading: F64? = none)
   }
 
   claim if succeeds and heading is not none { @pair_probability(cell, 0) == F32(1) }
-  claim if succeeds { @readings == 0 }
+  claim if succeeds { @readings == 0 and @rounded_off == 0.0 }
 
   index = @mat.index_of(cell) else fail OffMat { cell }
   if heading is some(degrees) and not degrees.is_finite() { fail HeadingError.not_finite }
@@ -76,6 +81,7 @@ pub fn HeadingLocator.place(edit self, cell: Cell, heading: F64? = none)
   @guesses.restart(heading else 0.0)
   @grid.concentrate(index, sharers: if heading is none { @guesses.count } else { 1 })
   @readings = 0
+  @rounded_off = 0.0
 }
 
 // Says that the robot is now in the rectangle between these corners, both included. It may hang
@@ -104,7 +110,8 @@ pub fn HeadingLocator.confine(edit self, top_left: Cell, bottom_right: Cell) fai
     }
   }
 
-  claim identical(@guesses, old @guesses) and @readings == old @readings
+  claim identical(@guesses, old @guesses)
+  claim @readings == old @readings and @rounded_off == old @rounded_off
   claim never allocates
 
   area = Rectangle.on(@mat, top_left, bottom_right)
@@ -115,7 +122,8 @@ pub fn HeadingLocator.confine(edit self, top_left: Cell, bottom_right: Cell) fai
 pub fn HeadingLocator.turn(edit self, degrees: F64) fails HeadingError {
   claim succeeds == degrees.is_finite()
   claim if fails { identical(self, old self) }
-  claim identical(@grid, old @grid) and @readings == old @readings
+  claim identical(@grid, old @grid)
+  claim @readings == old @readings and @rounded_off == old @rounded_off
   claim never allocates
 
   if not degrees.is_finite() { fail :not_finite }
@@ -123,14 +131,17 @@ pub fn HeadingLocator.turn(edit self, degrees: F64) fails HeadingError {
 }
 
 // Says that the wheels rolled this many cells, or backward if it's negative. It's rounded to the
-// nearest thousandth. The probabilities take a step each time that another whole cell has been
-// rolled, so it doesn't matter how often the wheels report.
+// nearest thousandth, and what's rounded off counts toward the next drive. The probabilities take a
+// step each time that another whole cell has been rolled, so it doesn't matter how often the wheels
+// report.
 pub fn HeadingLocator.drive(edit self, distance: F64) fails HeadingError {
   claim succeeds == (-1000.0 <= distance <= 1000.0)
   claim if fails { identical(self, old self) }
   claim if succeeds {
-    rolled = old @guesses.rolled + thousandths_of(distance).abs()
-    @guesses.rolled == rolled % 1000
+    (counted, left_over) = thousandths_of(distance, old @rounded_off)
+    rolled = old @guesses.rolled + counted.abs()
+    @rounded_off == left_over
+      and @guesses.rolled == rolled % 1000
       and if rolled < 1000 {
         identical(@grid, old @grid) and @readings == old @readings
       } else {
@@ -141,7 +152,9 @@ pub fn HeadingLocator.drive(edit self, distance: F64) fails HeadingError {
   claim never allocates
   claim terminates
 
-  thousandths = thousandths_of(distance)
+  (thousandths, rounded_off) = thousandths_of(distance, @rounded_off)
+  @rounded_off = rounded_off
+
   var left = thousandths.abs()
   while left >= @guesses.until_step() {
     invariant left >= 0 and @guesses.rolled < thousandths_per_cell
@@ -158,13 +171,38 @@ pub fn HeadingLocator.drive(edit self, distance: F64) fails HeadingError {
   @guesses.roll(thousandths.sign() * left)
 }
 
-fn thousandths_of(distance: F64) -> Int fails HeadingError {
+// Returns the thousandths that a drive counts as, given what was rounded off those before it, and
+// what's left for the next.
+fn thousandths_of(distance: F64, carried: RoundedOff) -> (Int, RoundedOff) fails HeadingError {
   if not distance.is_finite() { fail :not_finite }
   if distance.abs() > longest_drive { fail :too_far }
 
-  thousandths = (distance * F64(thousandths_per_cell)).round()
+  (thousandths, rounded_off) = round_carrying(distance * F64(thousandths_per_cell), carried)
   prove -1e7 <= thousandths <= 1e7
-  thousandths.to_int() else never
+  (thousandths.to_int() else never, rounded_off)
+}
+
+// Returns the whole number that's nearest to the sum of the two, and what's left over.
+fn round_carrying(exact: F64, carried: RoundedOff) -> (F64, RoundedOff) {
+  proved require -2e6 <= exact <= 2e6
+
+  // Nothing is lost or invented, apart from an F64's own rounding.
+  claim ((result.0 - exact) + (result.1 - carried)).abs() <= 1e-14 * (exact.abs() + 1.0)
+
+  // A drive never counts in the other direction.
+  claim (exact > 0.0 or result.0 <= 0.0) and (exact < 0.0 or result.0 >= 0.0)
+
+  // An F64 can't hold most whole thousandths, so 1.001 cells come to 1000.9999999999999. That
+  // mustn't tip a half that's being carried.
+  nearest = exact.round()
+  if (exact - nearest).abs() <= 1e-15 * nearest.abs() { return (nearest, carried) }
+
+  // Exactly a half is kept. Rounding it would leave a half of the other sign, and the least drives
+  // would then roll back and forth.
+  rest = carried + (exact - nearest)
+  if rest > 0.5 { return (nearest + 1.0, rest - 1.0) }
+  if rest < -0.5 { return (nearest - 1.0, rest + 1.0) }
+  (nearest, rest)
 }
 
 // Reweights each pair by how likely the sensor is to report this color on its cell. A color that
@@ -175,6 +213,7 @@ pub fn HeadingLocator.sense(edit self, color: Color) -> Reading {
   claim (result == :used) == (@mat.colors.has(color) and old @readings < 3)
   claim if result == :used { @readings == old @readings + 1 } else { identical(self, old self) }
   claim if result == :used { @grid.is_reweighted(old @grid, @mat.colors, color) }
+  claim @rounded_off == old @rounded_off
   claim never allocates
 
   if not @mat.has_color(color) { return :fits_nowhere }

@@ -5,8 +5,15 @@ import random
 import ./corners { Corners, may_underflow }
 import ./plain_headings { PlainHeadings }
 
-// Distances are in thousandths of a cell, and angles in tenths of a degree.
-pub type Call = drive(i16) | turn(i16) | sense(u8) | place(u16, u16, i16?) | confine(Corners)
+// Distances are in thousandths of a cell, and angles in tenths of a degree. A creep is a drive in
+// sevenths of a thousandth, which never add up to a half.
+pub type Call =
+  | drive(i16)
+  | creep(i16)
+  | turn(i16)
+  | sense(u8)
+  | place(u16, u16, i16?)
+  | confine(Corners)
 
 // The mat's colors are random, and count from 0. This one is never on it.
 const missing_color = 4
@@ -50,7 +57,11 @@ pub fn HeadingPair.apply(edit self, call: Call) {
   match call {
     :drive(thousandths) => {
       @robot.drive(F64(thousandths) / 1000.0)
-      @plain.drive(thousandths)
+      @plain.drive(F64(thousandths) / 1000.0)
+    }
+    :creep(sevenths) => {
+      @robot.drive(F64(sevenths) / 7000.0)
+      @plain.drive(F64(sevenths) / 7000.0)
     }
     :turn(tenths) => {
       @robot.turn(F64(tenths) / 10.0)

@@ -11,6 +11,9 @@ pub data PlainHeadings {
   drift: F64,
   guesses: List<PlainGuess>,
   thousandths_rolled: Int = 0,
+  // The sum of the drives, and the thousandths that they've counted as, forward less backward.
+  driven: F64 = 0.0,
+  thousandths_counted: Int = 0,
   readings_here: Int = 0,
 }
 
@@ -27,7 +30,7 @@ fn spaced(count: Int, from: F64, cells: [F64]) -> List<PlainGuess> {
 
 pub fn PlainHeadings.place(edit self, x: Int, y: Int, heading: F64?) {
   @guesses = spaced(@guesses.size, heading else 0.0, List.filled(@mat.colors.size, 0.0))
-  @thousandths_rolled = 0
+  (@thousandths_rolled, @driven, @thousandths_counted) = (0, 0.0, 0)
   @readings_here = 0
   for i in 0..@guesses.size {
     if i == 0 or heading is none { @guesses[i].cells[y * @mat.width + x] = 1.0 }
@@ -64,8 +67,16 @@ pub fn PlainHeadings.turn(edit self, degrees: F64) {
   for edit guess in @guesses { guess.heading = (guess.heading + degrees).floor_mod(360.0) }
 }
 
+// The package may differ if the sum of the drives is halfway between two thousandths.
+pub fn PlainHeadings.drive(edit self, distance: F64) {
+  @driven += distance
+  counted = (1000.0 * @driven).round().to_int() else panic("a distance is a number")
+  @roll(counted - @thousandths_counted)
+  @thousandths_counted = counted
+}
+
 // Rolls one thousandth at a time.
-pub fn PlainHeadings.drive(edit self, thousandths: Int) {
+fn PlainHeadings.roll(edit self, thousandths: Int) {
   distance = if thousandths < 0 { -0.001 } else { 0.001 }
   for _ in 0..thousandths.abs() {
     for edit guess in @guesses {

@@ -1,5 +1,6 @@
 import locator { Cell, HeadingLocator, Mat, Noise, Pose }
 import random
+import ./heading_pair { HeadingPair, random_calls }
 
 fn robot_at(x: Int) -> HeadingLocator {
   var robot = HeadingLocator(Mat(40, 9, List.filled(360, u8(0))), Noise { slip: 0.0 }, drift: 0.0)
@@ -75,5 +76,19 @@ test "the distance that counts stays within half a thousandth of any drives' sum
     (least, most) = ((1000.0 * sum - 0.500_001).ceil(), (1000.0 * sum + 0.500_001).floor())
     expect column_after(robot, 501.0 - least) == 51
     expect column_after(robot, 499.0 - most) == 50
+  }
+}
+
+// The drive stops just short of a step, so that the creeps show which of them reaches it.
+test "small drives take their steps when the plain version does" (seed: u16) {
+  set_time_limit(120s)
+  var pair = HeadingPair(5, 4, guesses: 3, seed: seed), rng = random.new(seed)
+  for call in random_calls(5, seed) {
+    pair.apply(call)
+    pair.apply(:drive(i16(999 - pair.plain.thousandths_rolled % 1000)))
+    for _ in 0..6 {
+      pair.apply(:creep(i16(rng.between(-5, 5))))
+      expect pair.broken_rule() is none
+    }
   }
 }

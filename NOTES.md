@@ -20,8 +20,9 @@ all the guesses, and rules 1 to 4 hold for the pairs of a cell and a guess too.
 4. The grid is the one that a plain cell-by-cell version gives, apart from tiny differences in rounding.
 5. The spot that's reported is on the mat, and no other cell is likelier.
 6. However often a rolling robot reads its sensor, it's followed, and is found again after it's picked
-   up and set down somewhere else. With a `HeadingLocator` of 36 guesses or more, it may be facing any
-   way. Without headings, the program mustn't report a move until there's a whole cell to report.
+   up and set down somewhere else. With headings, that needs a `slip` of at least 0.01, and with 36
+   guesses or more it may be facing any way. Without headings, the program has to report a move only
+   once there's a whole cell to report.
 7. `move`, `turn`, `drive`, `sense`, `confine` and `likeliest` never allocate memory.
 8. No call panics.
 9. `probability`, `probabilities` and a reported spot all give a cell the same probability.

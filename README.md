@@ -131,9 +131,12 @@ The sensor is as in The model, and the floor of 1e-20 is for each pair. Rounding
 way: after 100,000 steps with no reading, the worst pair was off by 0.0005% of its size, and by 0.6%
 with a `slip` and a `drift` of 1e-8.
 
-Being found facing any way is promised for 36 guesses or more. With only a few, it can't follow a robot
-that faces between them. Once a toy is found, it's typical for nine tenths of the reports to be within
-3 cells and 15 degrees, but that isn't promised for every run.
+Being found facing any way needs 36 guesses or more, and a `slip` of at least 0.01. With only a few
+guesses, it can't follow a robot that faces between them. Once a toy is found, it's typical for nine
+tenths of the reports to be within 3 cells and 15 degrees, but that isn't promised for every run.
+
+**For a perfect robot, use a `slip` of 0.01,** and a `misread` and `drift` of 0. Even perfect wheels
+stray from the nearest guess's whole cells, and only slip allows for that.
 
 ## Saying which part of the mat it's in
 If a beacon sees the robot, or a child taps "it's in the park", tell either locator with `confine`. That
@@ -201,7 +204,8 @@ about 300 µs on 256 by 256 cells. It also times `likeliest` and `confine`.
 - Smaller mats, and a `slip` of over 15/16, get a pass for each step (row_grid.stet).
 - Steps never allocate, and they run on one core, since a toy has one small core.
 - A `slip` or `misread` that's above 0 but under 1e-15 is used as given. It can make a step up to 45
-  times slower, because of subnormal floats. For a perfect robot, use 0.
+  times slower, because of subnormal floats. Use 0 in its place, except that being found with headings
+  needs a `slip` of at least 0.01, even for a perfect robot.
 - Bands use fused multiply-adds, which are emulated, slowly, on x86 processors without AVX2.
 - A locator needs about 4 bytes for each cell, and one bit more for each color, besides its mat. With
   over eight colors, that's at most 21 bits. A mat with few rows needs more for each cell: about 10

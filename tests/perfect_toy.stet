@@ -6,7 +6,7 @@ import random
 import ../demo/toy { patchwork }
 import ../demo/turning_toy { TurningToy }
 
-const advised = Noise { slip: 0.0, misread: 0.0 }
+const advised = Noise { slip: 0.01, misread: 0.0 }
 
 fn main() -> u8 {
   var close = 0

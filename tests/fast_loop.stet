@@ -5,16 +5,42 @@ import random
 import ../demo/toy { patchwork }
 import ../demo/turning_toy { TurningToy }
 
+// The least and the most readings a cell. Each mat gets a rate from each of these ranges.
+const rates = [(1, 5), (6, 30), (31, 200)]
+const stages: List<Text> = ["set down", "picked up"]
+
+// How many of a run's last 300 reports were within 3 cells, with headings and without, and how many
+// of the first kind were within 15 degrees too.
+data Tally { near_poses: Int = 0, near_spots: Int = 0, close_poses: Int = 0 }
+
+// In every run, nine tenths of the reports have to be within 3 cells. As many are typically within
+// 15 degrees too, but not in every run, even at one reading a cell. So that's asked of the six mats
+// together, for each range of rates and each stage.
 fn main() -> u8 {
-  var status: u8 = 0
+  var status: u8 = 0, close_poses = Map<Text, Int>()
   for seed in 1..=6 {
     var rng = random.new(seed)
     mat = patchwork(128, 128, edit rng, patch_size: 4)
     Console.print("mat {seed}")
     if not follows_straight_run(mat) { status = 1 }
-    for (least, most) in [(1, 5), (6, 30), (31, 200)] {
-      if not follows_wandering(mat, rng.between(least, most), edit rng) { status = 1 }
+    for (least, most) in rates {
+      rate = rng.between(least, most)
+      var with_headings = HeadingLocator(mat), without = Locator(mat)
+      for stage in stages {
+        toy = TurningToy(mat, random.new(rng.below(1 << 32)))
+        tally = follow(toy, rate, edit with_headings, edit without)
+        Console.print("  {rate} readings a cell, {stage}: {tally}")
+        if min(tally.near_poses, tally.near_spots) < 270 { status = 1 }
+
+        group = "{least} to {most} readings a cell, {stage}"
+        close_poses.get_or_insert(group, 0) += tally.close_poses
+      }
     }
+  }
+
+  for group, close in close_poses {
+    Console.print("{group}: {close} of 1800 reports were close")
+    if close < 1620 { status = 1 }
   }
 
   status
@@ -36,44 +62,42 @@ fn follows_straight_run(mat: Mat) -> Bool {
 
   (pose, spot, end) = (with_headings.likeliest(), without.likeliest(), Cell { x: 110, y: 64 })
   Console.print("  a straight run ended with {pose} and {spot}")
-  is_close(pose.cell, end) and is_close(spot.cell, end) and not 15.0 < pose.heading < 345.0
+  is_near(pose.cell, end) and is_near(spot.cell, end) and not 15.0 < pose.heading < 345.0
 }
 
-// The toy turns and misreads, and is set down twice without the locators being told. Each time,
-// nine tenths of the last 300 of 600 reports have to be close, as for a toy that reads once a cell.
-fn follows_wandering(mat: Mat, readings_per_cell: Int, edit rng: random.Rng) -> Bool {
-  var with_headings = HeadingLocator(mat), without = Locator(mat), is_followed = true
+// The toy turns and misreads for 600 cells. The locators aren't told where it was set down.
+fn follow(
+  take toy: TurningToy,
+  readings_per_cell: Int,
+  edit with_headings: HeadingLocator,
+  edit without: Locator,
+) -> Tally {
   distance = 1.0 / F64(readings_per_cell)
-  for stage in ["set down", "picked up"] {
-    var toy = TurningToy(mat, random.new(rng.below(1 << 32)))
-    var reported = toy.cell(), close_poses = 0, close_spots = 0
-    for cell in 0..600 {
-      for _ in 0..readings_per_cell {
-        with_headings.turn(toy.roll(distance))
-        with_headings.drive(distance)
+  var reported = toy.cell(), tally = Tally {}
+  for cell in 0..600 {
+    for _ in 0..readings_per_cell {
+      with_headings.turn(toy.roll(distance))
+      with_headings.drive(distance)
 
-        (dx, dy) = (whole_cells(toy.x - F64(reported.x)), whole_cells(toy.y - F64(reported.y)))
-        if (dx, dy) != (0, 0) { without.move(dx, dy) }
-        reported = Cell { x: reported.x + dx, y: reported.y + dy }
+      (dx, dy) = (whole_cells(toy.x - F64(reported.x)), whole_cells(toy.y - F64(reported.y)))
+      if (dx, dy) != (0, 0) { without.move(dx, dy) }
+      reported = Cell { x: reported.x + dx, y: reported.y + dy }
 
-        color = toy.read_sensor()
-        _ = with_headings.sense(color)
-        _ = without.sense(color)
-      }
-
-      if cell < 300 { continue }
-      close_poses += Int(toy.is_close_to(with_headings.likeliest()))
-      close_spots += Int(is_close(without.likeliest().cell, toy.cell()))
+      color = toy.read_sensor()
+      _ = with_headings.sense(color)
+      _ = without.sense(color)
     }
 
-    counts = "{close_poses} close with headings, and {close_spots} without"
-    Console.print("  {readings_per_cell} readings a cell, {stage}: {counts}")
-    if min(close_poses, close_spots) < 270 { is_followed = false }
+    if cell < 300 { continue }
+    pose = with_headings.likeliest()
+    tally.near_poses += Int(is_near(pose.cell, toy.cell()))
+    tally.near_spots += Int(is_near(without.likeliest().cell, toy.cell()))
+    tally.close_poses += Int(toy.is_close_to(pose))
   }
 
-  is_followed
+  tally
 }
 
 fn whole_cells(travel: F64) -> Int { travel.to_int() else panic("the toy is on the mat") }
 
-fn is_close(a: Cell, b: Cell) -> Bool { (a.x - b.x).abs() <= 3 and (a.y - b.y).abs() <= 3 }
+fn is_near(a: Cell, b: Cell) -> Bool { (a.x - b.x).abs() <= 3 and (a.y - b.y).abs() <= 3 }

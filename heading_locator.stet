@@ -287,7 +287,7 @@ fn HeadingLocator.likeliest_guess(self, index: Size) -> Size {
 // off the mat.
 pub fn HeadingLocator.probability(self, cell: Cell) -> F32? {
   claim (result is not none) == (0 <= cell.x < @mat.width and 0 <= cell.y < @mat.height)
-  claim if result is some(probability) { not probability < 0.0 }
+  claim if result is some(probability) { not probability < 0.0 and not probability > 1.0 }
 
   @grid.probability(try @mat.index_of(cell))
 }
@@ -316,7 +316,7 @@ pub fn HeadingLocator.heading(self, guess: Int) -> F64? {
 // there's no such cell or guess.
 pub fn HeadingLocator.pair_probability(self, cell: Cell, guess: Int) -> F32? {
   claim (result is not none) == (@probability(cell) is not none and 0 <= guess < @guess_count())
-  claim if result is some(probability) { not probability < 0.0 }
+  claim if result is some(probability) { not probability < 0.0 and not probability > 1.0 }
 
   index = try @mat.index_of(cell)
   if 0 <= guess < @guesses.count { @grid.pair_probability(index, guess) } else { none }

@@ -129,14 +129,14 @@ fn HeadingPair.wrong_probability(self) -> Text? {
     var sum = 0.0
     for number, guess in @plain.guesses {
       (actual, expected) = (F64(@pair_probability(cell, number)), guess.cells[i])
-      if not (actual >= 0.0 and (actual - expected).abs() <= 1e-5 * expected + 1e-24) {
+      if not (0.0 <= actual <= 1.0 and (actual - expected).abs() <= 1e-5 * expected + 1e-24) {
         return "guess {number} on {cell} has {actual}, and the plain version has {expected}"
       }
 
       sum += actual
     }
 
-    if not (probability >= 0.0 and (F64(probability) - sum).abs() <= 2e-7 * sum + 1e-40) {
+    if not (0.0 <= probability <= 1.0 and (F64(probability) - sum).abs() <= 2e-7 * sum + 1e-40) {
       return "{cell} has {probability}, and its guesses add up to {sum}"
     }
 

@@ -77,7 +77,7 @@ pub fn Pair.broken_rule(self) -> Text? {
 
   var total = 0.0, best = 0
   for i, actual in grid {
-    if not actual >= 0.0 { return "cell {i} is {actual}" }
+    if not 0.0 <= actual <= 1.0 { return "cell {i} is {actual}" }
 
     alone = @robot.probability(Cell { x: i % @plain.width, y: i / @plain.width })
     if alone != actual {

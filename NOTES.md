@@ -14,7 +14,7 @@
 These are for both `Locator` and `HeadingLocator`. In the second, a cell's probability is its sum over
 all the guesses, and rules 1 to 4 hold for the pairs of a cell and a guess too.
 
-1. No probability is ever negative, or anything but a number.
+1. Every probability is a number from 0 to 1.
 2. The probabilities always add up to one, within rounding, however long the robot runs.
 3. A reading that fits nowhere on the mat doesn't spoil what the robot knows.
 4. The grid is the one that a plain cell-by-cell version gives, apart from tiny differences in rounding.

@@ -232,6 +232,7 @@ A locator keeps a weight for each cell or pair, and divides it by a total to giv
 are only tested, and none of the proofs below covers them:
 - The totals are right, so the probabilities add up to one.
 - No probability is a NaN.
+- None of a `Locator`'s is over 1.
 - The shares and factors that a step uses are the right ones for `slip`, `misread` and `drift`.
 - A call that's refused fails with the right error.
 
@@ -266,7 +267,7 @@ Proved up to a point:
 
 Tested, on generated steps for both kinds of grid, on the demo's size of mat for 3,000 moves, and on mats
 of up to four million cells:
-- No probability is a NaN, and they add up to one within 2e-6.
+- Every probability is from 0 to 1, and they add up to one within 2e-6.
 - Each cell matches the plain cell-by-cell version in tests/plain.stet, within 1e-5 of its own size
   (plus 1e-24). For a run of 2,000 moves with no reading, the plain version works in F64s, because in
   F32s its own rounding would add up to 3e-5. Longer runs with no reading, or with hardly any slip, can
@@ -290,7 +291,9 @@ Proved, for every mat and any calls:
   certain there.
 - The reported cell is on the mat, its probability is its cell's, no cell is likelier, and a tie goes to
   the top, then the left. The reported heading is the likeliest on it, and the smallest of any that tie.
-- `probability` and `probabilities` give the same number for every cell. No cell's or pair's is negative.
+- `probability` and `probabilities` give the same number for every cell.
+- No cell's or pair's probability is negative or over 1. Rounding can take a cell that has everything
+  just past 1, and it's then given as 1.
 
 Proved up to a point:
 - **A reading** raises each pair to the floor, and multiplies it by the factor for its cell's color.

@@ -69,11 +69,14 @@ spec fn PairGrid.sum(self, index: Int, count: Int) -> F64 {
   }
 }
 
-// This divides, since multiplying by a reciprocal could leave a certain cell just short of 1.
+// This divides, since multiplying by a reciprocal could leave a certain cell just short of 1. Drift
+// rounds the weights after they've been totaled, so it can leave such a cell just over 1.
 inline fn PairGrid.share(self, weight: F64) -> F32 {
   claim if not weight < 0.0 { not result < 0.0 }
+  claim not result > 1.0
 
-  F32(weight / @total)
+  share = F32(weight / @total)
+  if share > 1.0 { 1.0 } else { share }
 }
 
 pub fn PairGrid.pair_probability(self, index: Size, guess: Size) -> F32 {

@@ -18,6 +18,7 @@ all the guesses, and rules 1 to 4 hold for the pairs of a cell and a guess too.
 2. The probabilities always add up to one, within rounding, however long the robot runs.
 3. A reading that fits nowhere on the mat doesn't spoil what the robot knows.
 4. The grid is the one that a plain cell-by-cell version gives, apart from tiny differences in rounding.
+   Travel within a millionth of half a cell may go either way, so the two may differ there.
 5. The spot that's reported is on the mat, and no other cell is likelier.
 6. However often a rolling robot reads its sensor, it's followed, and is found again after it's picked
    up and set down somewhere else. With headings, that needs a `slip` of at least 0.01, and with 36
@@ -48,7 +49,6 @@ all the guesses, and rules 1 to 4 hold for the pairs of a cell and a guess too.
 - A drive never counts in the other direction.
 - Steps come from the thousandths that count, forward plus backward. So wheels that rock by under a
   thousandth add one at each drive if their sum keeps crossing a half, and otherwise add none.
-- Carried travel of exactly half a cell is rounded toward 0, so it stays with its guess.
 - With one guess, drift changes nothing. With two, all of it goes to the other guess.
 - If `place` is given both a cell that's off the mat and a bad heading, it fails with `OffMat`.
 - A rectangle whose corners are the wrong way round fails with `:corners_swapped`, even if it's also

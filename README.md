@@ -122,7 +122,8 @@ thousandths, including 0, always counts as exactly that. Only placing clears wha
 Each guess carries its own travel along its heading. There's a step whenever the total distance rolled,
 forward or backward, reaches another whole cell, so it doesn't matter how often the wheels report.
 1. Each guess's probabilities shift by its travel, to the nearest whole cell on each axis. The guess
-   keeps the remainder, even at the rim.
+   keeps the remainder, even at the rim. Travel within a millionth of a half may go either way, and the
+   plain version may differ there.
 2. The rim and slip apply, as they do for a move.
 3. With the chance `drift`, the robot changes to a neighboring guess, half to each side. Travel stays
    with its guess.

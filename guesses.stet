@@ -141,8 +141,9 @@ pub fn Guesses.shift(self, guess: Size) -> (Shift, Shift) {
   (@all[guess].right.shift(), @all[guess].down.shift())
 }
 
-// A half goes toward 0. Otherwise it would leave a half of the other sign, and a guess that then
-// ran along the other axis would swing from side to side.
+// Exactly half a cell's units go toward 0. Otherwise they'd leave a half of the other sign, and a
+// guess that then ran along the other axis would swing from side to side. The rates are rounded, so
+// travel that should come to a half may be just over or under, and go either way.
 fn Axis.shift(self) -> Shift {
   if @travel > units_per_cell / 2 { 1 } else if @travel < -units_per_cell / 2 { -1 } else { 0 }
 }

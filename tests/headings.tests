@@ -178,6 +178,37 @@ test "a distance is rounded to the nearest thousandth" {
   expect_report(robot, at(x, 4), heading: 0.0)
 }
 
+// The robot ends where it began, though each side's travel is rounded a little differently.
+fn drive_triangle(edit robot: HeadingLocator) {
+  for _ in 0..3 {
+    robot.drive(1.0)
+    robot.turn(120.0)
+  }
+}
+
+test "travel of half a cell may go either way, but the robot is certain of one" {
+  var robot = perfect_robot(guesses: 36)
+  robot.place(at(4, 4), heading: 10.0)
+  drive_triangle(edit robot)
+  robot.turn(20.0)
+  robot.drive(1.0)
+
+  pose = robot.likeliest()
+  expect pose.cell == at(5, 4) or pose.cell == at(5, 5)
+  expect pose.heading == 30.0 and pose.probability == 1.0
+}
+
+test "travel that's over a millionth from a half goes to the nearest cell" (tenths: u16) {
+  (down, row) = each((0.500_001_1, 5), (0.499_998_9, 4), (-0.499_998_9, 4), (-0.500_001_1, 3))
+  var robot = perfect_robot(guesses: 1)
+  heading = F64(tenths) / 10.0
+  robot.place(at(4, 4), heading)
+  drive_triangle(edit robot)
+  robot.turn(F64(down).asin().to_degrees() - heading)
+  robot.drive(1.0)
+  expect robot.likeliest().cell == at(5, row)
+}
+
 test "placing clears the carried travel and the distance rolled" {
   var robot = perfect_robot()
   robot.turn(90.0)

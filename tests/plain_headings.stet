@@ -119,7 +119,8 @@ fn PlainHeadings.step(edit self) {
   @normalize()
 }
 
-// A half goes toward 0, even if rounding has left it a little over.
+// A half goes toward 0, even if rounding has left it a little over. The package may differ within a
+// millionth of one.
 fn nearest_whole(travel: F64) -> Int {
   (travel - 1e-10 * travel.sign()).round().to_int() else panic("travel is a number")
 }

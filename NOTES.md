@@ -1,14 +1,7 @@
 # Notes
 
 ## Open questions
-- What should a rectangle do if no cell in it has any probability, as when the robot was just placed
-  somewhere else? The ticket doesn't refuse it, there are no proportions to keep, and rules 1 and 2
-  still hold. Here the rectangle is believed, and its cells share equally. With headings, all of its
-  pairs do, since a robot that was picked up may be facing any way.
-- Is it still a tiny difference in rounding (rule 4) when a rectangle magnifies it? With a `misread` of
-  1e-30, say, some probabilities are too small for an F32, and a rectangle of only those cells can't
-  recover their true proportions. It keeps the ones that the locator reports. F64 weights would narrow
-  that, with twice the memory.
+None.
 
 ## What must always hold
 These are for both `Locator` and `HeadingLocator`. In the second, a cell's probability is its sum over

@@ -167,12 +167,15 @@ This prints `(2, 0), with probability 0.60`.
   equally.
 - With headings, the same goes for each pair of a cell and a guess. The headings, the carried travel and
   the distance rolled stay as they were.
+- **A rectangle that just misses a placed robot forgets its heading,** since no pair inside has any
+  probability, and so the headings share equally too. A placed robot stays on its cell until the next
+  step, though it may have rolled into another, so leave a cell to spare.
 - It speaks only of this moment. Later moves, drives and readings may take the robot out of it.
 - It's refused, changing nothing, with a `RectangleError`. That's `:corners_swapped` if the second
   corner is left of or above the first, or `:off_mat` if none of it is on the mat.
 - The proportions are those of the F32s that `probabilities` returns, which lose digits under 1e-38. So
-  a rectangle of only such cells magnifies their rounding. That takes a chance that's within 1e-7 of 0
-  or 1, but not equal to it.
+  a rectangle of only such cells keeps the proportions that the locator reports, and magnifies their
+  rounding. That takes a chance that's within 1e-7 of 0 or 1, but not equal to it.
 
 ## The demo
 It makes up a mat of 256 by 256 cells, follows a robot for 5,000 moves, and reports the likeliest spot

@@ -249,6 +249,8 @@ Proved, for every mat and any calls:
   `likeliest` never allocate any.
 - A mat is accepted exactly when it has cells and one color for each.
 - A reading is reported as fitting nowhere exactly when no cell has its color, and then nothing changes.
+- Any other reading is used if it's one of the first three since the locator was made, placed or moved.
+  Otherwise it's skipped, and nothing changes. Rectangles and refused calls don't start the count again.
 - `place` fails exactly when the cell is off the mat, and then nothing changes. Otherwise that cell's
   probability is 1, and every other's is 0.
 - The reported spot is on the mat, and its probability is its cell's. `probability` and `probabilities`
@@ -260,8 +262,8 @@ Proved up to a point:
 - **No cell is likelier than the reported one,** and a tie goes to the top, then the left. That's proved
   for mats under 49 cells wide or under 16 high. With bands, the search skips rows that it has recorded
   as too unlikely, and it's only tested that those records are right.
-- **A reading** raises each cell to the floor, and multiplies it by the factor for its color. With bands,
-  it's only tested that the floor is 1e-20, here and in a move.
+- **A reading that's used** raises each cell to the floor, and multiplies it by the factor for its color.
+  With bands, it's only tested that the floor is 1e-20, here and in a move.
 - **A move** leaves each cell a share of what the shift brings to it, and gives it a share from each of
   its four neighbors. What happens at the rim is only tested: the proof leaves out the two rows or columns
   along each edge, and any move as long as the mat. With bands, these are only tested too:
@@ -290,6 +292,8 @@ Proved, for every mat and any calls:
   allocate.
 - A number of guesses, a cell, a distance or an angle is refused exactly as described above, and a
   reading fits nowhere exactly when no cell has its color. Then nothing changes.
+- Any other reading is used if it's one of the first three since the locator was made, was placed or
+  reached a step. Otherwise it's skipped, and nothing changes. No other call starts the count again.
 - Turning changes no probability. Nor does a drive whose rounded distance stops short of the next step.
 - After `place`, that cell's probability is 1, and every other's is 0. With a heading, guess 0 is
   certain there.
@@ -300,7 +304,12 @@ Proved, for every mat and any calls:
   just past 1, and it's then given as 1.
 
 Proved up to a point:
-- **A reading** raises each pair to the floor, and multiplies it by the factor for its cell's color.
+- **A reading that's used** raises each pair to the floor, and multiplies it by the factor for its cell's
+  color.
+- **No distance is lost or invented.** Rounding a drive's thousandths to a whole number keeps all the
+  rest for the next drive, apart from an F64's own rounding, and that rest is never over a half. Placing
+  clears it, and turns, readings, rectangles and refused calls keep it. It's only tested that cells are
+  turned into thousandths correctly, and that whole thousandths count as exactly that.
 - **A step** shifts each guess's grid, and then applies slip and drift. Drift is proved for every cell.
   The shift and slip are proved apart from the two rows or columns along each edge.
 - **No travel is lost.** Each shift is the nearest whole cell, and the guess keeps the exact remainder.
@@ -316,10 +325,13 @@ Tested:
   calls, with up to 360 guesses, and for 20 calls on 256 by 256 cells with 36.
 - A drive in one direction gives exactly the same answers however it's split into whole thousandths.
 - After drives of any size, either way, the robot has gone within half a thousandth of their sum.
+- Travel that's over a millionth from half a cell goes to the nearest cell, even after a closed triangle.
 - Every heading is at least 0 and under 360.
 - A toy that faces any way is found, and found again after it's picked up. With the default settings, on
   eight patchworks of 128 by 128, at least nine tenths of the last 300 of 600 reports are within 3 cells
   and 15 degrees. A longer trial met that in 298 of 300 runs, and the other two had 80% and 88%.
+- So is a perfect toy, with the settings that are advised for it. Over six such mats together, at least
+  nine tenths of those reports are that close.
 
 ### Rectangles
 Proved, for both locators:
@@ -341,6 +353,10 @@ Tested, with rectangles between generated calls:
   plain version starts each rectangle from the package's probabilities, since those may have lost digits.
 
 ### Both
+It's only tested that a toy is followed however often it reads, and is found again after it's picked up.
+On six patchworks, at rates drawn from 1 to 200 readings a cell, nine tenths of each run's last 300 reports
+are within 3 cells. Over the six together, as many are within 15 degrees too.
+
 The large comparisons are built both with AVX-512 and without, so a processor that has it runs both.
 test/vectors.sh counts the vector instructions in each step's machine code for AVX-512, AVX2 and SSE.
 The SSE version only runs on a processor without AVX2, and arm64's instructions aren't counted.

@@ -306,10 +306,10 @@ Proved, for every mat and any calls:
 Proved up to a point:
 - **A reading that's used** raises each pair to the floor, and multiplies it by the factor for its cell's
   color.
-- **No distance is lost or invented.** Rounding a drive's thousandths to a whole number keeps all the
-  rest for the next drive, apart from an F64's own rounding, and that rest is never over a half. Placing
-  clears it, and turns, readings, rectangles and refused calls keep it. It's only tested that cells are
-  turned into thousandths correctly, and that whole thousandths count as exactly that.
+- **What's rounded off a drive isn't lost.** Rounding leaves a remainder of at most half a thousandth,
+  and loses and invents nothing, apart from an F64's own rounding. Placing clears that remainder, and
+  turns, readings, rectangles and refused calls keep it. It's only tested that the rounding is given the
+  right distance and remainder, that its answer is what counts, and that whole thousandths count exactly.
 - **A step** shifts each guess's grid, and then applies slip and drift. Drift is proved for every cell.
   The shift and slip are proved apart from the two rows or columns along each edge.
 - **No travel is lost.** Each shift is the nearest whole cell, and the guess keeps the exact remainder.

@@ -1,3 +1,5 @@
+import ./tests/helpers { are_near, blank_mat }
+
 test "at first every cell is equally likely" {
   robot = Locator(Mat(4, 2, [1, 2, 3, 4, 5, 6, 7, 8]))
   expect robot.probabilities() == List.filled(8, F32(0.125))
@@ -12,16 +14,11 @@ test "a robot can be placed on the mat, and not beside it" {
   expect robot.probabilities() == [0.0, 0.0, 0.0, 0.0, 1.0, 0.0]
 }
 
-fn is_near(robot: Locator, expected: [F32]) -> Bool {
-  actual = robot.probabilities()
-  actual.size == expected.size and every i, p in actual { (p - expected[i]).abs() <= 1e-6 }
-}
-
 test "a reading favors the cells of its color" {
   // This sensor is right 90% of the time, since half of its misreads are lucky.
   var robot = Locator(Mat(2, 2, [1, 2, 2, 2]), Noise { misread: 0.2 })
   expect robot.sense(1) == :used
-  expect is_near(robot, [9.0 / 12.0, 1.0 / 12.0, 1.0 / 12.0, 1.0 / 12.0])
+  expect are_near(robot.probabilities(), [9.0 / 12.0, 1.0 / 12.0, 1.0 / 12.0, 1.0 / 12.0])
 }
 
 test "a color that's nowhere on the mat changes nothing" {
@@ -36,20 +33,16 @@ test "a perfect sensor that contradicts all that's known starts again from its r
   var robot = Locator(Mat(3, 1, [1, 2, 2]), Noise { misread: 0.0 })
   robot.place(Cell { x: 0, y: 0 })
   expect robot.sense(2) == :used
-  expect is_near(robot, [0.0, 0.5, 0.5])
-}
-
-fn blank_mat(width: Size, height: Size) -> Mat {
-  Mat(width, height, List.filled(width * height, u8(0)))
+  expect are_near(robot.probabilities(), [0.0, 0.5, 0.5])
 }
 
 test "a move shifts the grid right and down, and leaks into the four neighbors" {
   var robot = Locator(blank_mat(4, 3), Noise { slip: 0.2 })
   robot.place(Cell { x: 0, y: 0 })
   robot.move(2, 1)
-  top: List<F32> = [0.0, 0.0, 0.05, 0.0]
-  middle: List<F32> = [0.0, 0.05, 0.8, 0.05]
-  expect is_near(robot, top + middle + top)
+  top: List<F64> = [0.0, 0.0, 0.05, 0.0]
+  middle: List<F64> = [0.0, 0.05, 0.8, 0.05]
+  expect are_near(robot.probabilities(), top + middle + top)
 }
 
 test "a robot that meets the rim slides along it" {
@@ -62,7 +55,7 @@ test "a robot that meets the rim slides along it" {
 test "the longest move ends in a corner, which keeps what it leaks toward the rim" {
   var robot = Locator(blank_mat(2, 2), Noise { slip: 0.2 })
   robot.move(Int.max_value(), Int.min_value())
-  expect is_near(robot, [0.05, 0.9, 0.0, 0.05])
+  expect are_near(robot.probabilities(), [0.05, 0.9, 0.0, 0.05])
 }
 
 test "rounding doesn't build up over many moves with no reading" {

@@ -1,8 +1,9 @@
 import locator { Cell, Chance, HeadingLocator, Locator, Mat, Noise }
 import random
+import ./helpers { blank_mat }
 
 test "drift doesn't take a certain cell over 1" {
-  mat = Mat(9, 9, List.filled(81, u8(0)))
+  mat = blank_mat(9, 9)
   var robot = HeadingLocator(mat, Noise { slip: 0.0 }, guesses: 2, drift: 0.01)
   cell = Cell { x: 6, y: 4 }
   robot.drive(3.0)

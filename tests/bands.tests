@@ -3,6 +3,7 @@
 
 import locator { Cell, Locator, Mat, Noise }
 import random
+import ./helpers { blank_mat }
 import ./pair { Pair, Step }
 
 type Width = Int where 49 <= it <= 100
@@ -138,7 +139,7 @@ test "the spare copy of a cell that's in two strips doesn't make it the likelies
 }
 
 test "a robot that's placed is certain to be there" {
-  var robot = Locator(Mat(51, 17, List.filled(51 * 17, u8(0))))
+  var robot = Locator(blank_mat(51, 17))
   robot.move(1, 1)
   for y in 0..17 {
     for x in 0..51 {

@@ -1,24 +1,5 @@
 import locator { Cell, HeadingError, HeadingLocator, Mat, Noise, OffMat, Pose }
-
-const perfect = Noise { slip: 0.0, misread: 0.0 }
-
-fn at(x: Int, y: Int) -> Cell { Cell { x, y } }
-
-fn blank_mat() -> Mat { Mat(9, 9, List.filled(81, u8(0))) }
-
-fn perfect_robot(take mat: Mat = blank_mat(), guesses: Int = 4) -> HeadingLocator {
-  HeadingLocator(mat, perfect, guesses, drift: 0.0)
-}
-
-fn is_near(actual: F32?, expected: F64) -> Bool {
-  actual is some(probability) and (F64(probability) - expected).abs() <= 1e-6
-}
-
-fn expect_report(robot: HeadingLocator, cell: Cell, heading: F64, probability: F64 = 1.0) {
-  pose = robot.likeliest()
-  expect (pose.cell, pose.heading) == (cell, heading)
-  expect is_near(pose.probability, probability)
-}
+import ./helpers { at, blank_mat, expect_report, is_near, perfect, perfect_robot }
 
 test "at first there are 36 guesses from 0, and every pair is equally likely" {
   robot = HeadingLocator(Mat(2, 2, [1, 2, 3, 4]))
@@ -40,8 +21,8 @@ test "there's no answer for a cell off the mat, or a guess that there isn't" {
 }
 
 test "there can be from 1 to 360 guesses" {
-  expect HeadingLocator(blank_mat(), guesses: each(-1, 0, 361)) fails :wrong_guess_count
-  expect HeadingLocator(blank_mat(), guesses: each(1, 360)) succeeds
+  expect HeadingLocator(blank_mat(9, 9), guesses: each(-1, 0, 361)) fails :wrong_guess_count
+  expect HeadingLocator(blank_mat(9, 9), guesses: each(1, 360)) succeeds
 }
 
 test "placing with a heading spaces the guesses from it, and makes that pair certain" {
@@ -86,7 +67,7 @@ test "a reading raises each pair to the floor, so no heading is ruled out for go
 
 // The search takes 1,024 cells at a time.
 test "the likeliest cell is found at either end of a run" {
-  var robot = perfect_robot(Mat(50, 50, List.filled(2500, u8(0))))
+  var robot = perfect_robot(blank_mat(50, 50))
   index = each(0, 1023, 1024, 2047, 2048, 2499)
   robot.place(at(index % 50, index / 50))
   expect_report(robot, at(index % 50, index / 50), heading: 0.0)
@@ -163,7 +144,7 @@ test "calls that are refused change nothing" {
 }
 
 test "the longest drives are accepted, and take a step for every cell" {
-  var robot = perfect_robot(Mat(1003, 1, List.filled(1003, u8(0))), guesses: 1)
+  var robot = perfect_robot(blank_mat(1003, 1), guesses: 1)
   (start, distance, end) = each((1, 1000.0, 1001), (1001, -1000.0, 1))
   robot.place(at(start, 0), heading: 0.0)
   robot.drive(distance)
@@ -221,7 +202,8 @@ test "placing clears the carried travel and the distance rolled" {
 }
 
 test "a step slips into the neighboring cells, and then drifts into the neighboring guesses" {
-  var robot = HeadingLocator(blank_mat(), Noise { slip: 0.2, misread: 0.0 }, guesses: 4, drift: 0.1)
+  var robot =
+    HeadingLocator(blank_mat(9, 9), Noise { slip: 0.2, misread: 0.0 }, guesses: 4, drift: 0.1)
   robot.place(at(4, 4), heading: 0.0)
   robot.drive(1.0)
   expect is_near(robot.probability(at(5, 4)), 0.8)
@@ -238,7 +220,7 @@ test "a step slips into the neighboring cells, and then drifts into the neighbor
 }
 
 test "what drifts to another guess goes that guess's way at the next step" {
-  var robot = HeadingLocator(blank_mat(), perfect, guesses: 4, drift: 0.1)
+  var robot = HeadingLocator(blank_mat(9, 9), perfect, guesses: 4, drift: 0.1)
   robot.place(at(4, 4), heading: 0.0)
   robot.drive(2.0)
   expect is_near(robot.probability(at(6, 4)), 0.9)
@@ -247,7 +229,7 @@ test "what drifts to another guess goes that guess's way at the next step" {
 
 test "one guess is its own neighbor, and each of two is both of the other's" {
   (guesses, kept) = each((1, 1.0), (2, 0.7))
-  var robot = HeadingLocator(blank_mat(), perfect, guesses, drift: 0.3)
+  var robot = HeadingLocator(blank_mat(9, 9), perfect, guesses, drift: 0.3)
   robot.place(at(4, 4), heading: 0.0)
   robot.drive(1.0)
   expect is_near(robot.pair_probability(at(5, 4), 0), kept)
@@ -255,7 +237,7 @@ test "one guess is its own neighbor, and each of two is both of the other's" {
 }
 
 test "cells that mirror each other tie, though their guesses are added up in another order" {
-  var robot = HeadingLocator(Mat(21, 21, List.filled(441, u8(0))), guesses: each(4, 8, 36))
+  var robot = HeadingLocator(blank_mat(21, 21), guesses: each(4, 8, 36))
   robot.place(at(10, 10))
   for _ in 0..8 {
     robot.drive(1.0)

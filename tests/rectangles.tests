@@ -1,10 +1,5 @@
 import locator { Cell, HeadingLocator, Locator, Mat, Noise, RectangleError, Spot }
-
-fn at(x: Int, y: Int) -> Cell { Cell { x, y } }
-
-fn blank_mat(width: Size, height: Size) -> Mat {
-  Mat(width, height, List.filled(width * height, u8(0)))
-}
+import ./helpers { at, blank_mat, is_near }
 
 // The even columns have color 0, and the odd ones have 1.
 fn striped_mat(width: Size, height: Size) -> Mat {
@@ -48,14 +43,14 @@ test "a rectangle may hang over the edge, and a later move may leave it" {
   robot.move(0, 0)
   robot.confine(at(4, -3), at(20, 4))
   for (cell, share) in [(at(4, 4), 8.0 / 9.0), (at(4, 3), 1.0 / 18.0), (at(5, 4), 1.0 / 18.0)] {
-    expect robot.probability(cell) is some(p) and (F64(p) - share).abs() <= 1e-6
+    expect is_near(robot.probability(cell), share)
   }
 
   expect robot.probability(at(3, 4)) == 0.0 and robot.probability(at(4, 5)) == 0.0
 
   robot.move(-3, 0)
   spot = robot.likeliest()
-  expect spot.cell == at(1, 4) and (F64(spot.probability) - 43.0 / 60.0).abs() <= 1e-6
+  expect spot.cell == at(1, 4) and is_near(spot.probability, 43.0 / 60.0)
 }
 
 test "a reading that's waiting in bands counts, and only once" {

@@ -1,16 +1,11 @@
-import locator { Cell, HeadingLocator, Locator, Mat, Noise, OffMat }
+import locator { HeadingLocator, Locator, Mat, Noise, OffMat }
 import random
 import ./corners { Corners }
 import ./heading_pair { Call, HeadingPair }
+import ./helpers { at, is_near }
 import ./pair { Pair, Step }
 
 const noise = Noise { slip: 0.0, misread: 0.5 }
-
-fn at(x: Int, y: Int) -> Cell { Cell { x, y } }
-
-fn is_near(actual: F32?, expected: F64) -> Bool {
-  actual is some(probability) and (F64(probability) - expected).abs() <= 1e-6
-}
 
 test "a fourth reading is skipped until the next move, and a color off the mat isn't counted" {
   var robot = Locator(Mat(2, 1, [0, 1]), noise)

@@ -1,9 +1,10 @@
-import locator { Cell, HeadingLocator, Mat, Noise, Pose }
+import locator { Cell, HeadingLocator, Noise, Pose }
 import random
 import ./heading_pair { HeadingPair, random_calls }
+import ./helpers { blank_mat }
 
 fn robot_at(x: Int) -> HeadingLocator {
-  var robot = HeadingLocator(Mat(40, 9, List.filled(360, u8(0))), Noise { slip: 0.0 }, drift: 0.0)
+  var robot = HeadingLocator(blank_mat(40, 9), Noise { slip: 0.0 }, drift: 0.0)
   robot.place(Cell { x, y: 4 }, heading: 0.0)
   robot
 }
@@ -62,7 +63,7 @@ fn random_distance(edit rng: random.Rng) -> F64 {
 
 test "the distance that counts stays within half a thousandth of any drives' sum" (seed: u16) {
   set_time_limit(120s)
-  mat = Mat(101, 1, List.filled(101, u8(0)))
+  mat = blank_mat(101, 1)
   var robot = HeadingLocator(mat, Noise { slip: 0.0 }, guesses: 1), rng = random.new(seed)
   robot.place(Cell { x: 50, y: 0 })
 

@@ -1,4 +1,4 @@
-import ./tests/helpers { are_near, blank_mat }
+import ./tests/helpers { are_near, at, blank_mat, is_near }
 
 test "at first every cell is equally likely" {
   robot = Locator(Mat(4, 2, [1, 2, 3, 4, 5, 6, 7, 8]))
@@ -56,6 +56,19 @@ test "the longest move ends in a corner, which keeps what it leaks toward the ri
   var robot = Locator(blank_mat(2, 2), Noise { slip: 0.2 })
   robot.move(Int.max_value(), Int.min_value())
   expect are_near(robot.probabilities(), [0.05, 0.9, 0.0, 0.05])
+}
+
+test "the longest move gives the same answers on either side of the limits for bands" {
+  (width, height) = each((48, 16), (49, 15), (49, 16))
+  (slip, kept) = each((0.2, 0.9), (0.9375, 0.53125), (0.94, 0.53))
+  var robot = Locator(blank_mat(width, height), Noise { slip })
+  robot.move(Int.max_value(), Int.min_value())
+
+  spot = robot.likeliest()
+  expect spot.cell == at(width - 1, 0) and is_near(spot.probability, kept)
+  expect is_near(robot.probability(at(width - 2, 0)), slip / 4.0)
+  expect is_near(robot.probability(at(width - 1, 1)), slip / 4.0)
+  expect robot.probabilities().count(probability => probability != 0.0) == 3
 }
 
 test "rounding doesn't build up over many moves with no reading" {

@@ -1,5 +1,5 @@
 import locator { Cell, HeadingLocator, Locator, Mat, Noise, RectangleError, Spot }
-import ./helpers { at, blank_mat, is_near }
+import ./helpers { at, blank_mat, expect_report, is_near }
 
 // The even columns have color 0, and the odd ones have 1.
 fn striped_mat(width: Size, height: Size) -> Mat {
@@ -180,4 +180,19 @@ test "a guess that had no probability gets none, if another had some inside" {
   robot.place(at(3, 4), heading: 100.0)
   robot.confine(at(3, 4), at(4, 4))
   expect robot.pair_probability(at(3, 4), 0) == 1.0 and robot.pair_probability(at(3, 4), 1) == 0.0
+}
+
+test "a rectangle that just misses a placed robot forgets its heading" {
+  var robot = perfect_heading_robot()
+  robot.place(at(4, 4), heading: 90.0)
+  robot.drive(0.9)
+  robot.confine(at(4, 5), at(4, 5))
+  expect_report(robot, at(4, 5), heading: 0.0)
+
+  robot.drive(0.1)
+  for cell in [at(4, 4), at(3, 5), at(5, 5), at(4, 6)] {
+    expect is_near(robot.probability(cell), 0.25)
+  }
+
+  expect_report(robot, at(4, 4), heading: 270.0, probability: 0.25)
 }

@@ -45,6 +45,35 @@ test "with headings, only a step or placing starts the count again" {
   expect robot.sense(1) == :used
 }
 
+test "a drive of two steps lets only three readings count, and refused calls let no more" {
+  var robot = HeadingLocator(Mat(1, 2, [0, 1]), noise, guesses: 1, drift: 0.0)
+  robot.drive(-2.5)
+  expect List.filled_by(4, _ => robot.sense(0)) == [:used, :used, :used, :skipped]
+
+  expect robot.drive(F64.infinity()) fails :not_finite
+  expect robot.turn(F64.nan()) fails :not_finite
+  robot.drive(0.499)
+  expect robot.sense(1) == :skipped
+
+  robot.drive(0.001)
+  expect robot.sense(1) == :used
+  expect is_near(robot.probability(at(0, 0)), 0.9)
+}
+
+test "a copy of a locator carries on the count by itself" {
+  var original = Locator(Mat(2, 1, [0, 1]), noise)
+  for _ in 0..2 { expect original.sense(0) == :used }
+
+  var copied = copy original
+  expect List.filled_by(2, _ => copied.sense(0)) == [:used, :skipped]
+  expect is_near(copied.probability(at(0, 0)), 27.0 / 28.0)
+  expect is_near(original.probability(at(0, 0)), 0.9)
+
+  expect List.filled_by(2, _ => original.sense(1)) == [:used, :skipped]
+  expect is_near(original.probability(at(0, 0)), 0.75)
+  expect is_near(copied.probability(at(0, 0)), 27.0 / 28.0)
+}
+
 test "among other calls, the same readings are skipped as in the plain version" (seed: u16) {
   set_time_limit(120s)
   (width, height) = each((5, 4), (49, 16))  // One is kept in rows, and the other in bands.

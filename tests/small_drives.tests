@@ -1,7 +1,7 @@
 import locator { Cell, HeadingLocator, Noise, Pose }
 import random
 import ./heading_pair { HeadingPair, random_calls }
-import ./helpers { blank_mat }
+import ./helpers { at, blank_mat, expect_report }
 
 fn robot_at(x: Int) -> HeadingLocator {
   var robot = HeadingLocator(blank_mat(40, 9), Noise { slip: 0.0 }, drift: 0.0)
@@ -92,4 +92,25 @@ test "small drives take their steps when the plain version does" (seed: u16) {
       expect pair.broken_rule() is none
     }
   }
+}
+
+// Drives a fifth of a thousandth forward and back in turn.
+fn rock(edit robot: HeadingLocator, drives: Int) {
+  for i in 0..drives {
+    robot.drive(if i % 2 == 0 { 0.0002 } else { -0.0002 })
+  }
+}
+
+test "wheels that rock only count toward a step while their sum keeps crossing a half" {
+  var robot = HeadingLocator(blank_mat(9, 9), Noise { slip: 0.2 }, guesses: 1)
+  robot.place(at(4, 4), heading: 0.0)
+  rock(edit robot, drives: 2000)
+  expect robot.probability(at(4, 4)) == 1.0
+
+  robot.drive(0.0004)
+  rock(edit robot, drives: 999)
+  expect robot.probability(at(4, 4)) == 1.0
+
+  robot.drive(-0.0002)
+  expect_report(robot, at(4, 4), heading: 0.0, probability: 0.8)
 }

@@ -17,7 +17,7 @@ pub type Grid {
   cells: Cells,
 } where width > 0 and height > 0
   claim match @cells {
-    :rows(grid) => grid.width == @width and grid.height == @height
+    :rows(grid) => grid.layer.width == @width and grid.layer.height == @height
     :bands(grid) =>
       grid.width == @width and grid.height == @height and @width > 48 and @height >= 16
   }
@@ -132,7 +132,7 @@ pub fn Grid.confine(edit self, area: Rectangle) {
   }
 
   match edit @cells {
-    :rows(grid) => grid.confine(area, Sharing(grid.total_in(area), area.cell_count()))
+    :rows(grid) => grid.confine(area)
     :bands(grid) => grid.confine(area)
   }
 }
@@ -154,7 +154,7 @@ pub fn Grid.reweight(edit self, mat: Mat, color: Color) {
 
   Factors { hit, miss, .. } = @factors
   match edit @cells {
-    :rows(grid) => { _ = grid.reweight(mat.colors, color, hit, miss) }
+    :rows(grid) => grid.reweight(mat.colors, color, hit, miss)
     :bands(grid) => grid.reweight(color)
   }
 }
@@ -175,7 +175,7 @@ pub fn Grid.move(edit self, dx: Int, dy: Int) {
 
   Factors { keep, leak, .. } = @factors
   match edit @cells {
-    :rows(grid) => { _ = grid.move(dx, dy, keep, leak) }
+    :rows(grid) => grid.move(dx, dy, keep, leak)
     :bands(grid) => grid.move(dx, dy)
   }
 }

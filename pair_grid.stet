@@ -3,9 +3,9 @@
 import ./floats { Factor, beats, keeps_signs, none_negative }
 import ./grid { Factors }
 import ./guesses { Guesses, most_guesses }
+import ./layer { Layer, scale_of }
 import ./mat { Color, Mat, most_cells }
 import ./rectangle { Rectangle, Sharing }
-import ./row_grid { RowGrid }
 import ./rows
 
 // Work that crosses the layers takes this many cells at a time, so its scratch space fits on the
@@ -22,14 +22,12 @@ pub type PairGrid {
   pub readonly guess_count: Size,
   factors: Factors,
   drift: Drift,
-  layers: List<RowGrid>,
-  // The total of every layer's weights.
+  layers: List<Layer>,
+  // The total of every layer's weights. A pair's probability is its weight's share of this.
   total: F64,
 } where width > 0 and height > 0 and 1 <= guess_count <= most_guesses and layers.size == guess_count
   claim @width * @height <= most_cells and keeps_signs(@total)
-  claim every layer in @layers {
-    layer.width == @width and layer.height == @height and identical(layer.scale, F32(1.0 / @total))
-  }
+  claim every layer in @layers { layer.width == @width and layer.height == @height }
 
 // Every pair starts out equally likely.
 pub fn PairGrid.new(mat: Mat, guess_count: Size, factors: Factors, drift: Drift) -> PairGrid {
@@ -39,23 +37,12 @@ pub fn PairGrid.new(mat: Mat, guess_count: Size, factors: Factors, drift: Drift)
     and result.guess_count == guess_count
 
   total = F64(mat.colors.size) * F64(guess_count)
-  var layers = List.filled(guess_count, RowGrid(mat.width, mat.height))
-  share_total(edit layers, total)
+  layers = List.filled(guess_count, Layer(mat.width, mat.height))
   PairGrid { width: mat.width, height: mat.height, guess_count, factors, drift, layers, total }
 }
 
-fn share_total(edit layers: [RowGrid], total: F64) {
-  proved require keeps_signs(total)
-  claim every guess, layer in layers {
-    before = (old layers)[guess]
-    layer.width == before.width
-      and layer.height == before.height
-      and identical(layer.weights, before.weights)
-      and identical(layer.scale, F32(1.0 / total))
-  }
-
-  for edit layer in layers { layer.share_total(total) }
-}
+// What a layer multiplies its weights by, to get the probabilities that it starts from.
+inline fn PairGrid.scale(self) -> Factor { scale_of(@total) }
 
 // The sum of a cell's weights in the first few layers.
 spec fn PairGrid.sum(self, index: Int, count: Int) -> F64 {
@@ -183,7 +170,6 @@ pub fn PairGrid.concentrate(edit self, index: Size, sharers: Size) {
   }
 
   @total = F64(sharers)
-  share_total(edit @layers, @total)
   proof floats.small_counts_are_exact(sharers)
   prove every i in 0..@width * @height {
     @sum(i, @guess_count) == if i == index { F64(sharers) } else { 0.0 }
@@ -192,7 +178,7 @@ pub fn PairGrid.concentrate(edit self, index: Size, sharers: Size) {
   }
 }
 
-spec fn is_concentrated(layer: RowGrid, index: Int, has_share: Bool) -> Bool {
+spec fn is_concentrated(layer: Layer, index: Int, has_share: Bool) -> Bool {
   every i, weight in layer.weights {
     weight == if has_share and i == index { 1.0 } else { 0.0 }
   }
@@ -211,8 +197,10 @@ proof fn PairGrid.ones_add_up(self, index: Int, sharers: Size, i: Int, count: Si
 
 // Whether each layer is what a rectangle should make of it, with one sharing for them all.
 pub spec fn PairGrid.is_confined(self, before: PairGrid, area: Rectangle) -> Bool {
-  @is_like(before) and any sharing: Sharing {
-    every guess, layer in @layers { layer.is_confined(before.layers[guess], area, sharing) }
+  @is_like(before) and identical(@scale(), 1.0) and any sharing: Sharing {
+    every guess, layer in @layers {
+      layer.is_confined(before.layers[guess], before.scale(), area, sharing)
+    }
   }
 }
 
@@ -231,9 +219,10 @@ pub fn PairGrid.confine(edit self, area: Rectangle) {
     every x in 0..@width { area.has(x, y) or @is_empty_cell(y * @width + x) }
   }
 
-  total = @layers.sum(layer => layer.total_in(area))
+  scale = @scale()
+  total = @layers.sum(layer => layer.total_in(scale, area))
   sharing = Sharing(total, area.cell_count() * @guess_count)
-  for edit layer in @layers { layer.confine(area, sharing) }
+  for edit layer in @layers { layer.confine(scale, area, sharing) }
   @total = 1.0
 
   prove every y in 0..@height {
@@ -254,7 +243,10 @@ proof fn PairGrid.outside_is_empty(
   y: Int,
 ) {
   require 0 <= x < @width, 0 <= y < @height, not area.has(x, y), @total == 1.0, @is_like(before)
-  require every guess, layer in @layers { layer.is_confined(before.layers[guess], area, sharing) }
+  require every guess, layer in @layers {
+    layer.is_confined(before.layers[guess], before.scale(), area, sharing)
+  }
+
   claim @is_empty_cell(y * @width + x)
 
   prove every layer in @layers { layer.weights[y * @width + x] == 0.0 }
@@ -274,7 +266,7 @@ proof fn PairGrid.zeros_add_up(self, index: Int, count: Size) {
 pub spec fn PairGrid.is_reweighted(self, before: PairGrid, colors: [Color], color: Color) -> Bool {
   Factors { hit, miss, .. } = before.factors
   @guess_count == before.guess_count and every guess, layer in @layers {
-    layer.is_reweighted(before.layers[guess], colors, color, hit, miss)
+    layer.is_reweighted(before.layers[guess], before.scale(), colors, color, hit, miss)
   }
 }
 
@@ -284,10 +276,10 @@ pub fn PairGrid.reweight(edit self, colors: [Color], color: Color) {
   claim @is_reweighted(old self, colors, color)
 
   Factors { hit, miss, .. } = @factors
+  scale = @scale()
   var total = 0.0
-  for edit layer in @layers { total += layer.reweight(colors, color, hit, miss) }
+  for edit layer in @layers { total += layer.reweight(scale, colors, color, hit, miss) }
   @total = total
-  share_total(edit @layers, total)
 }
 
 pub fn PairGrid.step(edit self, guesses: Guesses) {
@@ -303,7 +295,7 @@ spec fn PairGrid.is_moved(self, before: PairGrid, guesses: Guesses) -> Bool {
   Factors { keep, leak, .. } = before.factors
   @is_like(before) and guesses.count == @guess_count and every guess, layer in @layers {
     (dx, dy) = guesses.shift(guess)
-    layer.is_moved(before.layers[guess], dx, dy, keep, leak)
+    layer.is_moved(before.layers[guess], before.scale(), dx, dy, keep, leak)
   }
 }
 
@@ -320,6 +312,7 @@ fn PairGrid.move(edit self, guesses: Guesses) {
   claim @is_moved(old self, guesses)
 
   Factors { keep, leak, .. } = @factors
+  scale = @scale()
   var total = 0.0
   for guess in 0..@guess_count {
     invariant keeps_signs(total) and every i, layer in @layers {
@@ -328,7 +321,7 @@ fn PairGrid.move(edit self, guesses: Guesses) {
       layer.width == @width
         and layer.height == @height
         and if i < guess {
-          layer.is_moved(before, dx, dy, keep, leak)
+          layer.is_moved(before, scale, dx, dy, keep, leak)
         } else {
           identical(layer, before)
         }
@@ -338,11 +331,10 @@ fn PairGrid.move(edit self, guesses: Guesses) {
     (dx, dy) = guesses.shift(guess)
     across = if @width > 1 { dx } else { 0 }
     down = if @height > 1 { dy } else { 0 }
-    total += @layers[guess].move(across, down, keep, leak)
+    total += @layers[guess].move(scale, across, down, keep, leak)
   }
 
   @total = total
-  share_total(edit @layers, total)
 }
 
 spec fn PairGrid.is_drifted(self, before: PairGrid) -> Bool {
@@ -353,8 +345,8 @@ spec fn PairGrid.is_drifted(self, before: PairGrid) -> Bool {
 
 // The rule for drift, a cell at a time. Only the cells from `start` up to `end` have changed.
 spec fn has_drifted(
-  layer: RowGrid,
-  before: [RowGrid],
+  layer: Layer,
+  before: [Layer],
   guess: Int,
   start: Int,
   end: Int,
@@ -367,7 +359,6 @@ spec fn has_drifted(
   right = before[if guess == before.size - 1 { 0 } else { guess + 1 }].weights
   layer.width == own.width
     and layer.height == own.height
-    and identical(layer.scale, own.scale)
     and left.size == own.weights.size
     and right.size == own.weights.size
     and every i, weight in own.weights {
@@ -392,7 +383,7 @@ fn PairGrid.spread_drift(edit self) {
 }
 
 // This works in place, so it keeps copies of the two runs that it needs after it has changed them.
-fn drift_run(edit layers: [RowGrid], start: Size, count: Size, drift: Drift) {
+fn drift_run(edit layers: [Layer], start: Size, count: Size, drift: Drift) {
   require layers.size > 0, count <= cells_per_run
   proved require start + count <= layers[0].weights.size
   proved require every layer in layers { layer.weights.size == layers[0].weights.size }

@@ -35,12 +35,12 @@ BandGrid.reweight   v2 xmm  235   8
 BandGrid.likeliest  v4 zmm  120  16
 BandGrid.likeliest  v3 ymm  245  16
 BandGrid.likeliest  v2 xmm  470  16
-RowGrid.move        v3 ymm  180 145
-RowGrid.move        v2 xmm  245  92
-RowGrid.reweight    v3 ymm   21  11
-RowGrid.reweight    v2 xmm   43  11
-RowGrid.blend       v3 ymm   18   5
-RowGrid.blend       v2 xmm   18   5
+Layer.move          v3 ymm  180 145
+Layer.move          v2 xmm  245  92
+Layer.reweight      v3 ymm   21  11
+Layer.reweight      v2 xmm   43  11
+Layer.blend         v3 ymm   18   5
+Layer.blend         v2 xmm   18   5
 RowGrid.likeliest   v4 zmm    9  20
 RowGrid.likeliest   v3 ymm    6  20
 RowGrid.likeliest   v2 xmm   12  20

@@ -15,8 +15,8 @@ pub type HeadingLocator {
   pub readonly drift: Chance,
   guesses: Guesses,
   grid: PairGrid,
-  // The readings that have been used since the robot was last placed, or took a step.
-  readings: ReadingCount = 0,
+  // It starts again when the robot is placed, or takes a step.
+  readings: ReadingCount,
   // What the drives since the robot was last placed add up to, less what they've counted as.
   rounded_off: RoundedOff = 0.0,
 }
@@ -46,13 +46,13 @@ pub fn HeadingLocator.new(
   drift: Chance = 0.02,
 ) -> HeadingLocator fails HeadingError {
   claim succeeds == (1 <= guesses <= 360)
-  claim if succeeds { result.readings == 0 and result.rounded_off == 0.0 }
+  claim if succeeds { result.readings.used == 0 and result.rounded_off == 0.0 }
 
   if not 1 <= guesses <= most_guesses { fail :wrong_guess_count }
 
   shares = Drift { stay: F32(1.0 - drift), side: F32(drift / 2.0) }
   grid = PairGrid(mat, guesses, factors_of(noise, mat), shares)
-  HeadingLocator { mat, noise, drift, guesses: Guesses(guesses), grid }
+  HeadingLocator { mat, noise, drift, guesses: Guesses(guesses), grid, readings: ReadingCount() }
 }
 
 // Says that the robot is known to be on this cell. With a heading, the guesses are spaced from it,
@@ -73,14 +73,14 @@ pub fn HeadingLocator.place(edit self, cell: Cell, heading: F64? = none)
   }
 
   claim if succeeds and heading is not none { @pair_probability(cell, 0) == F32(1) }
-  claim if succeeds { @readings == 0 and @rounded_off == 0.0 }
+  claim if succeeds { @readings.used == 0 and @rounded_off == 0.0 }
 
   index = @mat.index_of(cell) else fail OffMat { cell }
   if heading is some(degrees) and not degrees.is_finite() { fail HeadingError.not_finite }
 
   @guesses.restart(heading else 0.0)
   @grid.concentrate(index, sharers: if heading is none { @guesses.count } else { 1 })
-  @readings = 0
+  @readings.restart()
   @rounded_off = 0.0
 }
 
@@ -145,7 +145,7 @@ pub fn HeadingLocator.drive(edit self, distance: F64) fails HeadingError {
       and if rolled < 1000 {
         identical(@grid, old @grid) and @readings == old @readings
       } else {
-        @readings == 0
+        @readings.used == 0
       }
   }
 
@@ -165,7 +165,7 @@ pub fn HeadingLocator.drive(edit self, distance: F64) fails HeadingError {
     @guesses.roll(thousandths.sign() * @guesses.until_step())
     @grid.step(@guesses)
     @guesses.end_step()
-    @readings = 0
+    @readings.restart()
   }
 
   @guesses.roll(thousandths.sign() * left)
@@ -210,18 +210,20 @@ fn round_carrying(exact: F64, carried: RoundedOff) -> (F64, RoundedOff) {
 // is made, is placed or takes a step, and the rest are skipped.
 pub fn HeadingLocator.sense(edit self, color: Color) -> Reading {
   claim (result == :fits_nowhere) == (not @mat.colors.has(color))
-  claim (result == :used) == (@mat.colors.has(color) and old @readings < 3)
-  claim if result == :used { @readings == old @readings + 1 } else { identical(self, old self) }
+  claim (result == :used) == (@mat.colors.has(color) and old @readings.used < 3)
+  claim if result == :used {
+    @readings.used == old @readings.used + 1
+  } else {
+    identical(self, old self)
+  }
+
   claim if result == :used { @grid.is_reweighted(old @grid, @mat.colors, color) }
   claim @rounded_off == old @rounded_off
   claim never allocates
 
-  if not @mat.has_color(color) { return :fits_nowhere }
-  if @readings == most_readings { return :skipped }
-
-  @readings += 1
-  @grid.reweight(@mat.colors, color)
-  :used
+  reading = @readings.admit(@mat, color)
+  if reading == :used { @grid.reweight(@mat.colors, color) }
+  reading
 }
 
 // Returns the likeliest cell, and the likeliest heading on it. A tie between cells goes to the top

@@ -11,12 +11,14 @@ import ./grid { Factors, Grid }
 import ./guesses { Guesses, most_guesses, thousandths_per_cell }
 import ./mat as mats
 import ./pair_grid { Drift, PairGrid }
+import ./readings { ReadingCount }
 import ./rectangle { Rectangle }
 
 pub type Cell = mats.Cell
 pub type Color = mats.Color
 pub type Mat = mats.Mat
 pub type MatError = mats.MatError
+pub type Reading = readings.Reading
 pub type RectangleError = rectangle.RectangleError
 
 pub type Chance = F64 where 0.0 <= it <= 1.0
@@ -29,23 +31,14 @@ pub data Noise {
   misread: Chance = 0.1,
 }
 
-// Readings that come with no move between them are mostly of one spot, so they aren't fresh
-// evidence. If they all counted, a toy that's a little ahead of its cell would rule that cell out.
-const most_readings = 3
-
-type ReadingCount = Int where 0 <= it <= most_readings
-
 pub type Locator {
   pub readonly mat: Mat,
   pub readonly noise: Noise,
   grid: Grid,
-  // The readings that have been used since the robot was last placed or moved.
-  readings: ReadingCount = 0,
+  // It starts again when the robot is placed or moved.
+  readings: ReadingCount,
 }
   claim @grid.is_for(@mat)
-
-// What became of a reading.
-pub type Reading = used | fits_nowhere | skipped
 
 pub data Spot { cell: Cell, probability: F32 }
 
@@ -57,9 +50,9 @@ OffMat is Shown {
 
 // The robot starts out equally likely to be on any cell.
 pub fn Locator.new(take mat: Mat, noise: Noise = Noise {}) -> Locator {
-  claim result.readings == 0
+  claim result.readings.used == 0
 
-  Locator { grid: Grid(mat, factors_of(noise, mat)), mat, noise }
+  Locator { grid: Grid(mat, factors_of(noise, mat)), mat, noise, readings: ReadingCount() }
 }
 
 inline fn factors_of(noise: Noise, mat: Mat) -> Factors {
@@ -84,11 +77,11 @@ pub fn Locator.place(edit self, cell: Cell) fails OffMat {
     }
   }
 
-  claim if succeeds { @readings == 0 }
+  claim if succeeds { @readings.used == 0 }
 
   if not @mat.has_cell(cell) { fail OffMat { cell } }
   @grid.concentrate(cell)
-  @readings = 0
+  @readings.restart()
 }
 
 // Says that the robot is now in the rectangle between these corners, both included. It may hang
@@ -129,14 +122,14 @@ pub fn Locator.move(edit self, dx: Int, dy: Int) {
     @grid.is_moved(old @grid, dx, dy)
   }
 
-  claim @readings == 0
+  claim @readings.used == 0
   claim never allocates
 
   // Once every cell has reached the rim, rolling farther changes nothing.
   across = dx.clamp(1 - @mat.width, @mat.width - 1)
   down = dy.clamp(1 - @mat.height, @mat.height - 1)
   @grid.move(across, down)
-  @readings = 0
+  @readings.restart()
 }
 
 // Reweights each cell by how likely the sensor is to report this color there. A color that the mat
@@ -144,17 +137,19 @@ pub fn Locator.move(edit self, dx: Int, dy: Int) {
 // the first three count after the locator is made, placed or moved, and the rest are skipped.
 pub fn Locator.sense(edit self, color: Color) -> Reading {
   claim (result == :fits_nowhere) == (not @mat.colors.has(color))
-  claim (result == :used) == (@mat.colors.has(color) and old @readings < 3)
-  claim if result == :used { @readings == old @readings + 1 } else { identical(self, old self) }
+  claim (result == :used) == (@mat.colors.has(color) and old @readings.used < 3)
+  claim if result == :used {
+    @readings.used == old @readings.used + 1
+  } else {
+    identical(self, old self)
+  }
+
   claim if result == :used { @grid.is_reweighted(old @grid, @mat, color) }
   claim never allocates
 
-  if not @mat.has_color(color) { return :fits_nowhere }
-  if @readings == most_readings { return :skipped }
-
-  @readings += 1
-  @grid.reweight(@mat, color)
-  :used
+  reading = @readings.admit(@mat, color)
+  if reading == :used { @grid.reweight(@mat, color) }
+  reading
 }
 
 // Returns the likeliest cell. A tie goes to the top row, and then to the left.

@@ -1,9 +1,18 @@
-// Guesses at which way the robot faces, and how far each says that it has gone since the last step.
+// Guesses at which way the robot faces, and the counting of the distance that it drives.
+//
+// A drive is rounded to whole thousandths of a cell, which are then rolled. Rolling adds to each
+// guess's travel along its own heading. Whenever another whole cell has been rolled, there's a
+// step, which shifts each guess by the whole cells of its travel and carries the rest.
 
 pub const most_guesses = 360
 
-// Distances are whole thousandths of a cell, and there's a step for each cell that's rolled.
+// In cells, forward or backward.
+pub const longest_drive = 1000.0
+
 pub const thousandths_per_cell = 1000
+
+// What's rounded off a distance to make it whole thousandths, as a share of one of them.
+pub type RoundedOff = F64 where -0.5 <= it <= 0.5
 
 // Travel is counted in whole units, so that it adds up to exactly the same however a drive is
 // split.
@@ -24,6 +33,8 @@ pub type Guesses {
   pub readonly count: Size,
   // The heading of guess 0. It keeps its sign, so that turning back gives exactly 0 again.
   first: F64,
+  // What the drives since the last restart add up to, less what they've counted as.
+  pub readonly rounded_off: RoundedOff,
   // The thousandths that have been rolled since the last step, forward or backward.
   pub readonly rolled: Size,
   all: List<Guess>,
@@ -40,9 +51,16 @@ spec fn Axis.is_within(self, rolled: Int) -> Bool {
 // The guesses start evenly spaced from 0.
 pub fn Guesses.new(count: Size) -> Guesses {
   require 1 <= count <= most_guesses
-  claim result.count == count and result.rolled == 0
+  claim result.count == count and result.rolled == 0 and result.rounded_off == 0.0
 
-  var guesses = Guesses { count, first: 0.0, rolled: 0, all: List.filled(count, Guess {}) }
+  var guesses = Guesses {
+    count,
+    first: 0.0,
+    rounded_off: 0.0,
+    rolled: 0,
+    all: List.filled(count, Guess {}),
+  }
+
   guesses.aim()
   guesses
 }
@@ -57,8 +75,10 @@ pub fn Guesses.heading(self, guess: Size) -> F64 {
 // Spaces the guesses from this heading, and forgets how far the robot has gone.
 pub fn Guesses.restart(edit self, heading: F64) {
   claim @rolled == 0 and every guess in @all { guess.right.travel == 0 and guess.down.travel == 0 }
+  claim @rounded_off == 0.0
 
   @all.fill(Guess {})
+  @rounded_off = 0.0
   @rolled = 0
   @first = 0.0
   @turn(heading)
@@ -95,6 +115,49 @@ fn Guesses.aim(edit self) {
 fn rate_of(sine: F64) -> Rate {
   units = (sine * F64(units_per_thousandth)).round()
   units.to_int_clamped(-units_per_thousandth, units_per_thousandth)
+}
+
+// Returns the thousandths that a drive of this many cells counts as, which have yet to be rolled.
+// What's rounded off is kept for the next.
+pub fn Guesses.round_drive(edit self, distance: F64) -> Int {
+  proved require distance.abs() <= longest_drive
+
+  (thousandths, rounded_off) = thousandths_of(distance, @rounded_off)
+  @rounded_off = rounded_off
+  thousandths
+}
+
+// Returns the thousandths that a drive counts as, given what was rounded off those before it, and
+// what's rounded off for the next.
+pub fn thousandths_of(distance: F64, rounded_off: RoundedOff) -> (Int, RoundedOff) {
+  proved require distance.abs() <= longest_drive
+
+  (thousandths, still_rounded_off) = round_with(distance * F64(thousandths_per_cell), rounded_off)
+  prove -1e7 <= thousandths <= 1e7
+  (thousandths.to_int() else never, still_rounded_off)
+}
+
+// Returns the whole number that's nearest to the sum of the two, and what's rounded off that.
+fn round_with(exact: F64, rounded_off: RoundedOff) -> (F64, RoundedOff) {
+  proved require -2e6 <= exact <= 2e6
+
+  // Nothing is lost or invented, apart from an F64's own rounding.
+  claim ((result.0 - exact) + (result.1 - rounded_off)).abs() <= 1e-14 * (exact.abs() + 1.0)
+
+  // A drive never counts in the other direction.
+  claim (exact > 0.0 or result.0 <= 0.0) and (exact < 0.0 or result.0 >= 0.0)
+
+  // An F64 can't hold most whole thousandths, so 1.001 cells come to 1000.9999999999999. That
+  // mustn't tip a half that was rounded off earlier.
+  nearest = exact.round()
+  if (exact - nearest).abs() <= 1e-15 * nearest.abs() { return (nearest, rounded_off) }
+
+  // Exactly a half is kept. Rounding it would leave a half of the other sign, and the least drives
+  // would then roll back and forth.
+  rest = rounded_off + (exact - nearest)
+  if rest > 0.5 { return (nearest + 1.0, rest - 1.0) }
+  if rest < -0.5 { return (nearest - 1.0, rest + 1.0) }
+  (nearest, rest)
 }
 
 // Returns how many more thousandths can be rolled before the next step.

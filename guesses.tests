@@ -41,6 +41,25 @@ test "a heading is never 360, or a negative zero" {
   expect guesses.heading(0).bits() == 0
 }
 
+test "a drive of half a thousandth leaves a half rounded off" {
+  (distance, thousandths, rounded_off) = each((0.0005, 1, -0.5), (-0.0005, -1, 0.5))
+  var guesses = Guesses(1)
+  expect guesses.round_drive(distance) == thousandths and guesses.rounded_off == rounded_off
+}
+
+test "whole thousandths count as exactly that, even while a half has been rounded off" {
+  rounded_off = each(-0.5, 0.5)
+  for whole in -1_000_000..=1_000_000 {
+    expect thousandths_of(F64(whole) / 1000.0, rounded_off) == (whole, rounded_off)
+    expect thousandths_of(F64(whole) * 0.001, rounded_off) == (whole, rounded_off)
+  }
+}
+
+test "the least drives don't roll a half back and forth" {
+  rounded_off = each(-0.5, 0.5)
+  expect thousandths_of(each(-1e-300, 1e-300), rounded_off) == (0, rounded_off)
+}
+
 test "a guess keeps the travel that a step leaves over" {
   var guesses = Guesses(1)
   guesses.turn(20.0)

@@ -3,11 +3,6 @@
 
 part of locator
 
-const longest_drive = 1000.0
-
-// What's left over when a distance is rounded to thousandths of a cell, as a share of one.
-type RoundedOff = F64 where -0.5 <= it <= 0.5
-
 pub type HeadingLocator {
   pub readonly mat: Mat,
   pub readonly noise: Noise,
@@ -17,8 +12,6 @@ pub type HeadingLocator {
   grid: PairGrid,
   // It starts again when the robot is placed, or takes a step.
   readings: ReadingCount,
-  // What the drives since the robot was last placed add up to, less what they've counted as.
-  rounded_off: RoundedOff = 0.0,
 }
   claim @grid.width == @mat.width and @grid.height == @mat.height
   claim @grid.guess_count == @guesses.count and @guesses.rolled < thousandths_per_cell
@@ -46,7 +39,9 @@ pub fn HeadingLocator.new(
   drift: Chance = 0.02,
 ) -> HeadingLocator fails HeadingError {
   claim succeeds == (1 <= guesses <= 360)
-  claim if succeeds { result.readings.used == 0 and result.rounded_off == 0.0 }
+  claim if succeeds {
+    result.readings.used == 0 and result.guesses.rounded_off == 0.0
+  }
 
   if not 1 <= guesses <= most_guesses { fail :wrong_guess_count }
 
@@ -73,7 +68,7 @@ pub fn HeadingLocator.place(edit self, cell: Cell, heading: F64? = none)
   }
 
   claim if succeeds and heading is not none { @pair_probability(cell, 0) == F32(1) }
-  claim if succeeds { @readings.used == 0 and @rounded_off == 0.0 }
+  claim if succeeds { @readings.used == 0 and @guesses.rounded_off == 0.0 }
 
   index = @mat.index_of(cell) else fail OffMat { cell }
   if heading is some(degrees) and not degrees.is_finite() { fail HeadingError.not_finite }
@@ -81,7 +76,6 @@ pub fn HeadingLocator.place(edit self, cell: Cell, heading: F64? = none)
   @guesses.restart(heading else 0.0)
   @grid.concentrate(index, sharers: if heading is none { @guesses.count } else { 1 })
   @readings.restart()
-  @rounded_off = 0.0
 }
 
 // Says that the robot is now in the rectangle between these corners, both included. It may hang
@@ -110,8 +104,7 @@ pub fn HeadingLocator.confine(edit self, top_left: Cell, bottom_right: Cell) fai
     }
   }
 
-  claim identical(@guesses, old @guesses)
-  claim @readings == old @readings and @rounded_off == old @rounded_off
+  claim identical(@guesses, old @guesses) and @readings == old @readings
   claim never allocates
 
   area = Rectangle.on(@mat, top_left, bottom_right)
@@ -123,7 +116,7 @@ pub fn HeadingLocator.turn(edit self, degrees: F64) fails HeadingError {
   claim succeeds == degrees.is_finite()
   claim if fails { identical(self, old self) }
   claim identical(@grid, old @grid)
-  claim @readings == old @readings and @rounded_off == old @rounded_off
+  claim @readings == old @readings and @guesses.rounded_off == old @guesses.rounded_off
   claim never allocates
 
   if not degrees.is_finite() { fail :not_finite }
@@ -138,9 +131,9 @@ pub fn HeadingLocator.drive(edit self, distance: F64) fails HeadingError {
   claim succeeds == (-1000.0 <= distance <= 1000.0)
   claim if fails { identical(self, old self) }
   claim if succeeds {
-    (counted, left_over) = thousandths_of(distance, old @rounded_off)
+    (counted, rounded_off) = thousandths_of(distance, old @guesses.rounded_off)
     rolled = old @guesses.rolled + counted.abs()
-    @rounded_off == left_over
+    @guesses.rounded_off == rounded_off
       and @guesses.rolled == rolled % 1000
       and if rolled < 1000 {
         identical(@grid, old @grid) and @readings == old @readings
@@ -152,9 +145,10 @@ pub fn HeadingLocator.drive(edit self, distance: F64) fails HeadingError {
   claim never allocates
   claim terminates
 
-  (thousandths, rounded_off) = thousandths_of(distance, @rounded_off)
-  @rounded_off = rounded_off
+  if not distance.is_finite() { fail :not_finite }
+  if distance.abs() > longest_drive { fail :too_far }
 
+  thousandths = @guesses.round_drive(distance)
   var left = thousandths.abs()
   while left >= @guesses.until_step() {
     invariant left >= 0 and @guesses.rolled < thousandths_per_cell
@@ -171,40 +165,6 @@ pub fn HeadingLocator.drive(edit self, distance: F64) fails HeadingError {
   @guesses.roll(thousandths.sign() * left)
 }
 
-// Returns the thousandths that a drive counts as, given what was rounded off those before it, and
-// what's left for the next.
-fn thousandths_of(distance: F64, carried: RoundedOff) -> (Int, RoundedOff) fails HeadingError {
-  if not distance.is_finite() { fail :not_finite }
-  if distance.abs() > longest_drive { fail :too_far }
-
-  (thousandths, rounded_off) = round_carrying(distance * F64(thousandths_per_cell), carried)
-  prove -1e7 <= thousandths <= 1e7
-  (thousandths.to_int() else never, rounded_off)
-}
-
-// Returns the whole number that's nearest to the sum of the two, and what's left over.
-fn round_carrying(exact: F64, carried: RoundedOff) -> (F64, RoundedOff) {
-  proved require -2e6 <= exact <= 2e6
-
-  // Nothing is lost or invented, apart from an F64's own rounding.
-  claim ((result.0 - exact) + (result.1 - carried)).abs() <= 1e-14 * (exact.abs() + 1.0)
-
-  // A drive never counts in the other direction.
-  claim (exact > 0.0 or result.0 <= 0.0) and (exact < 0.0 or result.0 >= 0.0)
-
-  // An F64 can't hold most whole thousandths, so 1.001 cells come to 1000.9999999999999. That
-  // mustn't tip a half that's being carried.
-  nearest = exact.round()
-  if (exact - nearest).abs() <= 1e-15 * nearest.abs() { return (nearest, carried) }
-
-  // Exactly a half is kept. Rounding it would leave a half of the other sign, and the least drives
-  // would then roll back and forth.
-  rest = carried + (exact - nearest)
-  if rest > 0.5 { return (nearest + 1.0, rest - 1.0) }
-  if rest < -0.5 { return (nearest - 1.0, rest + 1.0) }
-  (nearest, rest)
-}
-
 // Reweights each pair by how likely the sensor is to report this color on its cell. A color that
 // the mat doesn't have changes nothing. Of the others, only the first three count after the locator
 // is made, is placed or takes a step, and the rest are skipped.
@@ -218,7 +178,7 @@ pub fn HeadingLocator.sense(edit self, color: Color) -> Reading {
   }
 
   claim if result == :used { @grid.is_reweighted(old @grid, @mat.colors, color) }
-  claim @rounded_off == old @rounded_off
+  claim @guesses.rounded_off == old @guesses.rounded_off
   claim never allocates
 
   reading = @readings.admit(@mat, color)

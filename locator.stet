@@ -8,7 +8,7 @@ part heading_locator
 
 import ./floats
 import ./grid { Factors, Grid }
-import ./guesses { Guesses, most_guesses, thousandths_per_cell }
+import ./guesses { Guesses, longest_drive, most_guesses, thousandths_of, thousandths_per_cell }
 import ./mat as mats
 import ./pair_grid { Drift, PairGrid }
 import ./readings { ReadingCount }

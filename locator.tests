@@ -92,22 +92,3 @@ test "the likeliest cell is found wherever it is" {
     }
   }
 }
-
-test "whole thousandths count as exactly that, even while a half is carried" {
-  carried = each(-0.5, 0.5)
-  for whole in -1_000_000..=1_000_000 {
-    expect thousandths_of(F64(whole) / 1000.0, carried) == (whole, carried)
-    expect thousandths_of(F64(whole) * 0.001, carried) == (whole, carried)
-  }
-}
-
-test "the least drives don't roll a half back and forth" {
-  carried = each(-0.5, 0.5)
-  expect thousandths_of(each(-1e-300, 1e-300), carried) == (0, carried)
-}
-
-test "the limit is on the distance as it's given, whatever is carried" {
-  (sign, carried) = (each(-1.0, 1.0), each(-0.5, 0.5))
-  expect thousandths_of(sign * 999.9999, carried) succeeds
-  expect thousandths_of(sign * 1000.0001, carried) fails :too_far
-}

@@ -45,6 +45,15 @@ test "placing clears what was rounded off, and other calls keep it" {
   expect robot.likeliest() == certain_at(5)
 }
 
+test "the limit is on the distance as it's given, whatever was rounded off" {
+  var robot = HeadingLocator(blank_mat(1, 1), guesses: 1)
+  robot.drive(each(-0.0005, 0.0005))
+
+  sign = each(-1.0, 1.0)
+  expect robot.drive(sign * 1000.0001) fails :too_far
+  expect robot.drive(sign * 999.9999) succeeds
+}
+
 // Returns the column that's nearest the robot, once it has rolled these whole thousandths too. A
 // drive straight down brings on a step, and adds no travel across.
 fn column_after(robot: HeadingLocator, thousandths: F64) -> Int {

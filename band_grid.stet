@@ -28,17 +28,18 @@ const greatest_total = usual_total * F64(1 << 20)
 const negligible_share = 1.0 / F64(1 << 25)
 
 // A reading that's yet to be multiplied in. It raises each weight to `floor`, and then multiplies
-// it by `ratio` if its cell has another color.
-data Reading { floor: F32, ratio: F32 }
+// it by `ratio` if its cell has another color. A sweep's `Prior` goes in the other order, since its
+// floor is a later one: the move's, which comes after this ratio.
+data WaitingReading { floor: F32, ratio: F32 }
 
-const no_reading = Reading { floor: 0.0, ratio: 1.0 }
+const no_reading = WaitingReading { floor: 0.0, ratio: 1.0 }
 const no_prior = Prior { ratio: 1.0, floor: 0.0 }
 
-spec fn Reading.of_one(self, weight: F32, is_miss: Bool) -> F32 {
+spec fn WaitingReading.of_one(self, weight: F32, is_miss: Bool) -> F32 {
   if is_miss { raised(weight, @floor) * @ratio } else { raised(weight, @floor) }
 }
 
-inline fn Reading.of(self, weights: Vector, misses: Mask) -> Vector {
+inline fn WaitingReading.of(self, weights: Vector, misses: Mask) -> Vector {
   claim every k in 0..lanes {
     identical(result[k], @of_one(weights[k], strips.has(misses, k)))
   }
@@ -60,7 +61,7 @@ pub type BandGrid {
   bands: Bands,
   misses: Misses,
   sweeper: Sweeper,
-  reading: Reading?,
+  reading: WaitingReading?,
   // The total of the weights, with the reading applied.
   total: F64,
   // For the band in each slot, a number that's at least its share of that total, within rounding.
@@ -308,7 +309,7 @@ inline fn BandGrid.begin_reading(edit self, color: Color) {
     }
   }
 
-  @reading = Reading { floor: @floor(), ratio: @ratio }
+  @reading = WaitingReading { floor: @floor(), ratio: @ratio }
   @misses.choose(color)
 }
 

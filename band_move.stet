@@ -2,22 +2,23 @@
 
 part of band_grid
 
-// How far a sweep shifts the grid. The only bands that still need the reading and the floor are
-// those that were wholly from row `start` up to `end` before the move.
-data Shift { dx: Int, dy: Int, start: Size, end: Size }
+// What a move leaves to its sweep, which shifts the grid by dx and dy. The only bands that still
+// need the reading and the floor are those that were wholly from row `start` up to `end` before the
+// move.
+data MovePlan { dx: Int, dy: Int, start: Size, end: Size }
 
-inline fn Shift.settles(self, old_top: Int) -> Bool {
+inline fn MovePlan.settles(self, old_top: Int) -> Bool {
   old_top < @start or old_top > @end - band_height
 }
 
 // Rows are piled up and emptied at the top and bottom. That has to come after their reading and
 // their floor, so those bands are settled first, and the sweep only does the rest.
-inline fn BandGrid.short_shift(self, dx: Int, dy: Int) -> Shift {
+inline fn BandGrid.plan_short_move(self, dx: Int, dy: Int) -> MovePlan {
   require -@height < dy < @height
 
   start = max(max(@faint.top_rows, 1 - dy), 1)
   end = @height - max(max(@faint.bottom_rows, 1 + dy), 1)
-  Shift { dx, dy, start, end }
+  MovePlan { dx, dy, start, end }
 }
 
 // Shifts the grid, and then leaks each cell into its four neighbors. What would leave the mat stays
@@ -30,14 +31,14 @@ pub simd fn BandGrid.move(edit self, dx: Int, dy: Int) {
   if is_long or not least_total <= @total <= greatest_total { @settle() }
 
   spec before = self
-  shift = if is_long { Shift { dx: 0, dy, start: 0, end: 0 } } else { @short_shift(dx, dy) }
-  if is_long { @shift_far(dx) } else { @settle_ends(shift) }
+  plan = if is_long { MovePlan { dx: 0, dy, start: 0, end: 0 } } else { @plan_short_move(dx, dy) }
+  if is_long { @shift_far(dx) } else { @settle_ends(plan) }
 
   spec settled = self
   @bands.shift_down(dy)
   spec shifted = self
-  @sweep(shift)
-  proof if not is_long { before.stages_make_move(shift, settled, shifted, @bands) }
+  @sweep(plan)
+  proof if not is_long { before.stages_make_move(plan, settled, shifted, @bands) }
 
   length = @bands.layout.length
   stacks = if dx == 0 { 0 } else if is_long { length } else { dx.abs() + 1 }
@@ -49,22 +50,22 @@ pub simd fn BandGrid.move(edit self, dx: Int, dy: Int) {
   }
 }
 
-inline fn BandGrid.settle_ends(edit self, shift: Shift) {
-  claim (old self).has_ends_settled(@bands, shift, @height)
+inline fn BandGrid.settle_ends(edit self, plan: MovePlan) {
+  claim (old self).has_ends_settled(@bands, plan, @height)
 
   for band in @bands.covering(0, @height) {
-    invariant (old self).has_ends_settled(@bands, shift, _rest.band.top)
+    invariant (old self).has_ends_settled(@bands, plan, _rest.band.top)
 
     proof @bands.holds_its_rows(band)
-    if shift.settles(band.top) { @settle_band(band, weights => weights) }
+    if plan.settles(band.top) { @settle_band(band, weights => weights) }
   }
 }
 
 // Sweeps every band, once the rows have been shifted down.
-inline fn BandGrid.sweep(edit self, shift: Shift) {
-  proved require @can_sweep(shift)
+inline fn BandGrid.sweep(edit self, plan: MovePlan) {
+  proved require @can_sweep(plan)
   claim @reading is none
-  claim every y in 1..@height - 1 { (old self).has_swept_row(@bands, shift, y, y) }
+  claim every y in 1..@height - 1 { (old self).has_swept_row(@bands, plan, y, y) }
 
   (first, last) = (@bands.holding(-1), @bands.holding(@height))
   (step, count) = (if @is_downward { 1 } else { -1 }, (last.top - first.top) / band_height + 1)
@@ -78,12 +79,12 @@ inline fn BandGrid.sweep(edit self, shift: Shift) {
       == if @is_downward { first.top + _done * band_height } else { last.top - _done * band_height }
 
     // The bands before this one are finished, and their last two rows have been carried over.
-    invariant (old self).has_reached(@bands, shift, band.top)
-      and (old self).has_carried(@sweeper.carried, shift, band.top)
+    invariant (old self).has_reached(@bands, plan, band.top)
+      and (old self).has_carried(@sweeper.carried, plan, band.top)
 
-    @sweep_band(band, shift, proof_only(old self))
+    @sweep_band(band, plan, proof_only(old self))
 
-    is_settled = shift.settles(band.top - shift.dy)
+    is_settled = plan.settles(band.top - plan.dy)
     old_bound = if is_settled { F64.infinity() } else { @bounds[band.slot] + most_raised }
     var bound = @growth * (old_bound + bound_before)
     if bound >= negligible {
@@ -96,7 +97,7 @@ inline fn BandGrid.sweep(edit self, shift: Shift) {
     band = band.beside(step, @bands.count)
   }
 
-  prove every y in 1..@height - 1 { (old self).has_swept_row(@bands, shift, y, y + step) }
+  prove every y in 1..@height - 1 { (old self).has_swept_row(@bands, plan, y, y + step) }
   @bands.renumber(-step)
   @is_downward = not @is_downward
   @reading = none
@@ -104,31 +105,31 @@ inline fn BandGrid.sweep(edit self, shift: Shift) {
 }
 
 // `before` is the grid as it was before any band was swept.
-inline fn BandGrid.sweep_band(edit self, band: Band, shift: Shift, before: ProofOnly<BandGrid>) {
-  proved require @bands.has(band), -band_height <= band.top <= @height, before.can_sweep(shift)
-  proved require @is_like(before), before.has_reached(@bands, shift, band.top)
-  proved require before.has_carried(@sweeper.carried, shift, band.top)
-  claim before.has_reached(@bands, shift, band.top + before.step() * band_height)
-  claim before.has_carried(@sweeper.carried, shift, band.top + before.step() * band_height)
+inline fn BandGrid.sweep_band(edit self, band: Band, plan: MovePlan, before: ProofOnly<BandGrid>) {
+  proved require @bands.has(band), -band_height <= band.top <= @height, before.can_sweep(plan)
+  proved require @is_like(before), before.has_reached(@bands, plan, band.top)
+  proved require before.has_carried(@sweeper.carried, plan, band.top)
+  claim before.has_reached(@bands, plan, band.top + before.step() * band_height)
+  claim before.has_carried(@sweeper.carried, plan, band.top + before.step() * band_height)
 
   proof @bands.stacks_hold_rows(band)
   proof @bands.holds_its_rows(band)
-  old_top = band.top - shift.dy
+  old_top = band.top - plan.dy
   var prior = no_prior, first_mask = 0
-  if not shift.settles(old_top) {
+  if not plan.settles(old_top) {
     reading = @reading else no_reading
     (prior, first_mask) = (Prior { ratio: reading.ratio, floor: @floor() }, old_top)
     raise_faint(edit @bands.stacks_of(band), @faint, reading.floor)
   }
 
   misses = @misses.from_row(first_mask)
-  spec pass = @sweeper.pass(@bands.stacks_of(band), misses, prior, shift.dx, @is_downward)
+  spec pass = @sweeper.pass(@bands.stacks_of(band), misses, prior, plan.dx, @is_downward)
   prove every j in 0..band_height {
     every at in 0..@bands.layout.length {
       every lane in 0..lanes {
         y = band.top + pass.row(j)
         if 0 <= y < @height {
-          identical(pass.priors(j, at)[lane], before.prior_to_sweep(shift, y, lane, at))
+          identical(pass.priors(j, at)[lane], before.prior_to_sweep(plan, y, lane, at))
         }
       }
     }
@@ -136,13 +137,13 @@ inline fn BandGrid.sweep_band(edit self, band: Band, shift: Shift, before: Proof
     floats.one_changes_nothing(pass.band[at][pass.row(j)][lane])
   }
 
-  @sweeper.sweep(edit @bands.stacks_of(band), misses, prior, shift.dx, @is_downward)
+  @sweeper.sweep(edit @bands.stacks_of(band), misses, prior, plan.dx, @is_downward)
 
   prove @bands.only_changes_rows(old @bands, band.top, band.top + band_height)
-  proof before.pass_sweeps_band(shift, band.top, pass, @bands.stacks_of(band), @sweeper.carried)
+  proof before.pass_sweeps_band(plan, band.top, pass, @bands.stacks_of(band), @sweeper.carried)
   prove every y in max(band.top, 0)..min(band.top + band_height, @height) {
     if 1 <= y - before.step() < @height - 1 {
-      before.has_swept_row(@bands, shift, y - before.step(), y)
+      before.has_swept_row(@bands, plan, y - before.step(), y)
     }
   }
 }

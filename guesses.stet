@@ -22,8 +22,9 @@ const units_per_cell = thousandths_per_cell * units_per_thousandth
 // How many units a guess travels along one axis for each thousandth that's rolled.
 type Rate = Int where -units_per_thousandth <= it <= units_per_thousandth
 
-// A step leaves at most half a cell, and the next comes after at most one more.
-pub type Shift = Int where -1 <= it <= 1
+// The cells that a step shifts a guess by, along one axis. It leaves at most half a cell of travel,
+// and the next step comes after at most one more.
+pub type AxisShift = Int where -1 <= it <= 1
 
 type Axis { rate: Rate = 0, travel: Int = 0 }
 
@@ -198,7 +199,7 @@ pub fn Guesses.parts_add_up(self, first: Int, second: Int) -> ProofOnly<Bool> {
 }
 
 // Returns a guess's travel right and down, to the nearest whole cell.
-pub fn Guesses.shift(self, guess: Size) -> (Shift, Shift) {
+pub fn Guesses.shift(self, guess: Size) -> (AxisShift, AxisShift) {
   require guess < @count
 
   (@all[guess].right.shift(), @all[guess].down.shift())
@@ -207,7 +208,7 @@ pub fn Guesses.shift(self, guess: Size) -> (Shift, Shift) {
 // Exactly half a cell's units go toward 0. Otherwise they'd leave a half of the other sign, and a
 // guess that then ran along the other axis would swing from side to side. The rates are rounded, so
 // travel that should come to a half may be just over or under, and go either way.
-fn Axis.shift(self) -> Shift {
+fn Axis.shift(self) -> AxisShift {
   if @travel > units_per_cell / 2 { 1 } else if @travel < -units_per_cell / 2 { -1 } else { 0 }
 }
 

@@ -1,7 +1,7 @@
 fn Guesses.headings(self) -> List<F64> { List.filled_by(@count, guess => @heading(guess)) }
 
 // Rolls on to the next step, and returns the first guess's shift.
-fn Guesses.next_shift(edit self) -> (Shift, Shift) {
+fn Guesses.next_shift(edit self) -> (AxisShift, AxisShift) {
   @roll(@until_step())
   shift = @shift(0)
   @end_step()

@@ -19,7 +19,8 @@ pub type Stack = [Vector; band_height]
 const longest_shift = 14
 
 // What's done to a weight before it moves: it's multiplied by `ratio` if the reading missed its
-// cell, and then raised to `floor`.
+// cell, and then raised to `floor`. A grid's `WaitingReading` goes in the other order, since its
+// floor is an earlier one: the reading's, which comes before this ratio.
 pub data Prior { ratio: F32, floor: F32 }
 
 pub inline fn Prior.of(self, weights: Vector, misses: Mask) -> Vector {

@@ -16,14 +16,15 @@ import ./strips { Lane, Mask, Strips, lanes }
 import ./sweep { Pass, Prior, Stack, Sweeper, band_height }
 import ./vectors { Vector, at_least, choose, larger, times, zero }
 
-// No step divides the weights by their total, which saves a multiplication for each cell. So the
-// total drifts, and is put back to `usual_total` when it leaves this range. In the range, a reading
-// can shrink it by 1e-20 with no loss of precision, and a move can't make it overflow.
+// No move or reading divides the weights by their total, which saves a multiplication for each
+// cell. So the total drifts, and is put back to `usual_total` when it leaves this range. In the
+// range, a reading can shrink it by 1e-20 with no loss of precision, and a move can't make it
+// overflow.
 const least_total = F64(1 << 24)
 const usual_total = F64(1 << 40) * F64(1 << 40)
 const greatest_total = usual_total * F64(1 << 20)
 
-// A step's total leaves out bands that together are at most this share of it. That's less than
+// A new total leaves out bands that together are at most this share of it. That's less than
 // half of the last place in an F32.
 const negligible_share = 1.0 / F64(1 << 25)
 
@@ -124,7 +125,7 @@ inline fn BandGrid.scale(self) -> F32 {
   F32(1.0 / @total).abs()
 }
 
-// The weight of a cell that has the least probability that a step starts from.
+// The weight of a cell that has the least probability that a move or a reading starts from.
 inline fn BandGrid.floor(self) -> F32 { floor_of(@total) }
 
 inline fn floor_of(total: F64) -> F32 { F32(F64(least_probability) * total).abs() }
@@ -379,7 +380,7 @@ simd fn BandGrid.settle(edit self) {
   @faint = Faint {}
 }
 
-// The weights that the next step starts from, at one place along row y's strips.
+// The weights that the next move or reading starts from, at one place along row y's strips.
 spec fn BandGrid.priors(self, y: Int, at: Int) -> Vector {
   require 0 <= y < @height, 0 <= at < @bands.layout.length
 

@@ -64,12 +64,12 @@ fn BandGrid.expect_overlaps_to_agree(self) {
 // Follows a robot, so that most bands fade and are left out of the totals. Now and then it jumps,
 // is placed, is confined to a rectangle that it may not be in, misreads, or takes no reading or
 // two.
-fn expect_true_beliefs(width: Size, height: Size, leak: F32, ratio: F32, seed: Int, steps: Size) {
+fn expect_true_beliefs(width: Size, height: Size, leak: F32, ratio: F32, seed: Int, calls: Size) {
   var rng = random.new(seed)
   mat = Mat(width, height, List.filled_by(width * height, _ => u8(rng.below(6))))
   var grid = BandGrid(mat, leak, ratio), color: Color = 0
   var cell = Cell { x: width / 2, y: height / 2 }
-  for _ in 0..steps {
+  for _ in 0..calls {
     choice = rng.below(22)
     match choice {
       0 => {
@@ -112,13 +112,13 @@ test "bounds cover their bands, and only faint cells are under the floor" (
   seed: u16,
 ) {
   set_time_limit(120s)
-  expect_true_beliefs(width, height, leak, ratio, seed, steps: 16)
+  expect_true_beliefs(width, height, leak, ratio, seed, calls: 16)
 }
 
 test "the same holds on long runs, at the extremes of noise" {
   set_time_limit(120s)
   (leak, ratio) = (each(F32(0), 0.03, 3.75), each(F32(0), 1e-30, 1e-9, 0.02, 1.0))
-  expect_true_beliefs(53, 61, leak, ratio, seed: 1, steps: 120)
+  expect_true_beliefs(53, 61, leak, ratio, seed: 1, calls: 120)
 }
 
 test "settling adds what it raises to the bounds" {

@@ -68,7 +68,7 @@ inline fn BandGrid.sweep(edit self, plan: MovePlan) {
   claim every y in 1..@height - 1 { (old self).has_swept_row(@bands, plan, y, y) }
 
   (first, last) = (@bands.holding(-1), @bands.holding(@height))
-  (step, count) = (if @is_downward { 1 } else { -1 }, (last.top - first.top) / band_height + 1)
+  (direction, count) = (if @is_downward { 1 } else { -1 }, (last.top - first.top) / band_height + 1)
 
   // A band's new weight comes from itself and the band before. It's only added up if those may have
   // enough to matter, or are at the rim, where rows pile up.
@@ -89,16 +89,16 @@ inline fn BandGrid.sweep(edit self, plan: MovePlan) {
     var bound = @growth * (old_bound + bound_before)
     if bound >= negligible {
       // The sweep has put each row one place further on.
-      bound = @bands.total_of(Band { ..band, top: band.top - step }, (_, stack) => stack)
+      bound = @bands.total_of(Band { ..band, top: band.top - direction }, (_, stack) => stack)
       total += bound
     }
 
     (@bounds[band.slot], bound_before) = (bound, old_bound)
-    band = band.beside(step, @bands.count)
+    band = band.beside(direction, @bands.count)
   }
 
-  prove every y in 1..@height - 1 { (old self).has_swept_row(@bands, plan, y, y + step) }
-  @bands.renumber(-step)
+  prove every y in 1..@height - 1 { (old self).has_swept_row(@bands, plan, y, y + direction) }
+  @bands.renumber(-direction)
   @is_downward = not @is_downward
   @reading = none
   @total = total
@@ -109,8 +109,8 @@ inline fn BandGrid.sweep_band(edit self, band: Band, plan: MovePlan, before: Pro
   proved require @bands.has(band), -band_height <= band.top <= @height, before.can_sweep(plan)
   proved require @is_like(before), before.has_reached(@bands, plan, band.top)
   proved require before.has_carried(@sweeper.carried, plan, band.top)
-  claim before.has_reached(@bands, plan, band.top + before.step() * band_height)
-  claim before.has_carried(@sweeper.carried, plan, band.top + before.step() * band_height)
+  claim before.has_reached(@bands, plan, band.top + before.direction() * band_height)
+  claim before.has_carried(@sweeper.carried, plan, band.top + before.direction() * band_height)
 
   proof @bands.stacks_hold_rows(band)
   proof @bands.holds_its_rows(band)
@@ -142,8 +142,8 @@ inline fn BandGrid.sweep_band(edit self, band: Band, plan: MovePlan, before: Pro
   prove @bands.only_changes_rows(old @bands, band.top, band.top + band_height)
   proof before.pass_sweeps_band(plan, band.top, pass, @bands.stacks_of(band), @sweeper.carried)
   prove every y in max(band.top, 0)..min(band.top + band_height, @height) {
-    if 1 <= y - before.step() < @height - 1 {
-      before.has_swept_row(@bands, plan, y - before.step(), y)
+    if 1 <= y - before.direction() < @height - 1 {
+      before.has_swept_row(@bands, plan, y - before.direction(), y)
     }
   }
 }

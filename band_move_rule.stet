@@ -45,8 +45,8 @@ spec fn BandGrid.shifted(self, plan: MovePlan, y: Int, lane: Lane, at: Int) -> F
   if 0 <= y - plan.dy < @height { @prior_to_move(plan, y - plan.dy, strip, place) } else { 0.0 }
 }
 
-// The weight that a move starts from. It's the one that any step starts from, except that a cell
-// which isn't marked faint may not be raised to the floor of the reading that's waiting.
+// The weight that a move starts from. It's the same as a reading would start from, except that a
+// cell which isn't marked faint may not be raised to the floor of the reading that's waiting.
 spec fn BandGrid.prior_to_move(self, plan: MovePlan, y: Int, lane: Lane, at: Int) -> F32 {
   require 0 <= y < @height, 0 <= at < @bands.layout.length
   claim if @floor() > 0.0 and @bands.vector(y, at)[lane] > (@reading else no_reading).floor {

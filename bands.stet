@@ -29,14 +29,15 @@ pub type Bands {
 // A band's place in the ring, and the number of its first row.
 pub data Band { slot: Size, top: Int }
 
-// Returns the band below this one if `step` is 1, or above it if it's -1, in a ring of `count`.
-pub inline fn Band.beside(self, step: Int, count: Size) -> Band {
-  require -1 <= step <= 1, @slot < count, -2 * band_height <= @top <= 1 << 57
+// Returns the band below this one if `direction` is 1, or above it if it's -1, in a ring of
+// `count`.
+pub inline fn Band.beside(self, direction: Int, count: Size) -> Band {
+  require -1 <= direction <= 1, @slot < count, -2 * band_height <= @top <= 1 << 57
 
-  slot = @slot + step
+  slot = @slot + direction
   Band {
     slot: if slot == count { 0 } else if slot < 0 { count - 1 } else { slot },
-    top: @top + step * band_height,
+    top: @top + direction * band_height,
   }
 }
 

@@ -1,4 +1,4 @@
-// A probability for each cell of a mat, and the steps that change it.
+// A probability for each cell of a mat, and the calls that change it.
 
 import ./band_grid { BandGrid }
 import ./mat { Cell, Color, Mat }

@@ -1,4 +1,4 @@
-// A probability for each pair of a cell and a heading guess, and the steps that change it.
+// A probability for each pair of a cell and a heading guess, and the calls that change it.
 
 import ./floats { Factor, beats, keeps_signs, none_negative }
 import ./grid { Factors }

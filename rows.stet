@@ -3,16 +3,17 @@
 
 import ./floats { Factor, keeps_signs, none_negative }
 
-// Each step first raises every cell to this probability. So no cell is ruled out for good, a
-// reading can't bring the total to 0, and unlikely cells don't fade into subnormal floats, on which
-// many processors are tens of times slower. A chance of under 1e-15 can still take them there.
+// Each move or reading first raises every cell to this probability. So no cell is ruled out for
+// good, a reading can't bring the total to 0, and unlikely cells don't fade into subnormal floats,
+// on which many processors are tens of times slower. A chance of under 1e-15 can still take them
+// there.
 pub const least_probability: F32 = 1e-20
 
 // A total is kept in F32 lanes for this many cells, and then carried into an F64. That keeps its
 // rounding error from growing with the size of the mat.
 const cells_per_carry = 1024
 
-// Returns the probability that a step starts from, for a cell with this weight.
+// Returns the probability that a move or a reading starts from, for a cell with this weight.
 pub inline fn prior(weight: F32, scale: F32) -> F32 {
   probability = weight * scale
   if probability < least_probability { least_probability } else { probability }

@@ -32,7 +32,7 @@ pub inline fn Prior.of(self, weights: Vector, misses: Mask) -> Vector {
 type Course {
   // The stack at the front, and what to add to get the next one.
   first: Size,
-  step: Int,
+  direction: Int,
   front_lane: Mask,
   back_lane: Mask,
   has_overlaps: Bool,
@@ -45,7 +45,7 @@ type Course {
 fn Course.new(layout: Strips, is_leftward: Bool) -> Course {
   claim result.fits(layout, is_leftward)
 
-  step = if is_leftward { 1 } else { -1 }
+  direction = if is_leftward { 1 } else { -1 }
 
   // These are the strips whose last cell, going this way, is also the next one's first.
   repeats = if is_leftward { layout.overlaps } else { layout.overlaps << 1 }
@@ -53,12 +53,12 @@ fn Course.new(layout: Strips, is_leftward: Bool) -> Course {
   var from_next = [u32(0); lanes], from_previous = [u32(0); lanes]
   for lane in 0..lanes {
     invariant every done in 0..lane {
-      if 0 <= done + step < lanes {
-        are_linked(from_next, from_previous, layout, done, done + step)
+      if 0 <= done + direction < lanes {
+        are_linked(from_next, from_previous, layout, done, done + direction)
       }
     }
 
-    next = lane + step
+    next = lane + direction
     if not 0 <= next < lanes { continue }
 
     skip = if strips.has(repeats, lane) { lanes } else { 0 }
@@ -69,7 +69,7 @@ fn Course.new(layout: Strips, is_leftward: Bool) -> Course {
   (left, right) = (Mask(1), Mask(1) << (lanes - 1))
   Course {
     first: if is_leftward { 0 } else { layout.length - 1 },
-    step,
+    direction,
     front_lane: if is_leftward { left } else { right },
     back_lane: if is_leftward { right } else { left },
     has_overlaps: repeats != 0,
@@ -186,14 +186,14 @@ simd fn Sweeper.sweep_from<first_row>(
   prove every j in 0..band_height { j ^ first_row == pass.row(j) }
 
   course = if dx <= 0 { @leftward } else { @rightward }
-  Course { first, step, back_lane, has_overlaps, from_next, .. } = course
+  Course { first, direction, back_lane, has_overlaps, from_next, .. } = course
   (distance, leak, stride) = (dx.abs(), @leak, @stride)
   edit carried = @carried[..]
   edit front = @front[..distance + 2]
 
   // The last of these is only used by strips that overlap.
   for n in 0..distance + 1 + Int(has_overlaps) {
-    load_priors<first_row>(band, misses, stride, prior, first + n * step, edit front[n], pass)
+    load_priors<first_row>(band, misses, stride, prior, first + n * direction, edit front[n], pass)
   }
 
   var here: Column = [zero; band_height + 2], behind: Column = [zero; band_height + 2]
@@ -207,15 +207,15 @@ simd fn Sweeper.sweep_from<first_row>(
       behind[j + 2] = choose(course.front_lane, here[j + 2], front[distance - 1][j])
     }
   } else {
-    last = first + (band.size - 1) * step
+    last = first + (band.size - 1) * direction
     last_masks = misses[last * stride..][..band_height]
-    other_masks = misses[(last - step) * stride..][..band_height]
+    other_masks = misses[(last - direction) * stride..][..band_height]
     for j in 0..band_height {
       invariant pass.has_rows(behind, -1, 2, j + 2)
 
       row = j ^ first_row
       ends = prior.of(band[last][row], last_masks[row])
-      next_to_ends = prior.of(band[last - step][row], other_masks[row])
+      next_to_ends = prior.of(band[last - direction][row], other_masks[row])
       prove identical(ends, pass.priors(j, pass.place(band.size - 1)))
       prove identical(next_to_ends, pass.priors(j, pass.place(band.size - 2)))
       proof pass.comes_from_previous_strip(course, j, here[j + 2])
@@ -229,7 +229,7 @@ simd fn Sweeper.sweep_from<first_row>(
 
   // Most cells come from further along their own strip.
   straight = band.size - distance - 1
-  var to = first, from = first + (distance + 1) * step, masks_at = from * stride
+  var to = first, from = first + (distance + 1) * direction, masks_at = from * stride
   for n in 0..straight {
     invariant to == pass.place(n) and from == pass.place(n + distance + 1)
     invariant masks_at == from * stride
@@ -254,7 +254,7 @@ simd fn Sweeper.sweep_from<first_row>(
       pass,
       (weights, j) => { prior.of(weights, masks[j ^ first_row]) },
     )
-    (to, from, masks_at) = (to + step, from + step, masks_at + step * stride)
+    (to, from, masks_at) = (to + direction, from + direction, masks_at + direction * stride)
   }
 
   // The rest come from the start of the next strip, and the last strip gets zeros.
@@ -274,7 +274,7 @@ simd fn Sweeper.sweep_from<first_row>(
       pass,
       (_, j) => { choose(back_lane, zero, shuffle(near[j], far[j], from_next)) },
     )
-    to += step
+    to += direction
   }
 
   // The back edge too stands in for its missing neighbor.
@@ -378,7 +378,7 @@ inline fn carry(edit carried: [Vector; 2], edit column: Column) {
 }
 
 // Writes stack `to`, which is n places from the front. It's the rows of `here`, apart from its
-// first and last, with what each gets from its four neighbors. Then it steps to the column ahead,
+// first and last, with what each gets from its four neighbors. Then it goes on to the column ahead,
 // whose new rows come from `row_ahead`, which is offered those of stack `from`. The columns are
 // changed a row at a time, since without AVX-512 they're in memory, and slow to copy.
 inline fn spread<first_row>(

@@ -1,6 +1,5 @@
-// Times a robot that's followed over a patchwork mat, with a move, a reading and a call for the
-// likeliest spot at every step. Its arguments are the mat's width and height, and the number of
-// steps.
+// Times a robot that's followed over a patchwork mat. Each round is a move, a reading and a call
+// for the likeliest spot. Its arguments are the mat's width and height, and the number of rounds.
 
 import locator { Locator, Noise }
 import random
@@ -8,8 +7,8 @@ import ../demo/toy { Toy, patchwork }
 
 fn main() -> u8 {
   numbers = Env.args().filter_map(arg => arg.to_int())
-  [width, height, steps] = numbers else {
-    Log.line("usage: follow WIDTH HEIGHT STEPS")
+  [width, height, rounds] = numbers else {
+    Log.line("usage: follow WIDTH HEIGHT ROUNDS")
     return 2
   }
 
@@ -18,7 +17,7 @@ fn main() -> u8 {
   var toy = Toy(mat, Noise {}, rng), robot = Locator(mat), exact = 0, predicted = 0.0
 
   start = Clock.monotonic()
-  for _ in 0..steps {
+  for _ in 0..rounds {
     (dx, dy) = toy.roll()
     robot.move(dx, dy)
     _ = robot.sense(toy.read_sensor())
@@ -28,9 +27,9 @@ fn main() -> u8 {
     predicted += F64(spot.probability)
   }
 
-  micros = F64((Clock.monotonic() - start).micros()) / F64(steps)
+  micros = F64((Clock.monotonic() - start).micros()) / F64(rounds)
   Console.print(
-    "{micros.to_fixed(2)} µs a step, right {exact} times of {predicted.to_fixed(1)} predicted"
+    "{micros.to_fixed(2)} µs a round, right {exact} times of {predicted.to_fixed(1)} predicted"
   )
   0
 }

@@ -1,5 +1,5 @@
 // Times each call of a locator that works out heading, while it follows a toy over a patchwork mat.
-// Its arguments are the mat's width and height, the number of guesses, and the number of steps.
+// Its arguments are the mat's width and height, the number of guesses, and the number of rounds.
 
 import locator { Cell, HeadingLocator }
 import random
@@ -8,8 +8,8 @@ import ../demo/turning_toy { TurningToy }
 
 fn main() -> u8 {
   numbers = Env.args().filter_map(arg => arg.to_int())
-  [width, height, guesses, steps] = numbers else {
-    Log.line("usage: headings WIDTH HEIGHT GUESSES STEPS")
+  [width, height, guesses, rounds] = numbers else {
+    Log.line("usage: headings WIDTH HEIGHT GUESSES ROUNDS")
     return 2
   }
 
@@ -18,7 +18,7 @@ fn main() -> u8 {
   var toy = TurningToy(mat, rng), robot = HeadingLocator(mat, guesses: guesses), close = 0
 
   var times = [0s; 4]
-  for _ in 0..steps {
+  for _ in 0..rounds {
     times[0] += time(() => robot.turn(toy.roll()))
     times[1] += time(() => robot.drive(1.0))
     times[2] += time(() => { _ = robot.sense(toy.read_sensor()) })
@@ -26,11 +26,11 @@ fn main() -> u8 {
   }
 
   for i, name in ["turn", "drive", "sense", "likeliest"] {
-    micros = F64(times[i].micros()) / F64(steps)
+    micros = F64(times[i].micros()) / F64(rounds)
     Console.print("{name.pad_end(12)}{micros.to_fixed(1).pad_start(10)} µs")
   }
 
-  Console.print("The report was close after {close} of {steps} steps.")
+  Console.print("The report was close after {close} of {rounds} rounds.")
 
   // A large rectangle takes the longest, unless it has the whole mat.
   confining = time(() => robot.confine(Cell { x: width / 100, y: 0 }, Cell { x: width, y: height }))

@@ -1,4 +1,4 @@
-// Times each step on a mat of 256 by 256 cells, beside the plain version.
+// Times each call on a mat of 256 by 256 cells, beside the plain version.
 
 import locator { Cell, Noise }
 import ../tests/pair { Pair }
@@ -32,9 +32,9 @@ fn main() {
   Console.print("{pair.robot.likeliest()}")
 }
 
-fn time<E>(name: Str, step: fn(Int) fails E) fails E {
+fn time<E>(name: Str, call: fn(Int) fails E) fails E {
   start = Clock.monotonic()
-  for i in 0..calls { step(i) }
+  for i in 0..calls { call(i) }
   micros = F64((Clock.monotonic() - start).micros()) / F64(calls)
   Console.print("{name.pad_end(20)}{micros.to_fixed(1).pad_start(8)} µs")
 }

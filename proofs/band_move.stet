@@ -3,7 +3,7 @@
 
 part of band_grid
 
-spec fn BandGrid.step(self) -> Int {
+spec fn BandGrid.direction(self) -> Int {
   if @is_downward { 1 } else { -1 }
 }
 
@@ -81,7 +81,7 @@ spec fn BandGrid.has_swept_row(self, after: Bands, plan: MovePlan, y: Int, kept_
 spec fn BandGrid.has_reached(self, after: Bands, plan: MovePlan, top: Int) -> Bool {
   (start, end) = if @is_downward { (0, top) } else { (top + band_height, @height) }
   after.only_changes_rows(@bands, start, end) and every y in 1..@height - 1 {
-    if start <= y + @step() < end { @has_swept_row(after, plan, y, y + @step()) }
+    if start <= y + @direction() < end { @has_swept_row(after, plan, y, y + @direction()) }
   }
 }
 
@@ -129,10 +129,12 @@ proof fn BandGrid.pass_sweeps_band(
     }
   }
 
-  claim @has_carried(carried, plan, top + @step() * band_height)
+  claim @has_carried(carried, plan, top + @direction() * band_height)
   claim every y in top..top + band_height {
     every at in 0..@bands.layout.length {
-      if 1 <= y - @step() < @height - 1 { @is_swept(stacks[at][y - top], plan, y - @step(), at) }
+      if 1 <= y - @direction() < @height - 1 {
+        @is_swept(stacks[at][y - top], plan, y - @direction(), at)
+      }
     }
   }
 
@@ -163,7 +165,7 @@ proof fn BandGrid.pass_sweeps_band(
 
   prove every y in top..top + band_height {
     pass.row(pass.row(y - top)) == y - top
-      and @row_of_pass(top, pass.row(y - top) + 1) == y - @step()
+      and @row_of_pass(top, pass.row(y - top) + 1) == y - @direction()
   }
 }
 

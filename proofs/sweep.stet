@@ -3,14 +3,14 @@
 part of sweep
 
 spec fn Course.fits(self, layout: Strips, is_leftward: Bool) -> Bool {
-  step = if is_leftward { 1 } else { -1 }
-  @step == step
+  direction = if is_leftward { 1 } else { -1 }
+  @direction == direction
     and @first == (if is_leftward { 0 } else { layout.length - 1 })
     and every lane in 0..lanes {
-      is_last = not 0 <= lane + step < lanes
+      is_last = not 0 <= lane + direction < lanes
       strips.has(@back_lane, lane) == is_last
-        and strips.has(@front_lane, lane) == (not 0 <= lane - step < lanes)
-        and (is_last or are_linked(@from_next, @from_previous, layout, lane, lane + step))
+        and strips.has(@front_lane, lane) == (not 0 <= lane - direction < lanes)
+        and (is_last or are_linked(@from_next, @from_previous, layout, lane, lane + direction))
         and (@has_overlaps or not strips.has(layout.overlaps, lane))
     }
 }

@@ -1,5 +1,5 @@
 #!/bin/sh
-# Follows toys that read their sensors often. That takes too many steps for a test that isn't
+# Follows toys that read their sensors often. That takes too long for a test that isn't
 # optimized.
 set -e
 

@@ -1,5 +1,5 @@
 #!/bin/sh
-# Follows a toy whose heading is unknown. That takes too many steps for a test that isn't optimized.
+# Follows a toy whose heading is unknown. That takes too long for a test that isn't optimized.
 set -e
 
 folder=$(mktemp -d)

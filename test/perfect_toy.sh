@@ -1,5 +1,5 @@
 #!/bin/sh
-# Follows a perfect toy. That takes too many steps for a test that isn't optimized.
+# Follows a perfect toy. That takes too long for a test that isn't optimized.
 set -e
 
 folder=$(mktemp -d)

@@ -1,5 +1,5 @@
 #!/bin/sh
-# Checks that each step's arithmetic is in vector instructions, in its version for each kind of
+# Checks that the grids' arithmetic is in vector instructions, in its version for each kind of
 # x86-64 processor. It reads the machine code, so this processor needn't be able to run it.
 set -e
 

@@ -1,32 +1,32 @@
 import locator { Noise }
-import ./pair { Pair, Step }
+import ./comparison { Comparison, Call }
 
 type Width = Int where 1 <= it <= 80
 type Height = Int where 1 <= it <= 7
 
-fn expect_agreement(take pair: Pair, steps: [Step]) {
-  var both = pair
-  for step in steps {
-    both.apply(step)
+fn expect_agreement(take start: Comparison, calls: [Call]) {
+  var both = start
+  for call in calls {
+    both.apply(call)
     expect both.broken_rule() is none
   }
 }
 
-test "any steps keep the rules, and give the plain version's grid" (
+test "any calls keep the rules, and give the plain version's grid" (
   width: Width,
   height: Height,
   noise: Noise,
   seed: u8,
-  steps: List<Step>,
+  calls: List<Call>,
 ) {
-  expect_agreement(Pair(width, height, noise, seed), steps)
+  expect_agreement(Comparison(width, height, noise, seed), calls)
 }
 
 // The vector loops take 32 cells, then 8, then 1, and carry their totals every 1,024.
 test "rows of every length that the vector loops treat differently" {
   width = each(1, 2, 7, 8, 9, 31, 32, 33, 40, 63, 64, 65, 1023, 1024, 1025, 2091)
-  pair = Pair(width, each(1, 3), Noise {}, seed: width)
-  expect_agreement(pair, [
+  both = Comparison(width, each(1, 3), Noise {}, seed: width)
+  expect_agreement(both, [
     :sense(0),
     :move(1, 0),
     :sense(4),
@@ -38,22 +38,22 @@ test "rows of every length that the vector loops treat differently" {
 }
 
 test "every move on a small mat, including those that overshoot it" {
-  pair = Pair(each(1, 2, 5), each(1, 2, 5), Noise { slip: 0.3 }, seed: 1)
+  both = Comparison(each(1, 2, 5), each(1, 2, 5), Noise { slip: 0.3 }, seed: 1)
   for dy in -6..=6 {
     for dx in -6..=6 {
-      expect_agreement(pair, [:sense(0), :sense(1), :move(i16(dx), i16(dy))])
+      expect_agreement(both, [:sense(0), :sense(1), :move(i16(dx), i16(dy))])
     }
   }
 }
 
 test "long moves, whose pile at the rim is added up in vectors" {
-  step: Step = :move(each(-1100, -45, 45, 1100), each(-2, 2))
-  expect_agreement(Pair(1200, 4, Noise {}, seed: 2), [:sense(0), step, :sense(1)])
+  call: Call = :move(each(-1100, -45, 45, 1100), each(-2, 2))
+  expect_agreement(Comparison(1200, 4, Noise {}, seed: 2), [:sense(0), call, :sense(1)])
 }
 
 test "the extremes of noise" {
   noise = Noise { slip: each(0.0, 1e-30, 1.0), misread: each(0.0, 1e-30, 1.0) }
-  steps: List<Step> = [
+  calls: List<Call> = [
     :sense(0),
     :sense(1),
     :move(1, 1),
@@ -62,5 +62,5 @@ test "the extremes of noise" {
     :sense(2),
     :sense(3),
   ]
-  expect_agreement(Pair(41, 4, noise, seed: 3), steps)
+  expect_agreement(Comparison(41, 4, noise, seed: 3), calls)
 }

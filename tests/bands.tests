@@ -4,49 +4,52 @@
 import locator { Cell, Locator, Mat, Noise }
 import random
 import ./helpers { blank_mat }
-import ./pair { Pair, Step }
+import ./comparison { Comparison, Call }
 
 type Width = Int where 49 <= it <= 100
 type Height = Int where 16 <= it <= 36
 
-fn expect_agreement(take pair: Pair, steps: [Step]) {
-  var both = pair
-  for step in steps {
-    both.apply(step)
+fn expect_agreement(take start: Comparison, calls: [Call]) {
+  var both = start
+  for call in calls {
+    both.apply(call)
     expect both.broken_rule() is none
   }
 }
 
 // Most are readings and short moves, in any order.
-fn random_steps(count: Size, seed: Int) -> List<Step> {
+fn random_calls(count: Size, seed: Int) -> List<Call> {
   var rng = random.new(seed)
   List.filled_by(count, _ => match rng.below(20) {
-    0 => Step.place(u16(rng.below(1000)), u16(rng.below(1000)))
-    1 | 2 => Step.move(i16(rng.below(81) - 40), i16(rng.below(41) - 20))
-    3..=10 => Step.move(i16(rng.below(7) - 3), i16(rng.below(7) - 3))
-    else => Step.sense(u8(rng.below(256)))
+    0 => Call.place(u16(rng.below(1000)), u16(rng.below(1000)))
+    1 | 2 => Call.move(i16(rng.below(81) - 40), i16(rng.below(41) - 20))
+    3..=10 => Call.move(i16(rng.below(7) - 3), i16(rng.below(7) - 3))
+    else => Call.sense(u8(rng.below(256)))
   })
 }
 
-test "any steps keep the rules, and give the plain version's grid" (
+test "any calls keep the rules, and give the plain version's grid" (
   width: Width,
   height: Height,
   noise: Noise,
   seed: u16,
-  steps: [Step; 2],
+  calls: [Call; 2],
 ) {
   set_time_limit(120s)
-  expect_agreement(Pair(width, height, noise, seed), steps[..] + random_steps(8, seed))
+  expect_agreement(Comparison(width, height, noise, seed), calls[..] + random_calls(8, seed))
 }
 
 test "every number of strips that overlap" {
   width = each(49..=64)
-  expect_agreement(Pair(width, 24 + width % 8, Noise {}, seed: width), random_steps(30, width))
+  expect_agreement(
+    Comparison(width, 24 + width % 8, Noise {}, seed: width),
+    random_calls(30, width),
+  )
 }
 
 test "moves just within a sweep's reach and just beyond it, between readings" {
   (width, dx) = each((64, 2), (64, 3), (250, 14), (250, 15), (90, 89), (600, 1))
-  steps: List<Step> = [
+  calls: List<Call> = [
     :sense(0),
     :move(i16(dx), 1),
     :sense(1),
@@ -54,19 +57,19 @@ test "moves just within a sweep's reach and just beyond it, between readings" {
     :sense(2),
     :move(0, 0),
   ]
-  expect_agreement(Pair(width, 32, Noise {}, seed: 1), steps)
+  expect_agreement(Comparison(width, 32, Noise {}, seed: 1), calls)
 }
 
 test "the rows that a move empties are raised before the next reading is applied" {
   dy = each(-47, -17, -9, -1, 1, 9, 17, 47)
-  steps: List<Step> = [:move(1, i16(dy)), :sense(0), :move(0, 0), :sense(1), :move(0, i16(-dy))]
-  expect_agreement(Pair(50, 48, Noise {}, seed: 1), steps)
+  calls: List<Call> = [:move(1, i16(dy)), :sense(0), :move(0, 0), :sense(1), :move(0, i16(-dy))]
+  expect_agreement(Comparison(50, 48, Noise {}, seed: 1), calls)
 }
 
 test "few colors and many" {
   color_count = each(1, 8, 9, 65, 256)
-  pair = Pair(52, 25, Noise {}, seed: 4, color_count: color_count)
-  expect_agreement(pair, random_steps(20, color_count))
+  both = Comparison(52, 25, Noise {}, seed: 4, color_count: color_count)
+  expect_agreement(both, random_calls(20, color_count))
 }
 
 // A robot that's sure of itself and then contradicted shrinks the total of the weights as fast as
@@ -75,9 +78,9 @@ test "the extremes of noise" {
   set_time_limit(120s)
 
   noise = Noise { slip: each(0.0, 1e-30, 0.93, 1.0), misread: each(0.0, 1e-30, 1e-9, 1.0) }
-  var steps: List<Step> = [:place(9, 12), :sense(0), :sense(1), :move(1, 0), :sense(2), :sense(3)]
-  steps.grow_by(12, :move(0, 0))
-  expect_agreement(Pair(49, 25, noise, seed: 3), steps + random_steps(10, 5))
+  var calls: List<Call> = [:place(9, 12), :sense(0), :sense(1), :move(1, 0), :sense(2), :sense(3)]
+  calls.grow_by(12, :move(0, 0))
+  expect_agreement(Comparison(49, 25, noise, seed: 3), calls + random_calls(10, 5))
 }
 
 // Colors 1 and 2 have a cell each, so a perfect sensor that reports one of them where the robot
@@ -87,19 +90,19 @@ test "a perfect sensor keeps contradicting itself, with colors that only one cel
   var colors = List.filled(49 * 29, u8(0))
   (colors[5 * 49 + 5], colors[20 * 49 + 40]) = (1, 2)
 
-  var steps: List<Step> = [:place(5, 5)]
-  for color in [each(u8(0), 2), 1, 2, 0, 1] { steps.extend([:sense(color), :move(0, 0)]) }
+  var calls: List<Call> = [:place(5, 5)]
+  for color in [each(u8(0), 2), 1, 2, 0, 1] { calls.extend([:sense(color), :move(0, 0)]) }
   noise = Noise { slip: 0.0, misread: each(0.0, 1e-30) }
-  expect_agreement(Pair.on(Mat(49, 29, colors), noise, color_count: 3), steps)
+  expect_agreement(Comparison.on(Mat(49, 29, colors), noise, color_count: 3), calls)
 }
 
 // In bands, a move would multiply the total of the weights by 1 / (1 - slip). The reading changes
 // the total that those moves start from, most of all if no cell near the robot has its color.
 test "wheels that nearly always slip don't make the weights overflow" {
   noise = Noise { slip: 1.0 - each(0.0625, 1e-3, 1e-6, 1e-9, 1e-11, 1e-15), misread: 0.0 }
-  var steps: List<Step> = [:place(9, 12), :move(0, 0), :sense(u8(each(0..6)))]
-  steps.grow_by(8, :move(0, 0))
-  expect_agreement(Pair(49, 16, noise, seed: 3, color_count: 6), steps)
+  var calls: List<Call> = [:place(9, 12), :move(0, 0), :sense(u8(each(0..6)))]
+  calls.grow_by(8, :move(0, 0))
+  expect_agreement(Comparison(49, 16, noise, seed: 3, color_count: 6), calls)
 }
 
 test "cells that mirror each other tie, and the tie goes to the top left" {

@@ -4,8 +4,8 @@
 import locator { Noise }
 import random
 import ../demo/toy { Toy }
-import ./heading_pair { HeadingPair, random_calls }
-import ./pair { Pair, Step }
+import ./heading_comparison { HeadingComparison, random_heading_calls }
+import ./comparison { Comparison, Call }
 
 type Broken { report: Text }
 
@@ -36,11 +36,11 @@ fn main() {
 // The readings are random, so they keep contradicting the grid and bringing unlikely cells to the
 // top.
 fn wander(width: Int, height: Int, moves: Int, reach: Int) {
-  var pair = Pair(width, height, Noise {}, seed: 1), rng = random.new(2)
+  var both = Comparison(width, height, Noise {}, seed: 1), rng = random.new(2)
   for move in 1..=moves {
     dx = i16(rng.below(2 * reach + 1) - reach)
     dy = i16(rng.below(2 * reach + 1) - reach)
-    compare(edit pair, [:move(dx, dy), :sense(u8(rng.below(5)))], move)
+    compare(edit both, [:move(dx, dy), :sense(u8(rng.below(5)))], move)
   }
 
   Console.print("{width} by {height}: the two agree for {moves} moves")
@@ -49,14 +49,14 @@ fn wander(width: Int, height: Int, moves: Int, reach: Int) {
 // With no readings, nothing is ever forgotten, so rounding errors build up. Those of the plain
 // version in single precision reach 3e-5 here.
 fn circle(width: Int, height: Int, moves: Int) {
-  var pair = Pair(width, height, Noise {}, seed: 1, precision: :double)
+  var both = Comparison(width, height, Noise {}, seed: 1, precision: :double)
   for move in 0..moves {
-    compare(edit pair, [:move(i16(move % 5 - 2), i16(move % 3 - 1))], move)
+    compare(edit both, [:move(i16(move % 5 - 2), i16(move % 3 - 1))], move)
   }
 
   for move in 0..moves {
-    if move % 3 == 0 { compare(edit pair, [:move(0, 0)], move) }  // So that no reading is skipped.
-    compare(edit pair, [:sense(u8(move % 4))], move)
+    if move % 3 == 0 { compare(edit both, [:move(0, 0)], move) }  // So that no reading is skipped.
+    compare(edit both, [:sense(u8(move % 4))], move)
   }
 
   Console.print("{width} by {height}: the two agree for {moves} moves, and then as many readings")
@@ -65,12 +65,12 @@ fn circle(width: Int, height: Int, moves: Int) {
 // These readings are a real toy's, so the grid is soon sure of it, and most cells are near the
 // floor. Halfway through, the toy is picked up and set down elsewhere.
 fn follow(width: Int, height: Int, noise: Noise, moves: Int) {
-  var pair = Pair(width, height, noise, seed: 1, color_count: 6)
-  var toy = Toy(pair.robot.mat, noise, random.new(2))
+  var both = Comparison(width, height, noise, seed: 1, color_count: 6)
+  var toy = Toy(both.robot.mat, noise, random.new(2))
   for move in 1..=moves {
-    if move == moves / 2 { toy = Toy(pair.robot.mat, noise, random.new(3)) }
+    if move == moves / 2 { toy = Toy(both.robot.mat, noise, random.new(3)) }
     (dx, dy) = toy.roll()
-    compare(edit pair, [:move(i16(dx), i16(dy)), :sense(toy.read_sensor())], move)
+    compare(edit both, [:move(i16(dx), i16(dy)), :sense(toy.read_sensor())], move)
   }
 
   Console.print("{width} by {height}: the two agree while they follow a toy for {moves} moves")
@@ -78,10 +78,10 @@ fn follow(width: Int, height: Int, noise: Noise, moves: Int) {
 
 // Makes random calls of the locator that works out heading.
 fn steer(width: Int, height: Int, guesses: Int, calls: Int) {
-  var pair = HeadingPair(width, height, guesses)
-  for i, call in random_calls(calls, seed: width) {
-    pair.apply(call)
-    if pair.broken_rule() is some(rule) {
+  var both = HeadingComparison(width, height, guesses)
+  for i, call in random_heading_calls(calls, seed: width) {
+    both.apply(call)
+    if both.broken_rule() is some(rule) {
       fail Broken { report: "{width} by {height} with {guesses} guesses, call {i}: {rule}" }
     }
   }
@@ -89,11 +89,11 @@ fn steer(width: Int, height: Int, guesses: Int, calls: Int) {
   Console.print("{width} by {height} with {guesses} guesses: the two agree for {calls} calls")
 }
 
-fn compare(edit pair: Pair, steps: [Step], move: Int) {
-  for step in steps {
-    pair.apply(step)
-    if pair.broken_rule() is some(rule) {
-      fail Broken { report: "{pair.plain.width} by {pair.plain.height}, move {move}: {rule}" }
+fn compare(edit both: Comparison, calls: [Call], move: Int) {
+  for call in calls {
+    both.apply(call)
+    if both.broken_rule() is some(rule) {
+      fail Broken { report: "{both.plain.width} by {both.plain.height}, move {move}: {rule}" }
     }
   }
 }

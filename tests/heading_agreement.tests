@@ -1,12 +1,12 @@
 import locator { Chance, Noise }
-import ./heading_pair { Call, HeadingPair, random_calls }
+import ./heading_comparison { HeadingCall, HeadingComparison, random_heading_calls }
 
 type Width = Int where 1 <= it <= 12
 type Height = Int where 1 <= it <= 6
 type GuessCount = Int where 1 <= it <= 12
 
-fn expect_agreement(take pair: HeadingPair, calls: [Call]) {
-  var both = pair
+fn expect_agreement(take start: HeadingComparison, calls: [HeadingCall]) {
+  var both = start
   expect both.broken_rule() is none
   for call in calls {
     both.apply(call)
@@ -21,34 +21,44 @@ test "any calls keep the rules, and give the plain version's pairs" (
   noise: Noise,
   drift: Chance,
   seed: u16,
-  calls: [Call; 2],
+  calls: [HeadingCall; 2],
 ) {
   set_time_limit(120s)
-  pair = HeadingPair(width, height, guesses, noise, drift, seed)
-  expect_agreement(pair, calls[..] + random_calls(10, seed))
+  both = HeadingComparison(width, height, guesses, noise, drift, seed)
+  expect_agreement(both, calls[..] + random_heading_calls(10, seed))
 }
 
 // Drift and the sums over guesses take 1,024 cells at a time.
 test "mats on either side of a whole number of runs" {
   (width, height) = each((33, 31), (32, 32), (41, 25), (1, 1030), (2050, 1))
-  expect_agreement(HeadingPair(width, height, guesses: 3), random_calls(12, seed: width))
+  expect_agreement(
+    HeadingComparison(width, height, guesses: 3),
+    random_heading_calls(12, seed: width),
+  )
 }
 
 // Guesses 30 degrees off an axis reach exactly half a cell at every other step.
 test "the default number of guesses, and the most" {
-  calls: List<Call> = [:sense(0), :drive(3000), :sense(1), :place(2, 2, none), :drive(-2000)]
-  expect_agreement(HeadingPair(5, 4, guesses: each(36, 360)), calls)
+  calls: List<HeadingCall> = [:sense(0), :drive(3000), :sense(1), :place(2, 2, none), :drive(-2000)]
+  expect_agreement(HeadingComparison(5, 4, guesses: each(36, 360)), calls)
 }
 
 test "the extremes of noise and drift" {
   noise = Noise { slip: each(0.0, 1e-30, 1.0), misread: each(0.0, 1e-30, 1.0) }
-  pair = HeadingPair(9, 4, guesses: 5, noise: noise, drift: each(0.0, 1e-30, 1.0))
-  calls: List<Call> = [:place(0, 0, 450), :sense(0), :sense(1), :drive(1000), :sense(2), :sense(3)]
-  expect_agreement(pair, calls + random_calls(10, seed: 3))
+  both = HeadingComparison(9, 4, guesses: 5, noise: noise, drift: each(0.0, 1e-30, 1.0))
+  calls: List<HeadingCall> = [
+    :place(0, 0, 450),
+    :sense(0),
+    :sense(1),
+    :drive(1000),
+    :sense(2),
+    :sense(3),
+  ]
+  expect_agreement(both, calls + random_heading_calls(10, seed: 3))
 }
 
 test "the total stays at one over many steps with no reading" {
-  var robot = HeadingPair(3, 2, guesses: 5).robot
+  var robot = HeadingComparison(3, 2, guesses: 5).robot
   for _ in 0..20 { robot.drive(1000.0) }
   expect (robot.probabilities().sum(p => F64(p)) - 1.0).abs() <= 1e-6
 }

@@ -4,8 +4,8 @@ import locator { Noise }
 import random
 import ../demo/toy { Toy }
 import ./corners { Corners }
-import ./heading_pair { HeadingPair, random_calls }
-import ./pair { Pair, Step }
+import ./heading_comparison { HeadingComparison, random_heading_calls }
+import ./comparison { Comparison, Call }
 
 type Broken { report: Text }
 
@@ -36,19 +36,19 @@ fn main() {
 // and after a reading in turn, and further and further apart, so that the grid gets sure of the
 // toy.
 fn follow(width: Int, height: Int, noise: Noise, moves: Int) {
-  var pair = Pair(width, height, noise, seed: 1, color_count: 6), rng = random.new(2)
-  var toy = Toy(pair.robot.mat, noise, random.new(3)), given = 0
+  var both = Comparison(width, height, noise, seed: 1, color_count: 6), rng = random.new(2)
+  var toy = Toy(both.robot.mat, noise, random.new(3)), given = 0
   for move in 0..moves {
     (dx, dy) = toy.roll()
-    var steps: List<Step> = [:move(i16(dx), i16(dy)), :sense(toy.read_sensor())]
+    var calls: List<Call> = [:move(i16(dx), i16(dy)), :sense(toy.read_sensor())]
     if move == given * given {
-      steps.insert(1 + given % 2, :confine(Corners.random(edit rng)))
+      calls.insert(1 + given % 2, :confine(Corners.random(edit rng)))
       given += 1
     }
 
-    for step in steps {
-      pair.apply(step)
-      if pair.broken_rule() is some(rule) {
+    for call in calls {
+      both.apply(call)
+      if both.broken_rule() is some(rule) {
         fail Broken { report: "{width} by {height}, move {move}: {rule}" }
       }
     }
@@ -58,11 +58,11 @@ fn follow(width: Int, height: Int, noise: Noise, moves: Int) {
 }
 
 fn steer(width: Int, height: Int, guesses: Int, calls: Int) {
-  var pair = HeadingPair(width, height, guesses), rng = random.new(2)
-  for i, call in random_calls(calls, seed: width) {
-    pair.apply(call)
-    if i % 3 == 0 { pair.apply(:confine(Corners.random(edit rng))) }
-    if pair.broken_rule() is some(rule) {
+  var both = HeadingComparison(width, height, guesses), rng = random.new(2)
+  for i, call in random_heading_calls(calls, seed: width) {
+    both.apply(call)
+    if i % 3 == 0 { both.apply(:confine(Corners.random(edit rng))) }
+    if both.broken_rule() is some(rule) {
       fail Broken { report: "{width} by {height} with {guesses} guesses, call {i}: {rule}" }
     }
   }

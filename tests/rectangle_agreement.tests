@@ -4,8 +4,8 @@
 import locator { Cell, Chance, Mat, Noise }
 import random
 import ./corners { Corners }
-import ./heading_pair { HeadingPair, random_calls }
-import ./pair { Pair, Step }
+import ./heading_comparison { HeadingComparison, random_heading_calls }
+import ./comparison { Comparison, Call }
 
 type Width = Int where 1 <= it <= 70
 type Height = Int where 1 <= it <= 24
@@ -22,7 +22,7 @@ fn expect_confined(mat: Mat, corners: Corners, report: Cell, once: [F32], twice:
   }
 }
 
-fn random_step(edit rng: random.Rng) -> Step {
+fn random_call(edit rng: random.Rng) -> Call {
   match rng.below(10) {
     0 => :place(u16(rng.below(1000)), u16(rng.below(1000)))
     1 => :move(i16(rng.between(-40, 40)), i16(rng.between(-20, 20)))
@@ -31,11 +31,11 @@ fn random_step(edit rng: random.Rng) -> Step {
   }
 }
 
-fn expect_agreement(take pair: Pair, seed: Int, rounds: Int) {
-  var both = pair, rng = random.new(seed)
+fn expect_agreement(take start: Comparison, seed: Int, rounds: Int) {
+  var both = start, rng = random.new(seed)
   for _ in 0..rounds {
     for _ in 0..rng.below(4) {
-      both.apply(random_step(edit rng))
+      both.apply(random_call(edit rng))
       expect both.broken_rule() is none
     }
 
@@ -51,10 +51,10 @@ fn expect_agreement(take pair: Pair, seed: Int, rounds: Int) {
   }
 }
 
-fn expect_heading_agreement(take pair: HeadingPair, seed: Int, rounds: Int) {
-  var both = pair, rng = random.new(seed)
+fn expect_heading_agreement(take start: HeadingComparison, seed: Int, rounds: Int) {
+  var both = start, rng = random.new(seed)
   for _ in 0..rounds {
-    for call in random_calls(rng.below(4), seed: rng.below(1 << 32)) {
+    for call in random_heading_calls(rng.below(4), seed: rng.below(1 << 32)) {
       both.apply(call)
       expect both.broken_rule() is none
     }
@@ -78,19 +78,19 @@ test "any rectangles keep the rules, and give the plain version's grid" (
   seed: u16,
 ) {
   set_time_limit(120s)
-  expect_agreement(Pair(width, height, noise, seed), seed, rounds: 4)
+  expect_agreement(Comparison(width, height, noise, seed), seed, rounds: 4)
 }
 
 test "in bands, with every number of strips that overlap" {
   set_time_limit(120s)
   width = each(49..=64)
-  expect_agreement(Pair(width, 24 + width % 8, Noise {}, seed: width), width, rounds: 12)
+  expect_agreement(Comparison(width, 24 + width % 8, Noise {}, seed: width), width, rounds: 12)
 }
 
 test "at the extremes of noise" {
   set_time_limit(120s)
   noise = Noise { slip: each(0.0, 1e-30, 1e-7, 0.93), misread: each(0.0, 1e-30, 1e-22, 1e-7) }
-  expect_agreement(Pair(each(13, 50), 17, noise, seed: 3), seed: 4, rounds: 12)
+  expect_agreement(Comparison(each(13, 50), 17, noise, seed: 3), seed: 4, rounds: 12)
 }
 
 test "with headings, any rectangles keep the rules, and give the plain version's pairs" (
@@ -102,12 +102,16 @@ test "with headings, any rectangles keep the rules, and give the plain version's
   seed: u16,
 ) {
   set_time_limit(120s)
-  expect_heading_agreement(HeadingPair(width, height, guesses, noise, drift, seed), seed, rounds: 5)
+  expect_heading_agreement(
+    HeadingComparison(width, height, guesses, noise, drift, seed),
+    seed,
+    rounds: 5,
+  )
 }
 
 test "with headings, at the extremes of noise and drift" {
   set_time_limit(120s)
   noise = Noise { slip: each(0.0, 1e-30, 1e-7), misread: each(0.0, 1e-30, 1e-22, 1e-7) }
-  pair = HeadingPair(11, 6, guesses: 3, noise: noise, drift: each(0.0, 1e-7, 0.02))
-  expect_heading_agreement(pair, seed: 4, rounds: 12)
+  both = HeadingComparison(11, 6, guesses: 3, noise: noise, drift: each(0.0, 1e-7, 0.02))
+  expect_heading_agreement(both, seed: 4, rounds: 12)
 }

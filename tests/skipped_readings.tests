@@ -1,9 +1,9 @@
 import locator { HeadingLocator, Locator, Mat, Noise, OffMat }
 import random
 import ./corners { Corners }
-import ./heading_pair { Call, HeadingPair }
+import ./heading_comparison { HeadingCall, HeadingComparison }
 import ./helpers { at, is_near }
-import ./pair { Pair, Step }
+import ./comparison { Comparison, Call }
 
 const noise = Noise { slip: 0.0, misread: 0.5 }
 
@@ -77,31 +77,31 @@ test "a copy of a locator carries on the count by itself" {
 test "among other calls, the same readings are skipped as in the plain version" (seed: u16) {
   set_time_limit(120s)
   (width, height) = each((5, 4), (49, 16))  // One is kept in rows, and the other in bands.
-  var pair = Pair(width, height, Noise {}, seed), rng = random.new(seed)
+  var both = Comparison(width, height, Noise {}, seed), rng = random.new(seed)
   for _ in 0..24 {
-    pair.apply(match rng.below(12) {
-      0 => Step.place(u16(rng.below(100)), u16(rng.below(100)))
-      1 => Step.move(i16(rng.below(2)), i16(rng.below(2)))
-      2 | 3 => Step.confine(Corners.random(edit rng))
-      else => Step.sense(u8(rng.below(256)))
+    both.apply(match rng.below(12) {
+      0 => Call.place(u16(rng.below(100)), u16(rng.below(100)))
+      1 => Call.move(i16(rng.below(2)), i16(rng.below(2)))
+      2 | 3 => Call.confine(Corners.random(edit rng))
+      else => Call.sense(u8(rng.below(256)))
     })
 
-    expect pair.broken_rule() is none
+    expect both.broken_rule() is none
   }
 }
 
 test "with headings, the same readings are skipped as in the plain version" (seed: u16) {
   set_time_limit(120s)
-  var pair = HeadingPair(5, 4, guesses: 3, seed: seed), rng = random.new(seed)
+  var both = HeadingComparison(5, 4, guesses: 3, seed: seed), rng = random.new(seed)
   for _ in 0..40 {
-    pair.apply(match rng.below(20) {
-      0 => Call.place(u16(rng.below(100)), u16(rng.below(100)), none)
-      1..=3 => Call.drive(i16(rng.between(-600, 600)))
-      4 | 5 => Call.turn(i16(rng.below(3600)))
-      6 | 7 => Call.confine(Corners.random(edit rng))
-      else => Call.sense(u8(rng.below(256)))
+    both.apply(match rng.below(20) {
+      0 => HeadingCall.place(u16(rng.below(100)), u16(rng.below(100)), none)
+      1..=3 => HeadingCall.drive(i16(rng.between(-600, 600)))
+      4 | 5 => HeadingCall.turn(i16(rng.below(3600)))
+      6 | 7 => HeadingCall.confine(Corners.random(edit rng))
+      else => HeadingCall.sense(u8(rng.below(256)))
     })
 
-    expect pair.broken_rule() is none
+    expect both.broken_rule() is none
   }
 }

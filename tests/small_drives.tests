@@ -1,6 +1,6 @@
 import locator { Cell, HeadingLocator, Noise, Pose }
 import random
-import ./heading_pair { HeadingPair, random_calls }
+import ./heading_comparison { HeadingComparison, random_heading_calls }
 import ./helpers { at, blank_mat, expect_report }
 
 fn robot_at(x: Int) -> HeadingLocator {
@@ -92,13 +92,13 @@ test "the distance that counts stays within half a thousandth of any drives' sum
 // The drive stops just short of a step, so that the creeps show which of them reaches it.
 test "small drives take their steps when the plain version does" (seed: u16) {
   set_time_limit(120s)
-  var pair = HeadingPair(5, 4, guesses: 3, seed: seed), rng = random.new(seed)
-  for call in random_calls(5, seed) {
-    pair.apply(call)
-    pair.apply(:drive(i16(999 - pair.plain.thousandths_rolled % 1000)))
+  var both = HeadingComparison(5, 4, guesses: 3, seed: seed), rng = random.new(seed)
+  for call in random_heading_calls(5, seed) {
+    both.apply(call)
+    both.apply(:drive(i16(999 - both.plain.thousandths_rolled % 1000)))
     for _ in 0..6 {
-      pair.apply(:creep(i16(rng.between(-5, 5))))
-      expect pair.broken_rule() is none
+      both.apply(:creep(i16(rng.between(-5, 5))))
+      expect both.broken_rule() is none
     }
   }
 }

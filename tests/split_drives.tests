@@ -1,5 +1,5 @@
 import locator { Cell, HeadingLocator, Pose }
-import ./heading_pair { Call, HeadingPair, random_calls }
+import ./heading_comparison { HeadingCall, HeadingComparison, random_heading_calls }
 
 type GuessCount = Int where 1 <= it <= 12
 type Thousandths = Int where 0 <= it <= 2500
@@ -34,10 +34,10 @@ test "a drive gives exactly the same answers however it's split" (
   parts: Parts,
   is_backward: Bool,
 ) {
-  var pair = HeadingPair(6, 5, guesses, seed: seed)
-  for call in random_calls(4, seed) { pair.apply(call) }
+  var both = HeadingComparison(6, 5, guesses, seed: seed)
+  for call in random_heading_calls(4, seed) { both.apply(call) }
   expect_same_after_split(
-    pair.robot,
+    both.robot,
     parts.map(part => Int(part)),
     if is_backward { -1.0 } else { 1.0 },
   )
@@ -45,18 +45,18 @@ test "a drive gives exactly the same answers however it's split" (
 
 // The least difference in rounding would send these halves the other way.
 test "single thousandths give the same answers where travel is exactly half a cell" {
-  var robot = HeadingPair(9, 9, guesses: 12).robot
+  var robot = HeadingComparison(9, 9, guesses: 12).robot
   robot.place(Cell { x: 4, y: 4 })
   expect_same_after_split(robot, List.filled(3000, 1), each(-1.0, 1.0))
 }
 
 test "turning, and driving between steps, change no probability" (seed: u16, degrees: i32) {
-  var pair = HeadingPair(4, 3, guesses: 5, seed: seed)
-  for call in [Call.drive(1000), :sense(0), :drive(1000), :sense(1)] { pair.apply(call) }
+  var both = HeadingComparison(4, 3, guesses: 5, seed: seed)
+  for call in [HeadingCall.drive(1000), :sense(0), :drive(1000), :sense(1)] { both.apply(call) }
 
-  (_, cells, _, pairs) = answers(pair.robot)
-  pair.robot.drive(0.5)
-  pair.robot.turn(F64(degrees))
-  pair.robot.drive(-0.499)
-  expect answers(pair.robot).1 == cells and answers(pair.robot).3 == pairs
+  (_, cells, _, pairs) = answers(both.robot)
+  both.robot.drive(0.5)
+  both.robot.turn(F64(degrees))
+  both.robot.drive(-0.499)
+  expect answers(both.robot).1 == cells and answers(both.robot).3 == pairs
 }

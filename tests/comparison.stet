@@ -5,9 +5,9 @@ import random
 import ./corners { Corners, may_underflow }
 import ./plain { PlainLocator, Precision }
 
-pub type Step = move(i16, i16) | sense(u8) | place(u16, u16) | confine(Corners)
+pub type Call = move(i16, i16) | sense(u8) | place(u16, u16) | confine(Corners)
 
-pub data Pair {
+pub data Comparison {
   robot: Locator,
   plain: PlainLocator,
   color_count: Int,
@@ -16,30 +16,35 @@ pub data Pair {
 }
 
 // The mat's colors are random, and count from 0.
-pub fn Pair.new(
+pub fn Comparison.new(
   width: Int,
   height: Int,
   noise: Noise,
   seed: Int,
   color_count: Int = 4,
   precision: Precision = :single,
-) -> Pair {
+) -> Comparison {
   var rng = random.new(seed)
   colors = List.filled_by(width * height, _ => u8(rng.below(color_count)))
-  Pair.on(Mat(width, height, colors), noise, color_count, precision)
+  Comparison.on(Mat(width, height, colors), noise, color_count, precision)
 }
 
 // The mat's colors have to be under `color_count`.
-pub fn Pair.on(mat: Mat, noise: Noise, color_count: Int, precision: Precision = :single) -> Pair {
-  Pair {
+pub fn Comparison.on(
+  mat: Mat,
+  noise: Noise,
+  color_count: Int,
+  precision: Precision = :single,
+) -> Comparison {
+  Comparison {
     robot: Locator(mat, noise),
     plain: PlainLocator(mat.width, mat.height, mat.colors, noise.slip, noise.misread, precision),
     color_count,
   }
 }
 
-pub fn Pair.apply(edit self, step: Step) {
-  match step {
+pub fn Comparison.apply(edit self, call: Call) {
+  match call {
     :move(dx, dy) => {
       @robot.move(dx, dy)
       @plain.move(dx, dy)
@@ -69,7 +74,7 @@ pub fn Pair.apply(edit self, step: Step) {
 
 // Says which rule is broken, if any. Each cell is compared with its own size, so that a mistake in
 // an unlikely cell shows too. The tests are written so that a NaN fails them.
-pub fn Pair.broken_rule(self) -> Text? {
+pub fn Comparison.broken_rule(self) -> Text? {
   if @answers.0 != @answers.1 { return "a reading got the answers {@answers}" }
 
   grid = @robot.probabilities()

@@ -7,7 +7,7 @@ import ./plain_headings { PlainHeadings }
 
 // Distances are in thousandths of a cell, and angles in tenths of a degree. A creep is a drive in
 // sevenths of a thousandth, which never add up to a half.
-pub type Call =
+pub type HeadingCall =
   | drive(i16)
   | creep(i16)
   | turn(i16)
@@ -18,42 +18,42 @@ pub type Call =
 // The mat's colors are random, and count from 0. This one is never on it.
 const missing_color = 4
 
-pub data HeadingPair {
+pub data HeadingComparison {
   robot: HeadingLocator,
   plain: PlainHeadings,
   // What each of the two said of the last reading.
   answers: (Reading, Reading) = (:used, :used),
 }
 
-pub fn HeadingPair.new(
+pub fn HeadingComparison.new(
   width: Int,
   height: Int,
   guesses: Int,
   noise: Noise = Noise {},
   drift: F64 = 0.02,
   seed: Int = 1,
-) -> HeadingPair {
+) -> HeadingComparison {
   var rng = random.new(seed)
   mat = Mat(width, height, List.filled_by(width * height, _ => u8(rng.below(missing_color))))
-  HeadingPair {
+  HeadingComparison {
     robot: HeadingLocator(mat, noise, guesses, drift),
     plain: PlainHeadings(mat, noise, guesses, drift),
   }
 }
 
 // Most are readings and short drives.
-pub fn random_calls(count: Size, seed: Int) -> List<Call> {
+pub fn random_heading_calls(count: Size, seed: Int) -> List<HeadingCall> {
   var rng = random.new(seed)
   List.filled_by(count, _ => match rng.below(30) {
-    0 => Call.place(u16(rng.below(1000)), u16(rng.below(1000)), none)
-    1 => Call.place(u16(rng.below(1000)), u16(rng.below(1000)), i16(rng.below(3600)))
-    2..=6 => Call.turn(i16(rng.between(-5000, 5000)))
-    7..=18 => Call.drive(i16(rng.between(-1500, 2500)))
-    else => Call.sense(u8(rng.below(256)))
+    0 => HeadingCall.place(u16(rng.below(1000)), u16(rng.below(1000)), none)
+    1 => HeadingCall.place(u16(rng.below(1000)), u16(rng.below(1000)), i16(rng.below(3600)))
+    2..=6 => HeadingCall.turn(i16(rng.between(-5000, 5000)))
+    7..=18 => HeadingCall.drive(i16(rng.between(-1500, 2500)))
+    else => HeadingCall.sense(u8(rng.below(256)))
   })
 }
 
-pub fn HeadingPair.apply(edit self, call: Call) {
+pub fn HeadingComparison.apply(edit self, call: HeadingCall) {
   match call {
     :drive(thousandths) => {
       @robot.drive(F64(thousandths) / 1000.0)
@@ -89,7 +89,7 @@ pub fn HeadingPair.apply(edit self, call: Call) {
   }
 }
 
-fn HeadingPair.copy_to_plain(edit self) {
+fn HeadingComparison.copy_to_plain(edit self) {
   for guess in 0..@plain.guesses.size {
     @plain.guesses[guess].cells =
       List.filled_by(@robot.mat.colors.size, i => F64(@pair_probability(@cell(i), guess)))
@@ -97,13 +97,13 @@ fn HeadingPair.copy_to_plain(edit self) {
 }
 
 // Says which rule is broken, if any. The tests are written so that a NaN fails them.
-pub fn HeadingPair.broken_rule(self) -> Text? {
+pub fn HeadingComparison.broken_rule(self) -> Text? {
   if @answers.0 != @answers.1 { return "a reading got the answers {@answers}" }
 
   @wrong_heading() else @wrong_probability() else @wrong_report()
 }
 
-fn HeadingPair.wrong_heading(self) -> Text? {
+fn HeadingComparison.wrong_heading(self) -> Text? {
   if @robot.guess_count() != @plain.guesses.size { return "{@robot.guess_count()} guesses" }
 
   for i, guess in @plain.guesses {
@@ -117,7 +117,7 @@ fn HeadingPair.wrong_heading(self) -> Text? {
   none
 }
 
-fn HeadingPair.wrong_probability(self) -> Text? {
+fn HeadingComparison.wrong_probability(self) -> Text? {
   grid = @robot.probabilities()
   if grid.size != @robot.mat.colors.size { return "there are {grid.size} cells" }
 
@@ -146,7 +146,7 @@ fn HeadingPair.wrong_probability(self) -> Text? {
   if (total - 1.0).abs() <= 2e-6 { none } else { "the total is {total}" }
 }
 
-fn HeadingPair.wrong_report(self) -> Text? {
+fn HeadingComparison.wrong_report(self) -> Text? {
   grid = @robot.probabilities()
   index = grid.find_min_by(probability => -probability) else panic("a mat has cells")
   cell = @cell(index)
@@ -157,14 +157,14 @@ fn HeadingPair.wrong_report(self) -> Text? {
   if actual == expected { none } else { "{actual} was reported, and not {expected}" }
 }
 
-fn HeadingPair.cell(self, index: Int) -> Cell {
+fn HeadingComparison.cell(self, index: Int) -> Cell {
   Cell { x: index % @robot.mat.width, y: index / @robot.mat.width }
 }
 
-fn HeadingPair.heading(self, guess: Int) -> F64 {
+fn HeadingComparison.heading(self, guess: Int) -> F64 {
   @robot.heading(guess) else panic("there's no guess {guess}")
 }
 
-fn HeadingPair.pair_probability(self, cell: Cell, guess: Int) -> F32 {
+fn HeadingComparison.pair_probability(self, cell: Cell, guess: Int) -> F32 {
   @robot.pair_probability(cell, guess) else panic("there's no guess {guess} on {cell}")
 }

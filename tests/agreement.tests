@@ -1,5 +1,6 @@
 import locator { Noise }
-import ./comparison { Comparison, Call }
+import ./calls { Call }
+import ./comparison { Comparison }
 
 type Width = Int where 1 <= it <= 80
 type Height = Int where 1 <= it <= 7

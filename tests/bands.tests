@@ -2,9 +2,9 @@
 // by 16 cells.
 
 import locator { Cell, Locator, Mat, Noise }
-import random
+import ./calls { Call, random_calls }
 import ./helpers { blank_mat }
-import ./comparison { Comparison, Call }
+import ./comparison { Comparison }
 
 type Width = Int where 49 <= it <= 100
 type Height = Int where 16 <= it <= 36
@@ -15,17 +15,6 @@ fn expect_agreement(take start: Comparison, calls: [Call]) {
     both.apply(call)
     expect both.broken_rule() is none
   }
-}
-
-// Most are readings and short moves, in any order.
-fn random_calls(count: Size, seed: Int) -> List<Call> {
-  var rng = random.new(seed)
-  List.filled_by(count, _ => match rng.below(20) {
-    0 => Call.place(u16(rng.below(1000)), u16(rng.below(1000)))
-    1 | 2 => Call.move(i16(rng.below(81) - 40), i16(rng.below(41) - 20))
-    3..=10 => Call.move(i16(rng.below(7) - 3), i16(rng.below(7) - 3))
-    else => Call.sense(u8(rng.below(256)))
-  })
 }
 
 test "any calls keep the rules, and give the plain version's grid" (

@@ -2,10 +2,9 @@
 
 import locator { Cell, Locator, Mat, Noise, Reading, Spot }
 import random
+import ./calls { Call }
 import ./corners { Corners, may_underflow }
 import ./plain { PlainLocator, Precision }
-
-pub type Call = move(i16, i16) | sense(u8) | place(u16, u16) | confine(Corners)
 
 pub data Comparison {
   robot: Locator,

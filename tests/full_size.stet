@@ -4,8 +4,9 @@
 import locator { Noise }
 import random
 import ../demo/toy { Toy }
-import ./heading_comparison { HeadingComparison, random_heading_calls }
-import ./comparison { Comparison, Call }
+import ./calls { Call, random_heading_calls }
+import ./heading_comparison { HeadingComparison }
+import ./comparison { Comparison }
 
 type Broken { report: Text }
 

@@ -1,5 +1,6 @@
 import locator { Chance, Noise }
-import ./heading_comparison { HeadingCall, HeadingComparison, random_heading_calls }
+import ./calls { HeadingCall, random_heading_calls }
+import ./heading_comparison { HeadingComparison }
 
 type Width = Int where 1 <= it <= 12
 type Height = Int where 1 <= it <= 6

@@ -2,18 +2,9 @@
 
 import locator { Cell, HeadingLocator, Mat, Noise, Pose, Reading }
 import random
+import ./calls { HeadingCall }
 import ./corners { Corners, may_underflow }
 import ./plain_headings { PlainHeadings }
-
-// Distances are in thousandths of a cell, and angles in tenths of a degree. A creep is a drive in
-// sevenths of a thousandth, which never add up to a half.
-pub type HeadingCall =
-  | drive(i16)
-  | creep(i16)
-  | turn(i16)
-  | sense(u8)
-  | place(u16, u16, i16?)
-  | confine(Corners)
 
 // The mat's colors are random, and count from 0. This one is never on it.
 const missing_color = 4
@@ -39,18 +30,6 @@ pub fn HeadingComparison.new(
     robot: HeadingLocator(mat, noise, guesses, drift),
     plain: PlainHeadings(mat, noise, guesses, drift),
   }
-}
-
-// Most are readings and short drives.
-pub fn random_heading_calls(count: Size, seed: Int) -> List<HeadingCall> {
-  var rng = random.new(seed)
-  List.filled_by(count, _ => match rng.below(30) {
-    0 => HeadingCall.place(u16(rng.below(1000)), u16(rng.below(1000)), none)
-    1 => HeadingCall.place(u16(rng.below(1000)), u16(rng.below(1000)), i16(rng.below(3600)))
-    2..=6 => HeadingCall.turn(i16(rng.between(-5000, 5000)))
-    7..=18 => HeadingCall.drive(i16(rng.between(-1500, 2500)))
-    else => HeadingCall.sense(u8(rng.below(256)))
-  })
 }
 
 pub fn HeadingComparison.apply(edit self, call: HeadingCall) {

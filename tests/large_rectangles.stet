@@ -3,9 +3,10 @@
 import locator { Noise }
 import random
 import ../demo/toy { Toy }
+import ./calls { Call, random_heading_calls }
 import ./corners { Corners }
-import ./heading_comparison { HeadingComparison, random_heading_calls }
-import ./comparison { Comparison, Call }
+import ./heading_comparison { HeadingComparison }
+import ./comparison { Comparison }
 
 type Broken { report: Text }
 

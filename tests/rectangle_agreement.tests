@@ -3,9 +3,10 @@
 
 import locator { Cell, Chance, Mat, Noise }
 import random
+import ./calls { random_calls_before_rectangle, random_heading_calls }
 import ./corners { Corners }
-import ./heading_comparison { HeadingComparison, random_heading_calls }
-import ./comparison { Comparison, Call }
+import ./heading_comparison { HeadingComparison }
+import ./comparison { Comparison }
 
 type Width = Int where 1 <= it <= 70
 type Height = Int where 1 <= it <= 24
@@ -22,20 +23,11 @@ fn expect_confined(mat: Mat, corners: Corners, report: Cell, once: [F32], twice:
   }
 }
 
-fn random_call(edit rng: random.Rng) -> Call {
-  match rng.below(10) {
-    0 => :place(u16(rng.below(1000)), u16(rng.below(1000)))
-    1 => :move(i16(rng.between(-40, 40)), i16(rng.between(-20, 20)))
-    2..=5 => :move(i16(rng.between(-2, 2)), i16(rng.between(-2, 2)))
-    else => :sense(u8(rng.below(256)))
-  }
-}
-
 fn expect_agreement(take start: Comparison, seed: Int, rounds: Int) {
   var both = start, rng = random.new(seed)
   for _ in 0..rounds {
-    for _ in 0..rng.below(4) {
-      both.apply(random_call(edit rng))
+    for call in random_calls_before_rectangle(rng.below(4), edit rng) {
+      both.apply(call)
       expect both.broken_rule() is none
     }
 

@@ -1,9 +1,10 @@
 import locator { HeadingLocator, Locator, Mat, Noise, OffMat }
 import random
+import ./calls { Call, HeadingCall }
 import ./corners { Corners }
-import ./heading_comparison { HeadingCall, HeadingComparison }
+import ./heading_comparison { HeadingComparison }
 import ./helpers { at, is_near }
-import ./comparison { Comparison, Call }
+import ./comparison { Comparison }
 
 const noise = Noise { slip: 0.0, misread: 0.5 }
 

@@ -1,6 +1,7 @@
 import locator { Cell, HeadingLocator, Noise, Pose }
 import random
-import ./heading_comparison { HeadingComparison, random_heading_calls }
+import ./calls { random_heading_calls }
+import ./heading_comparison { HeadingComparison }
 import ./helpers { at, blank_mat, expect_report }
 
 fn robot_at(x: Int) -> HeadingLocator {

@@ -1,5 +1,6 @@
 import locator { Cell, HeadingLocator, Pose }
-import ./heading_comparison { HeadingCall, HeadingComparison, random_heading_calls }
+import ./calls { HeadingCall, random_heading_calls }
+import ./heading_comparison { HeadingComparison }
 
 type GuessCount = Int where 1 <= it <= 12
 type Thousandths = Int where 0 <= it <= 2500

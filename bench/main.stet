@@ -2,6 +2,7 @@
 
 import locator { Cell, Noise }
 import ../tests/comparison { Comparison }
+import ../tests/side_by_side { SideBySide }
 
 const calls = 2000
 

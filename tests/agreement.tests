@@ -1,17 +1,10 @@
 import locator { Noise }
 import ./calls { Call }
 import ./comparison { Comparison }
+import ./helpers { expect_agreement }
 
 type Width = Int where 1 <= it <= 80
 type Height = Int where 1 <= it <= 7
-
-fn expect_agreement(take start: Comparison, calls: [Call]) {
-  var both = start
-  for call in calls {
-    both.apply(call)
-    expect both.broken_rule() is none
-  }
-}
 
 test "any calls keep the rules, and give the plain version's grid" (
   width: Width,

@@ -3,19 +3,11 @@
 
 import locator { Cell, Locator, Mat, Noise }
 import ./calls { Call, random_calls }
-import ./helpers { blank_mat }
 import ./comparison { Comparison }
+import ./helpers { blank_mat, expect_agreement }
 
 type Width = Int where 49 <= it <= 100
 type Height = Int where 16 <= it <= 36
-
-fn expect_agreement(take start: Comparison, calls: [Call]) {
-  var both = start
-  for call in calls {
-    both.apply(call)
-    expect both.broken_rule() is none
-  }
-}
 
 test "any calls keep the rules, and give the plain version's grid" (
   width: Width,

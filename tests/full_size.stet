@@ -5,8 +5,9 @@ import locator { Noise }
 import random
 import ../demo/toy { Toy }
 import ./calls { Call, random_heading_calls }
-import ./heading_comparison { HeadingComparison }
 import ./comparison { Comparison }
+import ./heading_comparison { HeadingComparison }
+import ./side_by_side { SideBySide }
 
 type Broken { report: Text }
 

@@ -1,19 +1,11 @@
 import locator { Chance, Noise }
 import ./calls { HeadingCall, random_heading_calls }
 import ./heading_comparison { HeadingComparison }
+import ./helpers { expect_agreement }
 
 type Width = Int where 1 <= it <= 12
 type Height = Int where 1 <= it <= 6
 type GuessCount = Int where 1 <= it <= 12
-
-fn expect_agreement(take start: HeadingComparison, calls: [HeadingCall]) {
-  var both = start
-  expect both.broken_rule() is none
-  for call in calls {
-    both.apply(call)
-    expect both.broken_rule() is none
-  }
-}
 
 test "any calls keep the rules, and give the plain version's pairs" (
   width: Width,

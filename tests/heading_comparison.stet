@@ -5,6 +5,7 @@ import random
 import ./calls { HeadingCall }
 import ./corners { Corners, may_underflow }
 import ./plain_headings { PlainHeadings }
+import ./side_by_side { SideBySide }
 
 // The mat's colors are random, and count from 0. This one is never on it.
 const missing_color = 4
@@ -32,39 +33,57 @@ pub fn HeadingComparison.new(
   }
 }
 
-pub fn HeadingComparison.apply(edit self, call: HeadingCall) {
-  match call {
-    :drive(thousandths) => {
-      @robot.drive(F64(thousandths) / 1000.0)
-      @plain.drive(F64(thousandths) / 1000.0)
-    }
-    :creep(sevenths) => {
-      @robot.drive(F64(sevenths) / 7000.0)
-      @plain.drive(F64(sevenths) / 7000.0)
-    }
-    :turn(tenths) => {
-      @robot.turn(F64(tenths) / 10.0)
-      @plain.turn(F64(tenths) / 10.0)
-    }
-    :sense(number) => {
-      color = number % (missing_color + 1)
-      @answers = (@robot.sense(color), @plain.sense(color))
-    }
-    :place(column, row, tenths) => {
-      cell = Cell { x: Int(column) % @robot.mat.width, y: Int(row) % @robot.mat.height }
-      heading = tenths.map(number => F64(number) / 10.0)
-      @robot.place(cell, heading)
-      @plain.place(cell.x, cell.y, heading)
-    }
-    :confine(corners) => {
-      if may_underflow([@plain.noise.slip, @plain.noise.misread, @plain.drift]) { @copy_to_plain() }
+pub HeadingComparison is SideBySide {
+  fn mat(self) -> read Mat { @robot.mat }
 
-      (first, second) = corners.on(@robot.mat)
-      is_accepted = @plain.confine(first.x, first.y, second.x, second.y)
-      @robot.confine(first, second) catch refusal {
-        if is_accepted { fail refusal }
+  fn apply(edit self, call: HeadingCall) {
+    match call {
+      :drive(thousandths) => {
+        @robot.drive(F64(thousandths) / 1000.0)
+        @plain.drive(F64(thousandths) / 1000.0)
       }
+      :creep(sevenths) => {
+        @robot.drive(F64(sevenths) / 7000.0)
+        @plain.drive(F64(sevenths) / 7000.0)
+      }
+      :turn(tenths) => {
+        @robot.turn(F64(tenths) / 10.0)
+        @plain.turn(F64(tenths) / 10.0)
+      }
+      :sense(number) => {
+        color = number % (missing_color + 1)
+        @answers = (@robot.sense(color), @plain.sense(color))
+      }
+      :place(column, row, tenths) => {
+        cell = Cell { x: Int(column) % @robot.mat.width, y: Int(row) % @robot.mat.height }
+        heading = tenths.map(number => F64(number) / 10.0)
+        @robot.place(cell, heading)
+        @plain.place(cell.x, cell.y, heading)
+      }
+      :confine(corners) => { _ = @confine(corners) }
     }
+  }
+
+  fn confine(edit self, corners: Corners) -> Bool {
+    if may_underflow([@plain.noise.slip, @plain.noise.misread, @plain.drift]) { @copy_to_plain() }
+
+    (first, second) = corners.on(@robot.mat)
+    is_accepted = @plain.confine(first.x, first.y, second.x, second.y)
+    @robot.confine(first, second) catch refusal {
+      if is_accepted { fail refusal }
+      return false
+    }
+
+    true
+  }
+
+  fn report(self) -> (Cell, List<F32>) { (@robot.likeliest().cell, @robot.probabilities()) }
+
+  // The tests are written so that a NaN fails them.
+  fn broken_rule(self) -> Text? {
+    if @answers.0 != @answers.1 { return "a reading got the answers {@answers}" }
+
+    @wrong_heading() else @wrong_probability() else @wrong_report()
   }
 }
 
@@ -73,13 +92,6 @@ fn HeadingComparison.copy_to_plain(edit self) {
     @plain.guesses[guess].cells =
       List.filled_by(@robot.mat.colors.size, i => F64(@pair_probability(@cell(i), guess)))
   }
-}
-
-// Says which rule is broken, if any. The tests are written so that a NaN fails them.
-pub fn HeadingComparison.broken_rule(self) -> Text? {
-  if @answers.0 != @answers.1 { return "a reading got the answers {@answers}" }
-
-  @wrong_heading() else @wrong_probability() else @wrong_report()
 }
 
 fn HeadingComparison.wrong_heading(self) -> Text? {

@@ -1,6 +1,7 @@
 // What the tests of several rules share.
 
 import locator { Cell, HeadingLocator, Mat, Noise }
+import ./side_by_side { SideBySide, first_broken }
 
 pub const perfect = Noise { slip: 0.0, misread: 0.0 }
 
@@ -28,4 +29,8 @@ pub fn expect_report(robot: HeadingLocator, cell: Cell, heading: F64, probabilit
   pose = robot.likeliest()
   expect (pose.cell, pose.heading) == (cell, heading)
   expect is_near(pose.probability, probability)
+}
+
+pub fn expect_agreement<C: SideBySide>(take start: C, calls: [C.Call]) {
+  expect first_broken(start, calls) is none
 }

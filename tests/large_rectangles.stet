@@ -4,9 +4,10 @@ import locator { Noise }
 import random
 import ../demo/toy { Toy }
 import ./calls { Call, random_heading_calls }
+import ./comparison { Comparison }
 import ./corners { Corners }
 import ./heading_comparison { HeadingComparison }
-import ./comparison { Comparison }
+import ./side_by_side { SideBySide }
 
 type Broken { report: Text }
 

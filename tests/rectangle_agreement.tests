@@ -3,10 +3,11 @@
 
 import locator { Cell, Chance, Mat, Noise }
 import random
-import ./calls { random_calls_before_rectangle, random_heading_calls }
+import ./calls { Call, HeadingCall, random_calls_before_rectangle, random_heading_calls }
+import ./comparison { Comparison }
 import ./corners { Corners }
 import ./heading_comparison { HeadingComparison }
-import ./comparison { Comparison }
+import ./side_by_side { SideBySide }
 
 type Width = Int where 1 <= it <= 70
 type Height = Int where 1 <= it <= 24
@@ -23,44 +24,38 @@ fn expect_confined(mat: Mat, corners: Corners, report: Cell, once: [F32], twice:
   }
 }
 
-fn expect_agreement(take start: Comparison, seed: Int, rounds: Int) {
+// Each round is the calls that `draw` returns, and then a random rectangle.
+fn expect_rectangles_to_hold<C: SideBySide + Copy>(
+  take start: C,
+  seed: Int,
+  rounds: Int,
+  draw: fn(edit random.Rng) -> List<C.Call>,
+) {
   var both = start, rng = random.new(seed)
   for _ in 0..rounds {
-    for call in random_calls_before_rectangle(rng.below(4), edit rng) {
+    for call in draw(edit rng) {
       both.apply(call)
       expect both.broken_rule() is none
     }
 
     corners = Corners.random(edit rng)
-    both.apply(:confine(corners))
+    is_accepted = both.confine(corners)
     expect both.broken_rule() is none
+    if not is_accepted { continue }
 
-    var again = copy both.robot
-    (first, second) = corners.on(again.mat)
-    again.confine(first, second) catch _ { continue }
-    (report, once) = (both.robot.likeliest().cell, both.robot.probabilities())
-    expect_confined(again.mat, corners, report, once, again.probabilities())
+    var again = copy both
+    expect again.confine(corners)
+    (report, once) = both.report()
+    expect_confined(both.mat(), corners, report, once, twice: again.report().1)
   }
 }
 
-fn expect_heading_agreement(take start: HeadingComparison, seed: Int, rounds: Int) {
-  var both = start, rng = random.new(seed)
-  for _ in 0..rounds {
-    for call in random_heading_calls(rng.below(4), seed: rng.below(1 << 32)) {
-      both.apply(call)
-      expect both.broken_rule() is none
-    }
+fn locator_calls(edit rng: random.Rng) -> List<Call> {
+  random_calls_before_rectangle(rng.below(4), edit rng)
+}
 
-    corners = Corners.random(edit rng)
-    both.apply(:confine(corners))
-    expect both.broken_rule() is none
-
-    var again = copy both.robot
-    (first, second) = corners.on(again.mat)
-    again.confine(first, second) catch _ { continue }
-    (report, once) = (both.robot.likeliest().cell, both.robot.probabilities())
-    expect_confined(again.mat, corners, report, once, again.probabilities())
-  }
+fn heading_calls(edit rng: random.Rng) -> List<HeadingCall> {
+  random_heading_calls(rng.below(4), seed: rng.below(1 << 32))
 }
 
 test "any rectangles keep the rules, and give the plain version's grid" (
@@ -70,19 +65,22 @@ test "any rectangles keep the rules, and give the plain version's grid" (
   seed: u16,
 ) {
   set_time_limit(120s)
-  expect_agreement(Comparison(width, height, noise, seed), seed, rounds: 4)
+  both = Comparison(width, height, noise, seed)
+  expect_rectangles_to_hold(both, seed, rounds: 4, draw: locator_calls)
 }
 
 test "in bands, with every number of strips that overlap" {
   set_time_limit(120s)
   width = each(49..=64)
-  expect_agreement(Comparison(width, 24 + width % 8, Noise {}, seed: width), width, rounds: 12)
+  both = Comparison(width, 24 + width % 8, Noise {}, seed: width)
+  expect_rectangles_to_hold(both, width, rounds: 12, draw: locator_calls)
 }
 
 test "at the extremes of noise" {
   set_time_limit(120s)
   noise = Noise { slip: each(0.0, 1e-30, 1e-7, 0.93), misread: each(0.0, 1e-30, 1e-22, 1e-7) }
-  expect_agreement(Comparison(each(13, 50), 17, noise, seed: 3), seed: 4, rounds: 12)
+  both = Comparison(each(13, 50), 17, noise, seed: 3)
+  expect_rectangles_to_hold(both, seed: 4, rounds: 12, draw: locator_calls)
 }
 
 test "with headings, any rectangles keep the rules, and give the plain version's pairs" (
@@ -94,16 +92,13 @@ test "with headings, any rectangles keep the rules, and give the plain version's
   seed: u16,
 ) {
   set_time_limit(120s)
-  expect_heading_agreement(
-    HeadingComparison(width, height, guesses, noise, drift, seed),
-    seed,
-    rounds: 5,
-  )
+  both = HeadingComparison(width, height, guesses, noise, drift, seed)
+  expect_rectangles_to_hold(both, seed, rounds: 5, draw: heading_calls)
 }
 
 test "with headings, at the extremes of noise and drift" {
   set_time_limit(120s)
   noise = Noise { slip: each(0.0, 1e-30, 1e-7), misread: each(0.0, 1e-30, 1e-22, 1e-7) }
   both = HeadingComparison(11, 6, guesses: 3, noise: noise, drift: each(0.0, 1e-7, 0.02))
-  expect_heading_agreement(both, seed: 4, rounds: 12)
+  expect_rectangles_to_hold(both, seed: 4, rounds: 12, draw: heading_calls)
 }

@@ -1,10 +1,11 @@
 import locator { HeadingLocator, Locator, Mat, Noise, OffMat }
 import random
 import ./calls { Call, HeadingCall }
+import ./comparison { Comparison }
 import ./corners { Corners }
 import ./heading_comparison { HeadingComparison }
 import ./helpers { at, is_near }
-import ./comparison { Comparison }
+import ./side_by_side { SideBySide }
 
 const noise = Noise { slip: 0.0, misread: 0.5 }
 

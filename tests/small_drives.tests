@@ -3,6 +3,7 @@ import random
 import ./calls { random_heading_calls }
 import ./heading_comparison { HeadingComparison }
 import ./helpers { at, blank_mat, expect_report }
+import ./side_by_side { SideBySide }
 
 fn robot_at(x: Int) -> HeadingLocator {
   var robot = HeadingLocator(blank_mat(40, 9), Noise { slip: 0.0 }, drift: 0.0)

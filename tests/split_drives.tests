@@ -1,6 +1,7 @@
 import locator { Cell, HeadingLocator, Pose }
 import ./calls { HeadingCall, random_heading_calls }
 import ./heading_comparison { HeadingComparison }
+import ./side_by_side { SideBySide }
 
 type GuessCount = Int where 1 <= it <= 12
 type Thousandths = Int where 0 <= it <= 2500

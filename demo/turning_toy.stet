@@ -59,12 +59,18 @@ fn TurningToy.is_clear(self, position: (F64, F64)) -> Bool {
 
 pub fn TurningToy.read_sensor(edit self) -> Color {
   if @rng.chance(chance_of_misreading) { return u8(@rng.below(color_count)) }
+  @true_color()
+}
+
+pub fn TurningToy.true_color(self) -> Color {
   @mat.color_at(@cell()) else panic("the toy keeps off the rim")
 }
 
-// Whether a report is within 3 cells of the toy on each axis, and 15 degrees of its heading.
+// Whether two cells are within 3 of each other on each axis.
+pub fn are_close(a: Cell, b: Cell) -> Bool { (a.x - b.x).abs() <= 3 and (a.y - b.y).abs() <= 3 }
+
+// Whether a report is close to the toy's cell, and within 15 degrees of its heading.
 pub fn TurningToy.is_close_to(self, pose: Pose) -> Bool {
-  cell = @cell()
   angle = (pose.heading - @heading + 180.0).floor_mod(360.0) - 180.0
-  (pose.cell.x - cell.x).abs() <= 3 and (pose.cell.y - cell.y).abs() <= 3 and angle.abs() <= 15.0
+  are_close(pose.cell, @cell()) and angle.abs() <= 15.0
 }

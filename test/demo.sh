@@ -1,11 +1,9 @@
 #!/bin/sh
 # Runs the built demo, and checks that it kept up with the robot.
-set -e
+. test/helpers.sh
 
-folder=$(mktemp -d)
-trap 'rm -r "$folder"' EXIT
-stet build demo/main.stet -o "$folder/demo"
-"$folder/demo" > "$folder/report"
+build demo/main.stet
+"$program" > "$folder/report"
 cat "$folder/report"
 
 grep -q 'of 5000 moves' "$folder/report"

@@ -1,9 +1,7 @@
 #!/bin/sh
 # Builds the comparison at full size and runs it, so that it checks the real vector instructions.
 # Any arguments go to the build.
-set -e
+. test/helpers.sh
 
-folder=$(mktemp -d)
-trap 'rm -r "$folder"' EXIT
-stet build tests/full_size.stet "$@" -o "$folder/full_size"
-"$folder/full_size"
+build tests/full_size.stet "$@"
+"$program"

@@ -1,8 +1,6 @@
 #!/bin/sh
 # Follows a toy whose heading is unknown. That takes too long for a test that isn't optimized.
-set -e
+. test/helpers.sh
 
-folder=$(mktemp -d)
-trap 'rm -r "$folder"' EXIT
-stet build tests/heading_kidnapping.stet -o "$folder/heading_kidnapping"
-"$folder/heading_kidnapping" 8
+build tests/heading_kidnapping.stet
+"$program" 8

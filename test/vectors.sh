@@ -1,17 +1,15 @@
 #!/bin/sh
 # Checks that the grids' arithmetic is in vector instructions, in its version for each kind of
 # x86-64 processor. It reads the machine code, so this processor needn't be able to run it.
-set -e
+. test/helpers.sh
 
 if [ "$(uname -m)" != x86_64 ] || ! command -v objdump > /dev/null; then
   echo "it needs objdump, on x86-64" > "${SKIP_FILE:-/dev/stderr}"
   exit 0
 fi
 
-folder=$(mktemp -d)
-trap 'rm -r "$folder"' EXIT
-stet build demo/main.stet -o "$folder/demo"
-objdump -d --no-show-raw-insn "$folder/demo" > "$folder/code"
+build demo/main.stet
+objdump -d --no-show-raw-insn "$program" > "$folder/code"
 
 # Each line has a function, its version, the registers that it should use, the fewest F32 operations
 # that it may have on those, and the most that it may have on single F32s. Those are for the ends of

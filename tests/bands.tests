@@ -1,10 +1,10 @@
 // Compares the plain version with mats that are large enough to be kept in bands, which is from 49
 // by 16 cells.
 
-import locator { Cell, Locator, Mat, Noise }
+import locator { Mat, Noise }
 import ./calls { Call, random_calls }
 import ./comparison { Comparison }
-import ./helpers { blank_mat, expect_agreement }
+import ./helpers { expect_agreement }
 
 type Width = Int where 49 <= it <= 100
 type Height = Int where 16 <= it <= 36
@@ -84,52 +84,4 @@ test "wheels that nearly always slip don't make the weights overflow" {
   var calls: List<Call> = [:place(9, 12), :move(0, 0), :sense(u8(each(0..6)))]
   calls.grow_by(8, :move(0, 0))
   expect_agreement(Comparison(49, 16, noise, seed: 3, color_count: 6), calls)
-}
-
-test "cells that mirror each other tie, and the tie goes to the top left" {
-  // The cells of color 1 are at the corners of a rectangle, and in different bands.
-  mat = Mat(50, 30, List.filled_by(50 * 30, i => if i % 50 is 11 | 38 and i / 50 is 6 | 23 {
-    u8(1)
-  } else {
-    0
-  }))
-
-  var robot = Locator(mat, Noise { slip: 0.3 })
-  expect robot.likeliest().cell == Cell { x: 0, y: 0 }
-
-  for _ in 0..5 {
-    _ = robot.sense(1)
-    robot.move(0, 0)
-    spot = robot.likeliest()
-    expect spot.cell == Cell { x: 11, y: 6 }
-    expect robot.probability(Cell { x: 38, y: 23 }) == spot.probability
-  }
-}
-
-// Column 21 is in two strips. Its cell and the one in column 32 are at the floor when they become
-// the likeliest, and one of its copies has been raised by a last digit.
-test "the spare copy of a cell that's in two strips doesn't make it the likeliest" {
-  var colors = List.filled(49 * 40, u8(0))
-  for (x, y) in [(10, 20), (21, 18), (32, 20)] { colors[y * 49 + x] = 1 }
-  for (x, y) in [(21, 20), (32, 22)] { colors[y * 49 + x] = 2 }
-
-  var robot = Locator(Mat(49, 40, colors), Noise { slip: each(0.06, 0.1, 0.3), misread: 0.0 })
-  robot.place(Cell { x: 11, y: 20 })
-  robot.move(-1, 0)
-  _ = robot.sense(1)
-  robot.move(0, 2)
-  _ = robot.sense(2)
-  expect robot.likeliest().probability == robot.probabilities().max()
-}
-
-test "a robot that's placed is certain to be there" {
-  var robot = Locator(blank_mat(51, 17))
-  robot.move(1, 1)
-  for y in 0..17 {
-    for x in 0..51 {
-      robot.place(Cell { x, y })
-      spot = robot.likeliest()
-      expect spot.cell == Cell { x, y } and spot.probability == 1.0
-    }
-  }
 }

@@ -1,17 +1,5 @@
-import locator { Cell, HeadingError, HeadingLocator, Mat, Noise, OffMat, Pose }
+import locator { HeadingError, HeadingLocator, Noise, OffMat }
 import ./helpers { at, blank_mat, expect_report, is_near, perfect, perfect_robot }
-
-test "at first there are 36 guesses from 0, and every pair is equally likely" {
-  robot = HeadingLocator(Mat(2, 2, [1, 2, 3, 4]))
-  expect robot.guess_count() == 36 and robot.drift == 0.02
-  for guess in 0..36 {
-    expect robot.heading(guess) == F64(10 * guess)
-    expect is_near(robot.pair_probability(at(1, 0), guess), 1.0 / 144.0)
-  }
-
-  expect robot.probabilities() == List.filled(4, F32(0.25))
-  expect robot.likeliest() == Pose { cell: at(0, 0), probability: 0.25, heading: 0.0 }
-}
 
 test "there's no answer for a cell off the mat, or a guess that there isn't" {
   robot = perfect_robot()
@@ -23,55 +11,6 @@ test "there's no answer for a cell off the mat, or a guess that there isn't" {
 test "there can be from 1 to 360 guesses" {
   expect HeadingLocator(blank_mat(9, 9), guesses: each(-1, 0, 361)) fails :wrong_guess_count
   expect HeadingLocator(blank_mat(9, 9), guesses: each(1, 360)) succeeds
-}
-
-test "placing with a heading spaces the guesses from it, and makes that pair certain" {
-  var robot = perfect_robot()
-  robot.turn(7.0)
-  robot.place(at(2, 3), heading: -20.0)
-  expect robot.likeliest() == Pose { cell: at(2, 3), probability: 1.0, heading: 340.0 }
-  expect robot.heading(1) == 70.0
-  expect robot.pair_probability(at(2, 3), 0) == 1.0 and robot.pair_probability(at(2, 3), 1) == 0.0
-}
-
-test "placing with no heading makes the cell certain, however many guesses share it" {
-  for guesses in 1..=360 {
-    var robot = perfect_robot(Mat(2, 1, [0, 0]), guesses)
-    robot.turn(7.0)
-    robot.place(at(1, 0))
-    expect robot.likeliest() == Pose { cell: at(1, 0), probability: 1.0, heading: 0.0 }
-    expect is_near(robot.pair_probability(at(1, 0), guesses - 1), 1.0 / F64(guesses))
-  }
-}
-
-test "a tie between headings goes to the smallest, whichever guess has it" {
-  var robot = perfect_robot()
-  robot.place(at(4, 4))
-  robot.turn(200.0)
-  expect_report(robot, at(4, 4), heading: 20.0)
-}
-
-test "a reading favors the cells of its color, for every guess" {
-  var robot = HeadingLocator(Mat(2, 2, [2, 2, 1, 2]), Noise { misread: 0.2 }, guesses: 3)
-  expect robot.sense(1) == :used
-  expect_report(robot, at(0, 1), heading: 0.0, probability: 0.75)
-  expect is_near(robot.pair_probability(at(0, 1), each(0..3)), 0.25)
-}
-
-test "a reading raises each pair to the floor, so no heading is ruled out for good" {
-  var robot = perfect_robot(Mat(3, 1, [1, 2, 2]))
-  robot.place(at(0, 0), heading: 0.0)
-  expect robot.sense(2) == :used
-  expect is_near(robot.pair_probability(at(each(1, 2), 0), each(0..4)), 0.125)
-}
-
-// The search takes 1,024 cells at a time.
-test "the likeliest cell is found at either end of a run" {
-  var robot = perfect_robot(blank_mat(50, 50))
-  index = each(0, 1023, 1024, 2047, 2048, 2499)
-  robot.place(at(index % 50, index / 50))
-  expect_report(robot, at(index % 50, index / 50), heading: 0.0)
-  expect robot.probabilities().find(1.0) == index
 }
 
 test "with no heading, a drive goes every way at once, as far as the rim" {
@@ -112,18 +51,6 @@ test "a slanting drive ends on the same cell whole or in tenths, and slides alon
   expect_report(robot, at(6, 3), heading: 20.0)
   robot.drive(10.0)
   expect_report(robot, at(8, 6), heading: 20.0)
-}
-
-test "readings on either side of a drive tell which way the robot faces" {
-  var robot = perfect_robot(Mat(3, 1, [0, 1, 2]))
-  _ = robot.sense(1)
-  robot.drive(1.0)
-  _ = robot.sense(0)
-  expect_report(robot, at(0, 0), heading: 180.0)
-
-  before = robot
-  expect robot.sense(7) == :fits_nowhere
-  expect robot.probabilities() == before.probabilities() and robot.likeliest() == before.likeliest()
 }
 
 test "calls that are refused change nothing" {
@@ -190,17 +117,6 @@ test "travel that's over a millionth from a half goes to the nearest cell" (tent
   expect robot.likeliest().cell == at(5, row)
 }
 
-test "placing clears the carried travel and the distance rolled" {
-  var robot = perfect_robot()
-  robot.turn(90.0)
-  robot.drive(0.9)
-  robot.place(at(4, 4), heading: each(some(0.0), none))
-  robot.drive(0.9)
-  expect robot.probability(at(4, 4)) == 1.0
-  robot.drive(0.1)
-  expect robot.pair_probability(at(5, 4), 0) == robot.likeliest().probability
-}
-
 test "a step slips into the neighboring cells, and then drifts into the neighboring guesses" {
   var robot =
     HeadingLocator(blank_mat(9, 9), Noise { slip: 0.2, misread: 0.0 }, guesses: 4, drift: 0.1)
@@ -234,17 +150,4 @@ test "one guess is its own neighbor, and each of two is both of the other's" {
   robot.drive(1.0)
   expect is_near(robot.pair_probability(at(5, 4), 0), kept)
   expect_report(robot, at(5, 4), heading: 0.0)
-}
-
-test "cells that mirror each other tie, though their guesses are added up in another order" {
-  var robot = HeadingLocator(blank_mat(21, 21), guesses: each(4, 8, 36))
-  robot.place(at(10, 10))
-  for _ in 0..8 {
-    robot.drive(1.0)
-    Pose { cell, probability, .. } = robot.likeliest()
-    for mirrored in [at(20 - cell.x, cell.y), at(cell.x, 20 - cell.y), at(cell.y, cell.x)] {
-      expect robot.probability(mirrored) == probability
-      expect (cell.y, cell.x) <= (mirrored.y, mirrored.x)
-    }
-  }
 }

@@ -49,9 +49,3 @@ test "the extremes of noise and drift" {
   ]
   expect_agreement(both, calls + random_heading_calls(10, seed: 3))
 }
-
-test "the total stays at one over many steps with no reading" {
-  var robot = HeadingComparison(3, 2, guesses: 5).robot
-  for _ in 0..20 { robot.drive(1000.0) }
-  expect (robot.probabilities().sum(p => F64(p)) - 1.0).abs() <= 1e-6
-}

@@ -1,3 +1,5 @@
+// A robot that's picked up and set down elsewhere is found again.
+
 import locator { Cell, HeadingLocator, Locator, Mat, Noise }
 import random
 

@@ -1,3 +1,5 @@
+// What a rectangle does to the probabilities, and which ones are refused.
+
 import locator { Cell, HeadingLocator, Locator, Mat, Noise, RectangleError, Spot }
 import ./helpers { at, blank_mat, expect_report, is_near }
 

@@ -1,3 +1,5 @@
+// Only the first three readings count after a move or a step.
+
 import locator { HeadingLocator, Locator, Mat, Noise, OffMat }
 import random
 import ./calls { Call, HeadingCall }

@@ -1,8 +1,10 @@
+// A drive is rounded to thousandths of a cell, and what's rounded off counts toward the next.
+
 import locator { Cell, HeadingLocator, Noise, Pose }
 import random
 import ./calls { random_heading_calls }
 import ./heading_comparison { HeadingComparison }
-import ./helpers { at, blank_mat, expect_report }
+import ./helpers { at, blank_mat, expect_report, perfect_robot }
 import ./side_by_side { SideBySide }
 
 fn robot_at(x: Int) -> HeadingLocator {
@@ -124,4 +126,12 @@ test "wheels that rock only count toward a step while their sum keeps crossing a
 
   robot.drive(-0.0002)
   expect_report(robot, at(4, 4), heading: 0.0, probability: 0.8)
+}
+
+test "a distance is rounded to the nearest thousandth" {
+  var robot = perfect_robot()
+  robot.place(at(4, 4), heading: 0.0)
+  (distance, x) = each((0.9994, 4), (0.9996, 5), (-0.9994, 4), (-0.9996, 3))
+  robot.drive(distance)
+  expect_report(robot, at(x, 4), heading: 0.0)
 }

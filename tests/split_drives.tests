@@ -1,3 +1,5 @@
+// It doesn't matter how often the wheels report.
+
 import locator { Cell, HeadingLocator, Pose }
 import ./calls { HeadingCall, random_heading_calls }
 import ./heading_comparison { HeadingComparison }

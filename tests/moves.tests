@@ -1,4 +1,7 @@
-import ./tests/helpers { are_near, at, blank_mat, is_near }
+// What a move does to the probabilities, for a locator without headings.
+
+import locator { Cell, Locator, Noise }
+import ./helpers { are_near, at, blank_mat, is_near }
 
 test "a move shifts the grid right and down, and leaks into the four neighbors" {
   var robot = Locator(blank_mat(4, 3), Noise { slip: 0.2 })
@@ -33,10 +36,4 @@ test "the longest move gives the same answers on either side of the limits for b
   expect is_near(robot.probability(at(width - 2, 0)), slip / 4.0)
   expect is_near(robot.probability(at(width - 1, 1)), slip / 4.0)
   expect robot.probabilities().count(probability => probability != 0.0) == 3
-}
-
-test "rounding doesn't build up over many moves with no reading" {
-  var robot = Locator(blank_mat(3, 2), Noise { slip: 0.1 })
-  for _ in 0..20_000 { robot.move(0, 0) }
-  expect (robot.probabilities().sum(p => F64(p)) - 1.0).abs() <= 1e-6
 }

@@ -1,5 +1,8 @@
+// Every probability is from 0 to 1, and they add up to one.
+
 import locator { Cell, Chance, HeadingLocator, Locator, Mat, Noise }
 import random
+import ./heading_comparison { HeadingComparison }
 import ./helpers { blank_mat }
 
 test "drift doesn't take a certain cell over 1" {
@@ -74,4 +77,16 @@ test "with headings, so is every pair" (seed: u16) {
       expect is_chance(robot.pair_probability(pose.cell, guess))
     }
   }
+}
+
+test "rounding doesn't build up over many moves with no reading" {
+  var robot = Locator(blank_mat(3, 2), Noise { slip: 0.1 })
+  for _ in 0..20_000 { robot.move(0, 0) }
+  expect (robot.probabilities().sum(p => F64(p)) - 1.0).abs() <= 1e-6
+}
+
+test "the total stays at one over many steps with no reading" {
+  var robot = HeadingComparison(3, 2, guesses: 5).robot
+  for _ in 0..20 { robot.drive(1000.0) }
+  expect (robot.probabilities().sum(p => F64(p)) - 1.0).abs() <= 1e-6
 }

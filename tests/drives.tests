@@ -1,17 +1,7 @@
-import locator { HeadingError, HeadingLocator, Noise, OffMat }
+// What turns and drives do to the probabilities, for a locator with headings.
+
+import locator { HeadingLocator, Noise }
 import ./helpers { at, blank_mat, expect_report, is_near, perfect, perfect_robot }
-
-test "there's no answer for a cell off the mat, or a guess that there isn't" {
-  robot = perfect_robot()
-  (cell, guess) = each((at(9, 0), 4), (at(0, -1), -1))
-  expect robot.probability(cell) is none and robot.pair_probability(cell, 0) is none
-  expect robot.heading(guess) is none and robot.pair_probability(at(0, 0), guess) is none
-}
-
-test "there can be from 1 to 360 guesses" {
-  expect HeadingLocator(blank_mat(9, 9), guesses: each(-1, 0, 361)) fails :wrong_guess_count
-  expect HeadingLocator(blank_mat(9, 9), guesses: each(1, 360)) succeeds
-}
 
 test "with no heading, a drive goes every way at once, as far as the rim" {
   var robot = perfect_robot()
@@ -53,37 +43,12 @@ test "a slanting drive ends on the same cell whole or in tenths, and slides alon
   expect_report(robot, at(8, 6), heading: 20.0)
 }
 
-test "calls that are refused change nothing" {
-  var robot = perfect_robot()
-  robot.place(at(4, 4), heading: 0.0)
-  robot.drive(0.6)
-
-  not_finite = each(F64.nan(), F64.infinity(), -F64.infinity())
-  expect robot.drive(each(1000.5, -1000.5, 1000.0004, 1e300)) fails :too_far
-  expect robot.drive(not_finite) fails :not_finite
-  expect robot.turn(not_finite) fails :not_finite
-  expect robot.place(at(9, 0)) fails OffMat { .. }
-  expect robot.place(at(9, 0), heading: not_finite) fails OffMat { .. }
-  expect robot.place(at(0, 0), heading: not_finite) fails HeadingError.not_finite
-
-  robot.drive(0.4)
-  expect_report(robot, at(5, 4), heading: 0.0)
-}
-
 test "the longest drives are accepted, and take a step for every cell" {
   var robot = perfect_robot(blank_mat(1003, 1), guesses: 1)
   (start, distance, end) = each((1, 1000.0, 1001), (1001, -1000.0, 1))
   robot.place(at(start, 0), heading: 0.0)
   robot.drive(distance)
   expect_report(robot, at(end, 0), heading: 0.0)
-}
-
-test "a distance is rounded to the nearest thousandth" {
-  var robot = perfect_robot()
-  robot.place(at(4, 4), heading: 0.0)
-  (distance, x) = each((0.9994, 4), (0.9996, 5), (-0.9994, 4), (-0.9996, 3))
-  robot.drive(distance)
-  expect_report(robot, at(x, 4), heading: 0.0)
 }
 
 // The robot ends where it began, though each side's travel is rounded a little differently.

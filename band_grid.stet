@@ -24,6 +24,10 @@ const least_total = F64(1 << 24)
 const usual_total = F64(1 << 40) * F64(1 << 40)
 const greatest_total = usual_total * F64(1 << 20)
 
+// Each cell's weight in a new grid. It puts the total in that range for any mat, up to the 2^48
+// cells of the largest, and it's a power of two, so that sums of it are exact.
+const starting_weight = F64(1 << 50)
+
 // A new total leaves out bands that together are at most this share of it. That's less than
 // half of the last place in an F32.
 const negligible_share = 1.0 / F64(1 << 25)
@@ -98,19 +102,18 @@ pub fn BandGrid.new(mat: Mat, leak: F32, ratio: Factor) -> BandGrid {
 
   layout = Strips(mat.width)
   misses = Misses(mat, layout)
-  weight = F64(1 << 50)
-  bands = Bands(layout, mat.height, F32(weight))
+  bands = Bands(layout, mat.height, F32(starting_weight))
   BandGrid {
     width: mat.width,
     height: mat.height,
     ratio,
     growth: 1.0 + 4.0 * F64(leak),
     sweeper: Sweeper(layout, misses.planes.stride, leak),
-    bounds: List.filled(bands.count, weight * F64(mat.width * band_height)),
+    bounds: List.filled(bands.count, starting_weight * F64(mat.width * band_height)),
     bands,
     misses,
     reading: none,
-    total: weight * F64(mat.width * mat.height),
+    total: starting_weight * F64(mat.width * mat.height),
     faint: Faint {},
     is_downward: true,
     line: List.filled(mat.width + lanes, F32(0)),

@@ -13,6 +13,10 @@ import ./vectors { Square, Vector, add, choose, transpose, zero }
 // rounding error from growing with the width of the mat.
 const stacks_per_carry = 32
 
+// No row's number comes near this, since a height is a Size, which is at most half of it. It's only
+// here to show that going on to the next band can't overflow.
+const row_limit = 1 << 57
+
 pub type Bands {
   pub readonly height: Size,
   pub readonly layout: Strips,
@@ -32,7 +36,7 @@ pub data Band { slot: Size, top: Int }
 // Returns the band below this one if `direction` is 1, or above it if it's -1, in a ring of
 // `count`.
 pub inline fn Band.beside(self, direction: Int, count: Size) -> Band {
-  require -1 <= direction <= 1, @slot < count, -2 * band_height <= @top <= 1 << 57
+  require -1 <= direction <= 1, @slot < count, -2 * band_height <= @top <= row_limit
 
   slot = @slot + direction
   Band {
@@ -98,7 +102,7 @@ pub inline fn Bands.covering(self, start: Int, end: Int) -> Run {
 }
 
 pub type Run { pub readonly band: Band, pub readonly end: Int, pub readonly count: Size }
-  where band.slot < count and band.top >= -band_height and end <= 1 << 57
+  where band.slot < count and band.top >= -band_height and end <= row_limit
 
 pub Run is Iterator {
   inline fn next(edit self) -> Band? {

@@ -24,10 +24,19 @@ pub type Grid {
 
 type Cells = rows(RowGrid) | bands(BandGrid)
 
-// Bands are several times faster, but on a small or thin mat they'd be mostly padding. They also
-// measure the leak against what a cell keeps, so it has to keep something.
+// Bands are several times faster, but on a small or thin mat they'd be mostly padding. From this
+// width a strip has four cells, which lets a sweep shift by two, and this height fills two bands.
+const least_banded_width = 49
+const least_banded_height = 16
+
+// Bands measure the leak against what a cell keeps, so it has to keep something. At this slip a
+// move multiplies the total of their weights by 16, which they have room for.
+const greatest_banded_slip: F32 = 15.0 / 16.0
+
 fn suits_bands(mat: Mat, factors: Factors) -> Bool {
-  mat.width > 48 and mat.height >= 16 and factors.keep >= 0.0625
+  mat.width >= least_banded_width
+    and mat.height >= least_banded_height
+    and factors.keep >= 1.0 - greatest_banded_slip
 }
 
 pub spec fn Grid.is_for(self, mat: Mat) -> Bool {

@@ -12,6 +12,10 @@ pub const band_height = 8
 
 type Row = Int where 0 <= it < band_height
 
+// The rows that a sweep starts each band from, going down the mat and going up it.
+const top_row = 0
+const bottom_row = band_height - 1
+
 // The vectors that a band's rows have at one place along their strips. A band is a list of these.
 pub type Stack = [Vector; band_height]
 
@@ -161,16 +165,18 @@ pub fn Sweeper.sweep(
   claim (old self).pass(old band, misses, prior, dx, is_downward).is_done(band, @carried)
 
   if is_downward {
-    @sweep_from<0>(edit band, misses, prior, dx)
+    @sweep_from<top_row>(edit band, misses, prior, dx)
   } else {
-    @sweep_from<7>(edit band, misses, prior, dx)
+    @sweep_from<bottom_row>(edit band, misses, prior, dx)
   }
 }
 
 // The two rows that were carried over, and then a stack's rows in the order that they're swept.
 type Column = [Vector; band_height + 2]
 
-// Row j in the order of the sweep is the band's row `j ^ first_row`.
+// Row j in the order of the sweep is the band's row `j ^ first_row`. That counts down from the
+// bottom row because all of that row's bits are set. It's a constant so that each way gets its own
+// code, in which the rows stay in registers.
 simd fn Sweeper.sweep_from<first_row>(
   edit self,
   edit band: [Stack],

@@ -31,12 +31,15 @@ pub inline fn Prior.of(self, weights: Vector, misses: Mask) -> Vector {
   at_least(choose(misses, times(weights, @ratio), weights), @floor)
 }
 
+// The range spares the hot loop a test for overflow.
+type Direction = Int where -1 <= it <= 1
+
 // One way along the rows. A sweep starts at the rim that the robot is heading for, which is called
 // the front, so that it reads each stack before it overwrites it.
 type Course {
   // The stack at the front, and what to add to get the next one.
   first: Size,
-  direction: Int,
+  direction: Direction,
   front_lane: Mask,
   back_lane: Mask,
   has_overlaps: Bool,
@@ -174,9 +177,24 @@ pub fn Sweeper.sweep(
 // The two rows that were carried over, and then a stack's rows in the order that they're swept.
 type Column = [Vector; band_height + 2]
 
-// Row j in the order of the sweep is the band's row `j ^ first_row`. That counts down from the
-// bottom row because all of that row's bits are set. It's a constant so that each way gets its own
-// code, in which the rows stay in registers.
+// The shifted weights at the place that's to be written next, and at the one before it.
+type Columns { behind: Column, here: Column }
+
+// What stays the same all the way along one band. Row j in the order of the sweep is the band's row
+// `j ^ first_row`, which counts back from the bottom row because all of that row's bits are set.
+// It's a constant so that each way gets its own code, which can keep the rows in registers.
+type Job<first_row> {
+  course: read Course,
+  distance: Size,
+  misses: [Mask],
+  stride: Size,
+  prior: Prior,
+  leak: F32,
+  pass: ProofOnly<Pass>,
+}
+
+// The stages have to stay inline, so that they're one function, with this one's vector
+// instructions. With AVX-512, the columns then stay in registers from the first stage to the last.
 simd fn Sweeper.sweep_from<first_row>(
   edit self,
   edit band: [Stack],
@@ -188,120 +206,145 @@ simd fn Sweeper.sweep_from<first_row>(
   proved require misses.size >= (@length - 1) * @stride + band_height
   claim (old self).pass(old band, misses, prior, dx, first_row == 0).is_done(band, @carried)
 
-  pass: ProofOnly<Pass> = proof_only(@pass(band, misses, prior, dx, first_row == 0))
-  prove every j in 0..band_height { j ^ first_row == pass.row(j) }
+  job = Job<first_row> {
+    course: if dx <= 0 { @leftward } else { @rightward },
+    distance: dx.abs(),
+    misses,
+    stride: @stride,
+    prior,
+    leak: @leak,
+    pass: proof_only(@pass(band, misses, prior, dx, first_row == 0)),
+  }
 
-  course = if dx <= 0 { @leftward } else { @rightward }
-  Course { first, direction, back_lane, has_overlaps, from_next, .. } = course
-  (distance, leak, stride) = (dx.abs(), @leak, @stride)
   edit carried = @carried[..]
-  edit front = @front[..distance + 2]
+  edit front = @front[..job.distance + 2]
+  job.load_front(band, edit front)
+
+  var columns = Columns { behind: [zero; band_height + 2], here: [zero; band_height + 2] }
+  job.pile_up(front, edit columns.here)
+  job.look_behind(band, front, columns.here, edit columns.behind)
+  carry(edit carried[0], edit columns.behind)
+  carry(edit carried[1], edit columns.here)
+
+  job.spread_own_strips(edit band, edit carried, edit columns)
+  job.spread_next_strips(front, edit band, edit carried, edit columns)
+  job.spread_back_edge(front, edit band, edit carried, edit columns)
+}
+
+// Returns the stack that's n places from the front.
+inline fn Job.place(self, n: Int) -> Int {
+  proved require @fits_pass(), 0 <= n < @pass.layout.length
+  claim result == @pass.place(n)
+
+  @course.first + n * @course.direction
+}
+
+// Keeps the priors of the first few stacks, which are needed after those have been overwritten.
+inline fn Job.load_front(self, band: [Stack], edit front: [Stack]) {
+  proved require @fits_pass(), identical(band, @pass.band), front.size == @distance + 2
+  claim @has_front(front)
 
   // The last of these is only used by strips that overlap.
-  for n in 0..distance + 1 + Int(has_overlaps) {
-    load_priors<first_row>(band, misses, stride, prior, first + n * direction, edit front[n], pass)
+  for n in 0..@distance + 1 + Int(@course.has_overlaps) {
+    invariant every done in 0..n { @pass.has_priors(front[done], done, band_height) }
+
+    @load_priors(band, @place(n), edit front[n])
+  }
+}
+
+inline fn Job.load_priors(self, band: [Stack], at: Int, edit stack: Stack) {
+  proved require @fits_pass(), identical(band, @pass.band), 0 <= at < band.size
+  claim @pass.has_priors(stack, @pass.place(at), band_height)
+
+  masks = @misses[at * @stride..][..band_height]
+  for j in 0..band_height {
+    invariant @pass.has_priors(stack, @pass.place(at), j)
+
+    prove j ^ first_row == @pass.row(j)
+    stack[j] = @prior.of(band[at][j ^ first_row], masks[j ^ first_row])
+  }
+}
+
+// Makes the first column. What would pass the rim stays on the last cell before it.
+inline fn Job.pile_up(self, front: [Stack], edit here: Column) {
+  proved require @fits_pass(), @has_front(front)
+  claim @pass.has_rows(here, 0, 2, band_height + 2)
+
+  for j in 0..band_height {
+    invariant @pass.has_rows(here, 0, 2, j + 2)
+
+    here[j + 2] = front[@distance][j]
   }
 
-  var here: Column = [zero; band_height + 2], behind: Column = [zero; band_height + 2]
-  pile_up(front, distance, course.front_lane, edit here, pass)
+  for n in 0..@distance {
+    invariant @pass.has_rows(here, 0, 2, band_height + 2)
 
-  // An edge cell stands in for its missing neighbor, and so gets its own leak back.
-  if distance > 0 {
     for j in 0..band_height {
-      invariant pass.has_rows(behind, -1, 2, j + 2)
-
-      behind[j + 2] = choose(course.front_lane, here[j + 2], front[distance - 1][j])
-    }
-  } else {
-    last = first + (band.size - 1) * direction
-    last_masks = misses[last * stride..][..band_height]
-    other_masks = misses[(last - direction) * stride..][..band_height]
-    for j in 0..band_height {
-      invariant pass.has_rows(behind, -1, 2, j + 2)
-
-      row = j ^ first_row
-      ends = prior.of(band[last][row], last_masks[row])
-      next_to_ends = prior.of(band[last - direction][row], other_masks[row])
-      prove identical(ends, pass.priors(j, pass.place(band.size - 1)))
-      prove identical(next_to_ends, pass.priors(j, pass.place(band.size - 2)))
-      proof pass.comes_from_previous_strip(course, j, here[j + 2])
-      behind[j + 2] =
-        choose(course.front_lane, here[j + 2], shuffle(ends, next_to_ends, course.from_previous))
+      here[j + 2] = choose(@course.front_lane, add(here[j + 2], front[n][j]), here[j + 2])
     }
   }
+}
 
-  carry(edit carried[0], edit behind)
-  carry(edit carried[1], edit here)
+// Makes the column before the first, from the ends of the previous strips. An edge cell stands in
+// for its missing neighbor, and so gets its own leak back.
+inline fn Job.look_behind(self, band: [Stack], front: [Stack], here: Column, edit behind: Column) {
+  proved require @fits_pass(), identical(band, @pass.band), @has_front(front)
+  claim @pass.has_rows(behind, -1, 2, band_height + 2)
 
-  // Most cells come from further along their own strip.
-  straight = band.size - distance - 1
-  var to = first, from = first + (distance + 1) * direction, masks_at = from * stride
-  for n in 0..straight {
-    invariant to == pass.place(n) and from == pass.place(n + distance + 1)
-    invariant masks_at == from * stride
-    invariant pass.has_reached(n, band, carried, behind, here)
+  Course { front_lane, from_previous, .. } = @course
+  if @distance > 0 {
+    for j in 0..band_height {
+      invariant @pass.has_rows(behind, -1, 2, j + 2)
 
-    masks = masks_from(misses, masks_at)
+      behind[j + 2] = choose(front_lane, here[j + 2], front[@distance - 1][j])
+    }
+
+    return
+  }
+
+  (last, other) = (@place(band.size - 1), @place(band.size - 2))
+  last_masks = @misses[last * @stride..][..band_height]
+  other_masks = @misses[other * @stride..][..band_height]
+  prove every j in 0..band_height { j ^ first_row == @pass.row(j) }
+  for j in 0..band_height {
+    invariant @pass.has_rows(behind, -1, 2, j + 2)
+
+    row = j ^ first_row
+    ends = @prior.of(band[last][row], last_masks[row])
+    next_to_ends = @prior.of(band[other][row], other_masks[row])
+    prove identical(ends, @pass.priors(j, last))
+    prove identical(next_to_ends, @pass.priors(j, other))
+    proof @pass.comes_from_previous_strip(@course, j, here[j + 2])
+    behind[j + 2] = choose(front_lane, here[j + 2], shuffle(ends, next_to_ends, from_previous))
+  }
+}
+
+// Most cells come from further along their own strip. Nearly all of the time is spent here.
+inline fn Job.spread_own_strips(
+  self,
+  edit band: [Stack],
+  edit carried: [[Vector; 2]],
+  edit columns: Columns,
+) {
+  proved require @fits_pass(), @pass.has_reached(0, band, carried, columns)
+  claim @pass.has_reached(band.size - @distance - 1, band, carried, columns)
+
+  prove every j in 0..band_height { j ^ first_row == @pass.row(j) }
+  for n in 0..band.size - @distance - 1 {
+    invariant @pass.has_reached(n, band, carried, columns)
+
+    from = @place(n + @distance + 1)
+    masks = masks_from(@misses, from * @stride)
     prove every j in 0..band_height {
-      pass.is_row(prior.of(band[from][j ^ first_row], masks[j ^ first_row]), j + 2, n + 1)
+      @pass.is_row(@prior.of(band[from][j ^ first_row], masks[j ^ first_row]), j + 2, n + 1)
     } by {
-      pass.comes_from_own_strip(j, n + 1)
+      @pass.comes_from_own_strip(j, n + 1)
     }
 
-    spread<first_row>(
-      edit band,
-      edit carried,
-      edit behind,
-      edit here,
-      n,
-      to,
-      from,
-      leak,
-      pass,
-      (weights, j) => { prior.of(weights, masks[j ^ first_row]) },
-    )
-    (to, from, masks_at) = (to + direction, from + direction, masks_at + direction * stride)
+    @spread(edit band, edit carried, edit columns, n, from, (weights, j) => {
+      @prior.of(weights, masks[j ^ first_row])
+    })
   }
-
-  // The rest come from the start of the next strip, and the last strip gets zeros.
-  for n in 0..distance {
-    near = front[n]
-    far = front[n + 1]
-    proof pass.comes_from_next_strip(course, near, far, n, [zero; band_height + 2])
-    spread<first_row>(
-      edit band,
-      edit carried,
-      edit behind,
-      edit here,
-      straight + n,
-      to,
-      first,
-      leak,
-      pass,
-      (_, j) => { choose(back_lane, zero, shuffle(near[j], far[j], from_next)) },
-    )
-    to += direction
-  }
-
-  // The back edge too stands in for its missing neighbor.
-  edge = here
-  near = front[distance]
-  far = front[distance + 1]
-  proof pass.comes_from_next_strip(course, near, far, distance, edge)
-  spread<first_row>(
-    edit band,
-    edit carried,
-    edit behind,
-    edit here,
-    band.size - 1,
-    to,
-    first,
-    leak,
-    pass,
-    (_, j) => {
-      choose(back_lane, edge[j + 2], shuffle(near[j], far[j], from_next))
-    },
-  )
 }
 
 inline fn masks_from(misses: [Mask], start: Int) -> [Mask; band_height] {
@@ -313,61 +356,103 @@ inline fn masks_from(misses: [Mask], start: Int) -> [Mask; band_height] {
   masks
 }
 
-inline fn load_priors<first_row>(
-  band: [Stack],
-  misses: [Mask],
-  stride: Size,
-  prior: Prior,
-  at: Int,
-  edit stack: Stack,
-  pass: ProofOnly<Pass>,
+// The rest come from the start of the next strip, and the last strip gets zeros.
+inline fn Job.spread_next_strips(
+  self,
+  front: [Stack],
+  edit band: [Stack],
+  edit carried: [[Vector; 2]],
+  edit columns: Columns,
 ) {
-  proved require identical(band, pass.band),
-    misses == pass.misses,
-    stride == pass.stride,
-    identical(prior, pass.prior)
-  proved require pass.sizes_fit(), 0 <= at < band.size, pass.is_downward == (first_row == 0)
-  claim pass.has_priors(stack, pass.place(at), band_height)
+  proved require @fits_pass(), @has_front(front)
+  proved require @pass.has_reached(band.size - @distance - 1, band, carried, columns)
+  claim @pass.has_reached(band.size - 1, band, carried, columns)
 
-  masks = misses[at * stride..][..band_height]
-  for j in 0..band_height {
-    invariant pass.has_priors(stack, pass.place(at), j)
+  Course { first, back_lane, from_next, .. } = @course
+  start = band.size - @distance - 1
+  for n in 0..@distance {
+    invariant @pass.has_reached(start + n, band, carried, columns)
 
-    prove j ^ first_row == pass.row(j)
-    stack[j] = prior.of(band[at][j ^ first_row], masks[j ^ first_row])
+    near = front[n]
+    far = front[n + 1]
+    proof @pass.comes_from_next_strip(@course, near, far, n, [zero; band_height + 2])
+    @spread(edit band, edit carried, edit columns, start + n, first, (_, j) => {
+      choose(back_lane, zero, shuffle(near[j], far[j], from_next))
+    })
   }
 }
 
-// Makes the first column. What would pass the rim stays on the last cell before it.
-inline fn pile_up(
+// The last stack has the back edge, which also stands in for its missing neighbor.
+inline fn Job.spread_back_edge(
+  self,
   front: [Stack],
-  distance: Size,
-  front_lane: Mask,
-  edit here: Column,
-  pass: ProofOnly<Pass>,
+  edit band: [Stack],
+  edit carried: [[Vector; 2]],
+  edit columns: Columns,
 ) {
-  proved require distance == pass.dx.abs(),
-    distance < front.size,
-    pass.has_priors(front[distance], distance, band_height)
-  proved require every lane in 0..lanes {
-    if strips.has(front_lane, lane) { pass.layout.is_at_rim(lane, pass.place(0)) }
+  proved require @fits_pass(), @has_front(front)
+  proved require @pass.has_reached(band.size - 1, band, carried, columns)
+  claim @pass.has_reached(band.size, band, carried, columns)
+
+  Course { first, back_lane, from_next, .. } = @course
+  edge = columns.here
+  near = front[@distance]
+  far = front[@distance + 1]
+  proof @pass.comes_from_next_strip(@course, near, far, @distance, edge)
+  @spread(edit band, edit carried, edit columns, band.size - 1, first, (_, j) => {
+    choose(back_lane, edge[j + 2], shuffle(near[j], far[j], from_next))
+  })
+}
+
+// Writes the stack that's n places from the front. It's the rows of `here`, apart from its first
+// and last, with what each gets from its four neighbors. Then it goes on to the column ahead, whose
+// new rows come from `row_ahead`, which is offered those of stack `from`.
+//
+// Loading, leaking and going on have to stay in one loop, a row at a time. Without AVX-512 the
+// columns are in memory, and slow to copy.
+inline fn Job.spread(
+  self,
+  edit band: [Stack],
+  edit carried: [[Vector; 2]],
+  edit columns: Columns,
+  n: Size,
+  from: Int,
+  row_ahead: pure fn(Vector, Row) -> Vector,
+) {
+  proved require @fits_pass(), @pass.has_reached(n, band, carried, columns)
+  proved require n < band.size, 0 <= from < band.size, from != @pass.place(n)
+  proved require every j in 0..band_height {
+    @pass.is_row(row_ahead(band[from][@pass.row(j)], j), j + 2, n + 1)
   }
 
-  claim pass.has_rows(here, 0, 2, band_height + 2)
+  claim @pass.has_reached(n + 1, band, carried, columns)
 
+  to = @place(n)
+  edit behind = columns.behind
+  edit here = columns.here
+  prove every j in 0..band_height { j ^ first_row == @pass.row(j) }
+  var above = here[0]
   for j in 0..band_height {
-    invariant pass.has_rows(here, 0, 2, j + 2)
+    invariant every at in 0..band.size { at == to or identical(band[at], (old band)[at]) }
+    invariant identical(above, (old columns.here)[j]) and @pass.has_rows(here, n + 1, 1, j + 1)
 
-    here[j + 2] = front[distance][j]
-  }
+    invariant every i in 1..j + 1 { identical(behind[i], (old columns.here)[i]) }
 
-  for n in 0..distance {
-    invariant pass.has_rows(here, 0, 2, band_height + 2)
-
-    for j in 0..band_height {
-      here[j + 2] = choose(front_lane, add(here[j + 2], front[n][j]), here[j + 2])
+    ahead = if j == 0 {
+      carried[n + 2][1]
+    } else {
+      row_ahead(band[from][(j - 1) ^ first_row], j - 1)
     }
+
+    middle = here[j + 1]
+    band[to][j ^ first_row] = leaked(behind[j + 1], ahead, above, here[j + 2], middle, @leak)
+    (above, behind[j + 1], here[j + 1]) = (middle, middle, ahead)
   }
+
+  proof @pass.columns_make_stack(band[to], n, old columns.behind, old columns.here, here)
+  here[band_height + 1] = row_ahead(band[from][(band_height - 1) ^ first_row], band_height - 1)
+  prove @pass.has_rows(here, n + 1, 1, band_height + 2)
+  carry(edit carried[n + 2], edit here)
 }
 
 // Gives a column its first two rows from the band before, and keeps its last two for the next.
@@ -381,57 +466,6 @@ inline fn carry(edit carried: [Vector; 2], edit column: Column) {
     column[j] = carried[j]
     carried[j] = column[band_height + j]
   }
-}
-
-// Writes stack `to`, which is n places from the front. It's the rows of `here`, apart from its
-// first and last, with what each gets from its four neighbors. Then it goes on to the column ahead,
-// whose new rows come from `row_ahead`, which is offered those of stack `from`. The columns are
-// changed a row at a time, since without AVX-512 they're in memory, and slow to copy.
-inline fn spread<first_row>(
-  edit band: [Stack],
-  edit carried: [[Vector; 2]],
-  edit behind: Column,
-  edit here: Column,
-  n: Size,
-  to: Int,
-  from: Int,
-  leak: F32,
-  pass: ProofOnly<Pass>,
-  row_ahead: pure fn(Vector, Row) -> Vector,
-) {
-  proved require pass.has_reached(n, band, carried, behind, here),
-    pass.is_downward == (first_row == 0),
-    identical(leak, pass.leak)
-  proved require n < band.size, to == pass.place(n), 0 <= from < band.size, from != to
-  proved require every j in 0..band_height {
-    pass.is_row(row_ahead(band[from][pass.row(j)], j), j + 2, n + 1)
-  }
-
-  claim pass.has_reached(n + 1, band, carried, behind, here)
-
-  prove every j in 0..band_height { j ^ first_row == pass.row(j) }
-  var above = here[0]
-  for j in 0..band_height {
-    invariant every at in 0..band.size { at == to or identical(band[at], (old band)[at]) }
-    invariant identical(above, (old here)[j]) and pass.has_rows(here, n + 1, 1, j + 1)
-
-    invariant every i in 1..j + 1 { identical(behind[i], (old here)[i]) }
-
-    ahead = if j == 0 {
-      carried[n + 2][1]
-    } else {
-      row_ahead(band[from][(j - 1) ^ first_row], j - 1)
-    }
-
-    middle = here[j + 1]
-    band[to][j ^ first_row] = leaked(behind[j + 1], ahead, above, here[j + 2], middle, leak)
-    (above, behind[j + 1], here[j + 1]) = (middle, middle, ahead)
-  }
-
-  proof pass.columns_make_stack(band[to], n, old behind, old here, here)
-  here[band_height + 1] = row_ahead(band[from][(band_height - 1) ^ first_row], band_height - 1)
-  prove pass.has_rows(here, n + 1, 1, band_height + 2)
-  carry(edit carried[n + 2], edit here)
 }
 
 // Adding opposite neighbors first gives mirror images the same rounding, so ties stay ties.

@@ -26,6 +26,25 @@ spec fn are_linked(
   from_next[lane] == next + skip and from_previous[next] == lane + skip
 }
 
+// Whether the job is the one that its pass describes.
+spec fn Job.fits_pass(self) -> Bool {
+  @pass.sizes_fit()
+    and @course.fits(@pass.layout, @pass.dx <= 0)
+    and @distance == @pass.dx.abs()
+    and @misses == @pass.misses
+    and @stride == @pass.stride
+    and identical(@prior, @pass.prior)
+    and identical(@leak, @pass.leak)
+    and @pass.is_downward == (first_row == 0)
+}
+
+// Whether these are the priors of the first few stacks.
+spec fn Job.has_front(self, front: [Stack]) -> Bool {
+  front.size == @distance + 2 and every n in 0..@distance + 1 + Int(@course.has_overlaps) {
+    @pass.has_priors(front[n], n, band_height)
+  }
+}
+
 // The stack that's n places from the front.
 spec fn Pass.place(self, n: Int) -> Int {
   if @dx <= 0 { n } else { @layout.length - 1 - n }
@@ -58,16 +77,15 @@ spec fn Pass.has_reached(
   n: Int,
   band: [Stack],
   carried: [[Vector; 2]],
-  behind: Column,
-  here: Column,
+  columns: Columns,
 ) -> Bool {
   length = @layout.length
   @sizes_fit()
     and 0 <= n <= length
     and band.size == length
     and carried.size == length + 2
-    and @has_rows(behind, n - 1, 1, band_height + 1)
-    and @has_rows(here, n, 0, band_height + 2)
+    and @has_rows(columns.behind, n - 1, 1, band_height + 1)
+    and @has_rows(columns.here, n, 0, band_height + 2)
     and (every at in 0..length {
       if @place(at) < n { @is_swept(band[at], at) } else { identical(band[at], @band[at]) }
     })

@@ -33,10 +33,24 @@ all the guesses, and rules 1 and 2 hold for the pairs of a cell and a guess too.
 12. `move`, `turn`, `drive`, `sense`, `confine` and `likeliest` never allocate memory.
 
 ## Other rules
-- A drive never counts in the other direction.
+- A drive never counts in the other direction. A sum that's halfway between two thousandths may go either
+  way.
+- The limit of 1,000 cells is on a drive as it's given, so 1,000.0004 is refused.
 - Steps come from the thousandths that count, forward plus backward. So wheels that rock by under a
   thousandth add one at each drive if their sum keeps crossing a half, and otherwise add none.
+- A guess carries the travel that a step leaves over, even at the rim, and drift doesn't move it to
+  another guess.
 - With one guess, drift changes nothing. With two, all of it goes to the other guess.
+- The guesses start spaced from 0, and each keeps its number as the robot turns. `place` spaces them from
+  its heading, or else from 0, and equally likely. It clears the carried travel and the distance rolled.
 - If `place` is given both a cell that's off the mat and a bad heading, it fails with `OffMat`.
 - A rectangle whose corners are the wrong way round fails with `:corners_swapped`, even if it's also
   off the mat.
+- With headings, a rectangle keeps the proportions of the pairs inside. If none had any probability, they
+  all share equally.
+- A rectangle's proportions are those of the F32s that the locator reports, which lose digits under 1e-38.
+  So one that has only such cells magnifies their rounding. That takes a chance that's within 1e-7 of 0
+  or 1, but not equal to it.
+- A chance that's above 0 is used as given, however small it is.
+- Rounding builds up while there are no readings, though the sum stays at one. After 100,000 such moves
+  or steps, a cell or a pair can be off by 0.06% of its size, or by 0.6% with a `slip` of 1e-8.

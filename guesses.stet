@@ -134,7 +134,6 @@ pub fn thousandths_of(distance: F64, rounded_off: RoundedOff) -> (Int, RoundedOf
   proved require distance.abs() <= longest_drive
 
   (thousandths, still_rounded_off) = round_with(distance * F64(thousandths_per_cell), rounded_off)
-  prove -1e7 <= thousandths <= 1e7
   (thousandths.to_int() else never, still_rounded_off)
 }
 

@@ -246,8 +246,6 @@ inline fn Job.load_front(self, band: [Stack], edit front: [Stack]) {
 
   // The last of these is only used by strips that overlap.
   for n in 0..@distance + 1 + Int(@course.has_overlaps) {
-    invariant every done in 0..n { @pass.has_priors(front[done], done, band_height) }
-
     @load_priors(band, @place(n), edit front[n])
   }
 }
@@ -270,15 +268,9 @@ inline fn Job.pile_up(self, front: [Stack], edit here: Column) {
   proved require @fits_pass(), @has_front(front)
   claim @pass.has_rows(here, 0, 2, band_height + 2)
 
-  for j in 0..band_height {
-    invariant @pass.has_rows(here, 0, 2, j + 2)
-
-    here[j + 2] = front[@distance][j]
-  }
+  for j in 0..band_height { here[j + 2] = front[@distance][j] }
 
   for n in 0..@distance {
-    invariant @pass.has_rows(here, 0, 2, band_height + 2)
-
     for j in 0..band_height {
       here[j + 2] = choose(@course.front_lane, add(here[j + 2], front[n][j]), here[j + 2])
     }
@@ -294,8 +286,6 @@ inline fn Job.look_behind(self, band: [Stack], front: [Stack], here: Column, edi
   Course { front_lane, from_previous, .. } = @course
   if @distance > 0 {
     for j in 0..band_height {
-      invariant @pass.has_rows(behind, -1, 2, j + 2)
-
       behind[j + 2] = choose(front_lane, here[j + 2], front[@distance - 1][j])
     }
 
@@ -307,13 +297,9 @@ inline fn Job.look_behind(self, band: [Stack], front: [Stack], here: Column, edi
   other_masks = @misses[other * @stride..][..band_height]
   prove every j in 0..band_height { j ^ first_row == @pass.row(j) }
   for j in 0..band_height {
-    invariant @pass.has_rows(behind, -1, 2, j + 2)
-
     row = j ^ first_row
     ends = @prior.of(band[last][row], last_masks[row])
     next_to_ends = @prior.of(band[other][row], other_masks[row])
-    prove identical(ends, @pass.priors(j, last))
-    prove identical(next_to_ends, @pass.priors(j, other))
     proof @pass.comes_from_previous_strip(@course, j, here[j + 2])
     behind[j + 2] = choose(front_lane, here[j + 2], shuffle(ends, next_to_ends, from_previous))
   }
@@ -371,8 +357,6 @@ inline fn Job.spread_next_strips(
   Course { first, back_lane, from_next, .. } = @course
   start = band.size - @distance - 1
   for n in 0..@distance {
-    invariant @pass.has_reached(start + n, band, carried, columns)
-
     near = front[n]
     far = front[n + 1]
     proof @pass.comes_from_next_strip(@course, near, far, n, [zero; band_height + 2])

@@ -42,7 +42,11 @@ pub fn PairGrid.new(mat: Mat, guess_count: Size, factors: Factors, drift: Drift)
 }
 
 // What a layer multiplies its weights by, to get the probabilities that it starts from.
-inline fn PairGrid.scale(self) -> Factor { scale_of(@total) }
+inline fn PairGrid.scale(self) -> Factor {
+  claim identical(result, F32(1.0 / @total))
+
+  scale_of(@total)
+}
 
 // The sum of a cell's weights in the first few layers.
 spec fn PairGrid.sum(self, index: Int, count: Int) -> F64 {
